@@ -1,0 +1,60 @@
+// These tests run the real server on a simulated network, disk and clock.
+import json
+import server/scenarios { Reply, TestClient, anonymous, as_user, kill, start }
+import ./program { Program }
+import ./samples
+
+fn with_server(scenario: fn()) {
+  scenarios.run(main, settings: ["ADMIN_NAME=chair", "ADMIN_PASSWORD=chair password"], scenario)
+}
+
+data Person { id: Text, client: TestClient }
+
+fn sign_up(name: Str) -> Person {
+  reply = anonymous().post("/join", "name={name}&password={name}+password", :form)
+  Person { id: reply.text_at("id"), client: as_user(name).with_login(reply) }
+}
+
+fn log_in(name: Str) -> TestClient {
+  as_user(name)
+    .with_login(anonymous().post("/login", "name={name}&password={name}+password", :form))
+}
+
+fn put_program(client: TestClient, code: Str, program: Program) -> Reply {
+  client.put("/programs/{code}", json.encode(program))
+}
+
+// ## Programs
+
+test "only an admin saves a program, and it survives a crash" with scenarios {
+  with_server(() => {
+    (admin, ann) = (log_in("chair"), sign_up("ann"))
+    program = samples.program([ann.id])
+    expect put_program(anonymous(), "giants", program).status() == 401
+    expect put_program(ann.client, "giants", program).status() == 403
+    expect put_program(admin, "giants", program).status() == 201
+
+    kill()
+    start([])
+    expect put_program(admin, "giants", program).status() == 200
+  })
+}
+
+test "a program that makes no sense is refused" with scenarios {
+  with_server(() => {
+    admin = log_in("chair")
+    good = json.encode(samples.program())
+    for (right, wrong) in [
+      (`"hours":10.00`, `"hours":-1`),
+      (`"hours":10.00`, `"hours":0.001`),
+      (`"during_percent":80`, `"during_percent":101`),
+      (`"before_seconds":1800`, `"before_seconds":0`),
+      (`"planets":[`, `"planets":[{"name":"WASP-12 b","crossing_seconds":60},`),
+      (`"investigators":[]`, `"investigators":["nobody"]`),
+    ] {
+      expect admin.put("/programs/giants", good.replace(right, wrong)).status() == 400
+    }
+
+    expect admin.put("/programs/Giants", good).status() == 404
+  })
+}
