@@ -58,3 +58,31 @@ test "a program that makes no sense is refused" with scenarios {
     expect admin.put("/programs/Giants", good).status() == 404
   })
 }
+
+// ## Roles
+
+test "an admin appoints and dismisses operators, and nobody else does" with scenarios {
+  with_server(() => {
+    (admin, olga) = (log_in("chair"), sign_up("olga"))
+    path = "/members/{olga.id}/operator"
+    expect olga.client.put(path, "").status() == 403
+    expect admin.put(path, "").status() == 204
+    expect admin.get("/members").int_at("members.1.role") == 1
+
+    expect olga.client.get("/members").status() == 403
+    expect olga.client.delete(path).status() == 403
+    expect put_program(olga.client, "giants", samples.program()).status() == 403
+
+    expect admin.delete(path).status() == 204
+    expect admin.get("/members").int_at("members.1.role") == 0
+    expect admin.put("/members/nobody/operator", "").status() == 404
+  })
+}
+
+test "an admin can't be demoted" with scenarios {
+  with_server(() => {
+    admin = log_in("chair")
+    path = "/members/{admin.get("/members").text_at("members.0.id")}/operator"
+    expect admin.put(path, "").status() == 403 and admin.delete(path).status() == 403
+  })
+}
