@@ -1,0 +1,76 @@
+// Judging an observation by how much of each phase it covered.
+import json { Json }
+import ./program { Length, Percent, Seconds }
+
+// What became of one phase: before, during or after the crossing. No second is in more than one of
+// the last three counts.
+pub data Coverage is Json {
+  phase_seconds: Length,
+  needed_seconds: Length,
+  covered_seconds: Seconds,
+  weather_seconds: Seconds,
+  fault_seconds: Seconds,
+} where needed_seconds <= phase_seconds
+
+pub data Phases is Json { before: Coverage, during: Coverage, after: Coverage }
+
+// An `incomplete` observation fell short for a reason that's neither weather nor a fault.
+pub type Verdict = useful | incomplete | ruined_by_weather | ruined_by_fault
+
+pub fn Verdict.is_refunded(self) -> Bool {
+  match self {
+    :useful | :incomplete => false
+    :ruined_by_weather | :ruined_by_fault => true
+  }
+}
+
+// The fewest whole seconds that are at least `percent` of a phase.
+pub fn needed_seconds(phase_seconds: Length, percent: Percent) -> Length {
+  claim (result - 1) * 100 < phase_seconds * percent <= result * 100
+
+  (phase_seconds * percent).ceil_div(100)
+}
+
+fn Coverage.is_enough(self) -> Bool { @covered_seconds >= @needed_seconds }
+
+// Whether losing this many seconds is why the phase fell short. Either they'd have made up the
+// shortfall, or they left too few, and then an operator was right to give up on the rest.
+fn Coverage.is_ruined_by(self, lost: Int) -> Bool {
+  would_have_been_enough = @covered_seconds + lost >= @needed_seconds
+  left_too_few = @phase_seconds - lost < @needed_seconds
+  not @is_enough() and (would_have_been_enough or left_too_few)
+}
+
+pub fn judge(phases: Phases) -> Verdict {
+  spec each_phase = [phases.before, phases.during, phases.after]
+
+  claim (result is :useful) == every it in each_phase { it.covered_seconds >= it.needed_seconds }
+
+  // Nobody pays for an observation that fell short where the weather made the difference, or left
+  // it no chance.
+  claim every it in each_phase {
+    if it.covered_seconds < it.needed_seconds
+        and (it.needed_seconds <= it.covered_seconds + it.weather_seconds
+          or it.needed_seconds > it.phase_seconds - it.weather_seconds) {
+      result is :ruined_by_weather
+    }
+  }
+
+  // Nobody gets time back unless weather or a fault struck a phase that fell short.
+  claim if result.is_refunded() {
+    any it in each_phase {
+      it.covered_seconds < it.needed_seconds and it.weather_seconds + it.fault_seconds > 0
+    }
+  }
+
+  three = [phases.before, phases.during, phases.after]
+  if three.all(it => it.is_enough()) {
+    :useful
+  } else if three.any(it => it.is_ruined_by(it.weather_seconds)) {
+    :ruined_by_weather
+  } else if three.any(it => it.is_ruined_by(it.weather_seconds + it.fault_seconds)) {
+    :ruined_by_fault
+  } else {
+    :incomplete
+  }
+}
