@@ -1,5 +1,7 @@
 // Values that several files' tests share.
-import ./program { Planet, Program, Requirements }
+import ./night_log { Observation }
+import ./program { Code, Name, Planet, Program, Requirements }
+import ./span { Instant, Span }
 
 // Half an hour on each side, of which half has to be covered, and 80% of the crossing.
 pub const requirements = Requirements {
@@ -19,5 +21,28 @@ pub fn program(investigators: List<Text> = []) -> Program {
     overhead_seconds: 600,
     planets: [Planet { name: "WASP-12 b", crossing_seconds: 3600 }],
     investigators,
+  }
+}
+
+const dusk = 1_799_272_800  // 2027-01-06T22:00:00Z
+
+// Tests give times in seconds after dusk.
+pub fn at(second: Int) -> Instant { Instant { unix: dusk + second } }
+pub fn between(start: Int, end: Int) -> Span { Span { start: at(start), end: at(end) } }
+
+pub fn observation(
+  name: Name,
+  code: Code,
+  crossing_start: Int,
+  exposures: List<Span> = [],
+  moves: List<Span> = [],
+) -> Observation {
+  Observation {
+    name,
+    program: code,
+    planet: "WASP-12 b",
+    crossing_start: at(crossing_start),
+    exposures,
+    moves,
   }
 }

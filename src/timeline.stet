@@ -1,0 +1,122 @@
+// Lays a log out second by second, which settles what happened wherever its entries overlap.
+import error
+import ./night_log { NightLog, NightSpan }
+import ./span { Span }
+
+// What happened in one second. The numbers are positions in the log's observations or calibrations.
+pub type Second = idle | weather | fault | exposure(Size) | move(Size) | calibration(Size)
+
+// Returns each second of the night in order. Bad weather comes before a fault, and both come before
+// whatever the telescope was doing.
+pub fn lay_out(log: NightLog) -> List<Second> {
+  spec dusk = log.night.start.unix
+  claim if succeeds { result.size == log.night.seconds() }
+  claim if succeeds {
+    every at, second in result {
+      (second is :weather) == is_in(log.weather, dusk + at)
+        and (second is :fault)
+          == (is_in(log.faults, dusk + at) and not is_in(log.weather, dusk + at))
+    }
+  }
+
+  claim if succeeds {
+    every at, second in result { is_logged(log, second, dusk + at) }
+  }
+
+  work = work_by_second(log)
+  is_bad_weather = mark(log.night, log.weather)
+  is_fault = mark(log.night, log.faults)
+  List.filled_by(work.size, at => {
+    if is_bad_weather[at] { Second.weather } else if is_fault[at] { Second.fault } else { work[at] }
+  })
+}
+
+pub spec fn is_in(spans: [Span], second: Int) -> Bool {
+  any span in spans { span.has(second) }
+}
+
+// Whether the log has this work at this time.
+pub spec fn is_logged(log: NightLog, work: Second, time: Int) -> Bool {
+  match work {
+    :exposure(index) => log.observations.get(index) is some(it) and is_in(it.exposures, time)
+    :move(index) => log.observations.get(index) is some(it) and is_in(it.moves, time)
+    :calibration(index) => log.calibrations.get(index) is some(it) and it.time.has(time)
+    :idle | :weather | :fault => true
+  }
+}
+
+fn work_by_second(log: NightLog) -> List<Second> {
+  claim if succeeds { result.size == log.night.seconds() }
+  claim if succeeds {
+    every second in result { second is not :weather | :fault }
+  }
+
+  claim if succeeds {
+    every at, second in result { is_logged(log, second, log.night.start.unix + at) }
+  }
+
+  var seconds = List.filled(log.night.seconds(), Second.idle)
+  for index, observation in log.observations {
+    for span in observation.exposures { occupy(edit seconds, log.night, span, :exposure(index)) }
+    for span in observation.moves { occupy(edit seconds, log.night, span, :move(index)) }
+  }
+
+  for index, calibration in log.calibrations {
+    occupy(edit seconds, log.night, calibration.time, :calibration(index))
+  }
+
+  seconds
+}
+
+fn occupy(edit seconds: List<Second>, night: NightSpan, span: Span, work: Second) {
+  (first, end) = positions(night, span)
+  for at in first..end {
+    if seconds[at] is not :idle {
+      fail error.bad_request(
+        "the entry that starts at {span.start.moment()} overlaps another exposure, move or calibration",
+        code: "overlapping_entries",
+      )
+    }
+
+    seconds[at] = work
+  }
+}
+
+// Says of each second of the night whether it's in any of the spans, which may overlap.
+fn mark(night: NightSpan, spans: [Span]) -> List<Bool> {
+  claim if succeeds { result.size == night.seconds() }
+  claim if succeeds {
+    every at, is_marked in result { is_marked == is_in(spans, night.start.unix + at) }
+  }
+
+  // Going in order of their starts means that no second is written twice.
+  var marks = List.filled(night.seconds(), false), marked_until = 0
+  in_order = spans.sorted_by(it => it.start.unix)
+  for done, span in in_order {
+    invariant every at, is_marked in marks {
+      is_marked == is_in(in_order[..done], night.start.unix + at)
+    }
+
+    invariant done == in_order.size or every at in 0..marks.size {
+      if in_order[done].start.unix - night.start.unix <= at < marked_until { marks[at] }
+    }
+
+    (first, end) = positions(night, span)
+    for at in max(first, marked_until)..end { marks[at] = true }
+    marked_until = max(marked_until, end)
+  }
+
+  marks
+}
+
+// Where a span starts and ends, in seconds from the start of the night.
+fn positions(night: NightSpan, span: Span) -> (Int, Int) {
+  if not night.contains(span) {
+    fail error.bad_request(
+      "the entry that starts at {span.start.moment()} isn't within the night",
+      code: "outside_night",
+    )
+  }
+
+  (span.start.unix - night.start.unix, span.end.unix - night.start.unix)
+}
