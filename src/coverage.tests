@@ -1,0 +1,52 @@
+// Two seconds on each side of a crossing of three.
+const terms = Terms {
+  crossing_seconds: 3,
+  requirements: Requirements {
+    before_seconds: 2,
+    after_seconds: 2,
+    before_percent: 50,
+    during_percent: 60,
+    after_percent: 100,
+  },
+}
+
+// A night with a letter for each second. Observation 0's exposures are x, and another's are o.
+fn night_of(letters: Str) -> List<Second> {
+  letters.bytes.map(letter => match letter {
+    'x' => Second.exposure(0)
+    'o' => Second.exposure(1)
+    'm' => Second.move(0)
+    'w' => Second.weather
+    'f' => Second.fault
+    else => Second.idle
+  })
+}
+
+// Each phase's seconds that were covered, lost to weather and lost to faults.
+fn counts(letters: Str, crossing_start: Int) -> Text {
+  phases = measure(night_of(letters), 0, crossing_start, terms)
+  [phases.before, phases.during, phases.after][..]
+    .map(it => "{it.covered_seconds}{it.weather_seconds}{it.fault_seconds}")
+    .join(" ")
+}
+
+test "each phase has its own requirement" {
+  phases = measure(night_of("."), 0, 0, terms)
+  expect phases.before.needed_seconds == 1
+  expect phases.during.needed_seconds == 2
+  expect phases.after.needed_seconds == 2
+}
+
+test "the phases meet at the crossing's start and end, and nothing outside them counts" {
+  expect counts("xxxxxxxxx", 3) == "200 300 200"
+  expect counts("xwwxxxffx", 3) == "020 300 002"
+}
+
+test "a move or another observation's exposure covers nothing" {
+  expect counts("mxoxmo.", 2) == "100 100 000"
+}
+
+test "a phase may reach into daylight" {
+  expect counts("xxx", 1) == "100 200 000"
+  expect counts("xxx", -2) == "000 100 200"
+}
