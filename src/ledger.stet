@@ -1,0 +1,213 @@
+// Settling a night: where each of its seconds went, and who pays.
+import error
+import json { Json }
+import ./coverage { Terms }
+import ./night_log { Calibration, NightLog, NightSpan, Observation }
+import ./program { Code, Name, Seconds }
+import ./sharing { User }
+import ./span { Instant, Span }
+import ./timeline { Second }
+import ./verdict { Phases, Verdict }
+
+// An observation with its verdict, and the clear seconds that it used.
+pub data Judged {
+  name: Name,
+  program: Code,
+  planet: Name,
+  crossing_start: Instant,
+  terms: Terms,
+  coverage: Phases,
+  verdict: Verdict,
+  exposure_seconds: Seconds,
+  move_seconds: Seconds,
+  calibration_seconds: Seconds = 0,
+}
+
+pub fn Judged.used_seconds(self) -> Int { @exposure_seconds + @move_seconds + @calibration_seconds }
+
+pub fn Judged.charged_seconds(self) -> Int {
+  claim if @verdict is :ruined_by_weather | :ruined_by_fault {
+    result == 0
+  } else {
+    result == @used_seconds()
+  }
+
+  if @verdict.is_refunded() { 0 } else { @used_seconds() }
+}
+
+pub fn Judged.refunded_seconds(self) -> Int { @used_seconds() - @charged_seconds() }
+
+// The last three counts are the seconds that no observation used.
+pub type Ledger {
+  pub readonly night: NightSpan,
+  pub readonly observations: List<Judged>,
+  pub readonly weather_seconds: Seconds,
+  pub readonly fault_seconds: Seconds,
+  pub readonly idle_seconds: Seconds,
+}
+  claim @observations.sum(it => it.exposure_seconds + it.move_seconds + it.calibration_seconds)
+      + @weather_seconds
+      + @fault_seconds
+      + @idle_seconds
+    == @night.end.unix - @night.start.unix
+
+// Who pays for a night. A refunded observation's time goes to whatever ruined it.
+pub data Totals is Json {
+  program_seconds: Int,
+  weather_seconds: Int,
+  fault_seconds: Int,
+  idle_seconds: Int,
+}
+
+pub fn Ledger.totals(self) -> Totals {
+  claim result.program_seconds + result.weather_seconds + result.fault_seconds + result.idle_seconds
+    == @night.seconds()
+  claim result.program_seconds == @observations.sum(it => it.charged_seconds())
+  claim result.weather_seconds >= @weather_seconds and result.fault_seconds >= @fault_seconds
+
+  var totals = Totals {
+    program_seconds: 0,
+    weather_seconds: @weather_seconds,
+    fault_seconds: @fault_seconds,
+    idle_seconds: @idle_seconds,
+  }
+
+  for done, observation in @observations {
+    invariant totals.program_seconds + totals.weather_seconds + totals.fault_seconds
+      == @weather_seconds + @fault_seconds + used(@observations[..done])
+
+    match observation.verdict {
+      :useful | :incomplete => totals.program_seconds += observation.used_seconds()
+      :ruined_by_weather => totals.weather_seconds += observation.used_seconds()
+      :ruined_by_fault => totals.fault_seconds += observation.used_seconds()
+    }
+  }
+
+  totals
+}
+
+// `terms` has an item for each of the log's observations. Fails with 400 if the log makes no sense.
+pub fn settle(log: NightLog, terms: [Terms]) -> Ledger {
+  require terms.size == log.observations.size
+  claim if succeeds { result.night == log.night }
+
+  // Every second of logged bad weather is set aside, so nobody can be charged for it.
+  claim if succeeds {
+    result.weather_seconds == range_list(0, log.night.seconds())
+      .count(at => timeline.is_in(log.weather, log.night.start.unix + at))
+  }
+
+  seconds = timeline.lay_out(log)
+  counts = tally(seconds, log.observations.size, log.calibrations.size)
+  var observations = List<Judged>()
+  for index, observation in log.observations {
+    invariant used(observations) == counts.exposures[..index].sum() + counts.moves[..index].sum()
+
+    crossing_start = observation.crossing_start.unix - log.night.start.unix
+    phases = coverage.measure(seconds, index, crossing_start, terms[index])
+    observations.push(Judged {
+      name: observation.name,
+      program: observation.program,
+      planet: observation.planet,
+      crossing_start: observation.crossing_start,
+      terms: terms[index],
+      coverage: phases,
+      verdict: verdict.judge(phases),
+      exposure_seconds: counts.exposures[index],
+      move_seconds: counts.moves[index],
+    })
+  }
+
+  var idle_seconds = counts.idle
+  for index, calibration in log.calibrations {
+    invariant used(observations) + idle_seconds
+      == counts.exposures.sum()
+        + counts.moves.sum()
+        + counts.idle
+        + counts.calibrations[..index].sum()
+
+    if calibration.used_by.is_empty() { idle_seconds += counts.calibrations[index] }
+    charge_calibration(edit observations, calibration, counts.calibrations[index])
+  }
+
+  Ledger {
+    night: log.night,
+    observations,
+    weather_seconds: counts.weather,
+    fault_seconds: counts.fault,
+    idle_seconds,
+  }
+}
+
+fn charge_calibration(edit observations: List<Judged>, calibration: Calibration, seconds: Seconds) {
+  claim if succeeds {
+    used(observations)
+      == used(old observations) + if calibration.used_by.is_empty() { 0 } else { seconds }
+  }
+
+  var users = List<User>()
+  for name in calibration.used_by {
+    index = observations.find_where(it => it.name == name) else fail error.bad_request(
+      "the calibration at {calibration.time.start.moment()} names an observation that isn't in the log",
+      code: "unknown_observation",
+    )
+
+    user = observations[index]
+    users.push(User {
+      observation: index,
+      program: user.program,
+      is_refunded: user.verdict.is_refunded(),
+    })
+  }
+
+  for share in sharing.divide(seconds, users) {
+    observations[share.user.observation].calibration_seconds += share.seconds
+  }
+}
+
+spec fn used(observations: [Judged]) -> Int {
+  observations.sum(it => it.exposure_seconds + it.move_seconds + it.calibration_seconds)
+}
+
+// How many seconds there are of each kind. The lists go by position in the log.
+data Tally {
+  idle: Int = 0,
+  weather: Int = 0,
+  fault: Int = 0,
+  exposures: List<Int>,
+  moves: List<Int>,
+  calibrations: List<Int>,
+}
+
+fn tally(seconds: [Second], observation_count: Size, calibration_count: Size) -> Tally {
+  claim result.idle
+      + result.weather
+      + result.fault
+      + result.exposures.sum()
+      + result.moves.sum()
+      + result.calibrations.sum()
+    == seconds.size
+  claim result.exposures.size == observation_count
+    and result.moves.size == observation_count
+    and result.calibrations.size == calibration_count
+  claim result.weather == seconds.count(second => second is :weather)
+
+  var counts = Tally {
+    exposures: List.filled(observation_count, 0),
+    moves: List.filled(observation_count, 0),
+    calibrations: List.filled(calibration_count, 0),
+  }
+
+  for second in seconds {
+    match second {
+      :idle => counts.idle += 1
+      :weather => counts.weather += 1
+      :fault => counts.fault += 1
+      :exposure(index) => counts.exposures[index] += 1
+      :move(index) => counts.moves[index] += 1
+      :calibration(index) => counts.calibrations[index] += 1
+    }
+  }
+
+  counts
+}

@@ -1,0 +1,82 @@
+import ./samples { between, observation }
+
+const terms = Terms { crossing_seconds: 3600, requirements: samples.requirements }
+
+// Ten hours, in which two programs each move for 100 seconds and then watch for two hours. They
+// share a calibration of 601 seconds.
+fn two_programs() -> NightLog {
+  NightLog {
+    night: between(0, 36_000),
+    observations: [
+      observation("a", "giants", 2800, [between(1000, 8200)], [between(900, 1000)]),
+      observation("b", "dwarfs", 11_800, [between(10_000, 17_200)], [between(9900, 10_000)]),
+    ],
+    calibrations: [Calibration { time: between(0, 601), used_by: ["a", "b"] }],
+  }
+}
+
+fn settled(log: NightLog) -> Ledger { settle(log, List.filled(log.observations.size, terms)) }
+
+fn Ledger.charges(self) -> List<Int> { @observations.map(it => it.charged_seconds()) }
+
+test "a clear night is charged to its programs, and the rest is idle" {
+  ledger = settled(two_programs())
+  expect ledger.observations.all(it => it.verdict is :useful)
+  expect ledger.charges() == [7601, 7600]
+  expect ledger.totals() == Totals {
+    program_seconds: 15_201,
+    weather_seconds: 0,
+    fault_seconds: 0,
+    idle_seconds: 20_799,
+  }
+}
+
+test "a useful observation doesn't pay for its cloudy seconds" {
+  ledger = settled(NightLog { ..two_programs(), weather: [between(3000, 3720)] })
+  expect ledger.observations[0].verdict == :useful
+  expect ledger.charges() == [7601 - 720, 7600]
+  expect ledger.totals().weather_seconds == 720
+}
+
+test "one more cloudy second ruins it, and its clear time, move and calibration are refunded" {
+  ledger = settled(NightLog { ..two_programs(), weather: [between(3000, 3721)] })
+  expect ledger.observations[0].verdict == :ruined_by_weather
+  expect ledger.observations[0].refunded_seconds() == 7601 - 721
+  expect ledger.charges() == [0, 7600]
+  expect ledger.totals().weather_seconds == 7601
+}
+
+test "the time of an observation that a fault ruined goes to faults" {
+  ledger = settled(NightLog { ..two_programs(), faults: [between(3000, 3721)] })
+  expect ledger.charges() == [0, 7600]
+  expect ledger.totals().fault_seconds == 7601 and ledger.totals().weather_seconds == 0
+}
+
+test "an observation that stopped early under a clear sky is charged" {
+  var log = two_programs()
+  log.observations[0].exposures = [between(1000, 6400)]
+  ledger = settled(log)
+  expect ledger.observations[0].verdict == :incomplete
+  expect ledger.charges() == [5801, 7600]
+}
+
+test "only the clear seconds of a calibration are divided" {
+  expect settled(NightLog { ..two_programs(), weather: [between(0, 401)] }).charges()
+    == [7400, 7400]
+}
+
+test "a calibration that nobody used is idle time" {
+  var log = two_programs()
+  log.calibrations[0].used_by = []
+  expect settled(log).charges() == [7300, 7300] and settled(log).idle_seconds == 21_400
+}
+
+test "a calibration can't name an observation that isn't there" {
+  var log = two_programs()
+  log.calibrations[0].used_by = ["a", "c"]
+  expect settled(log) fails error.Error { status: 400, code: "unknown_observation", .. }
+}
+
+test "an empty night is idle" {
+  expect settled(NightLog { night: between(0, 86_400) }).totals().idle_seconds == 86_400
+}
