@@ -1,3 +1,5 @@
+import random
+import ./model
 import ./samples { between, observation }
 
 const terms = Terms { crossing_seconds: 3600, requirements: samples.requirements }
@@ -79,4 +81,48 @@ test "a calibration can't name an observation that isn't there" {
 
 test "an empty night is idle" {
   expect settled(NightLog { night: between(0, 86_400) }).totals().idle_seconds == 86_400
+}
+
+// ## Random nights
+
+// The same shape as the model's bill, which leaves out those who owe nothing.
+fn bill(log: NightLog, judged_by: Terms) -> Map<Text, Int> {
+  ledger = settle(log, List.filled(log.observations.size, judged_by))
+  totals = ledger.totals()
+  var owed = Map<Text, Int>()
+  owed["weather"] = totals.weather_seconds
+  owed["fault"] = totals.fault_seconds
+  owed["idle"] = totals.idle_seconds
+  for it in ledger.observations { owed.get_or_insert(it.program, 0) += it.charged_seconds() }
+  owed.retain((_, seconds) => seconds != 0)
+  owed
+}
+
+test "the charges agree with the model" (seed: u64) {
+  var rng = random.new(seed)
+  log = model.random_log(edit rng)
+  judged_by = model.random_terms(edit rng)
+  expect bill(log, judged_by) == model.bill(log, judged_by)
+}
+
+test "more bad weather never raises a program's bill" (seed: u64) {
+  var rng = random.new(seed)
+  log = model.random_log(edit rng)
+  judged_by = model.random_terms(edit rng)
+  cloudier = NightLog { ..log, weather: log.weather + [model.random_span(edit rng)] }
+  (before, after) = (bill(log, judged_by), bill(cloudier, judged_by))
+  for it in log.observations {
+    expect (after.get(it.program) else 0) <= (before.get(it.program) else 0)
+  }
+}
+
+test "the random nights reach every verdict" {
+  var rng = random.new(1), verdicts = List<Verdict>()
+  for _ in 0..100 {
+    log = model.random_log(edit rng)
+    ledger = settle(log, List.filled(4, model.random_terms(edit rng)))
+    verdicts.append(ledger.observations.map(it => it.verdict))
+  }
+
+  expect Verdict.all.all(wanted => verdicts.count(it => it == wanted) >= 20)
 }

@@ -1,0 +1,138 @@
+// A slow, plain version of the charges, written from SPEC.md and NOTES.md, and small random nights
+// to compare on. It calls nothing of the real code's.
+import random
+import ./coverage { Terms }
+import ./night_log { Calibration, NightLog, Observation }
+import ./program { Code, Requirements }
+import ./samples { between }
+import ./span { Span }
+
+// Returns the seconds that go to each program's code, and to "weather", "fault" and "idle".
+pub fn bill(log: NightLog, terms: Terms) -> Map<Text, Int> {
+  var owed = Map<Text, Int>()
+  payers = log.observations.map(it => payer(log, it, terms))
+  for second in log.night.start.unix..log.night.end.unix {
+    if is_during(log.weather, second) {
+      owed.increment("weather")
+    } else if is_during(log.faults, second) {
+      owed.increment("fault")
+    } else if log.observations.find_where(it => is_during(it.exposures + it.moves, second))
+        is some(at) {
+      owed.increment(payers[at])
+    } else if not log.calibrations.any(
+      it => not it.used_by.is_empty() and is_during([it.time], second)
+    ) {
+      owed.increment("idle")
+    }
+  }
+
+  // A calibration's clear seconds are dealt to its programs like cards.
+  for calibration in log.calibrations {
+    var hands = Map<Text, Text>()  // who pays each program's share
+    for name in calibration.used_by {
+      at = log.observations.find_where(it => it.name == name) else panic("it's in the log")
+      code = log.observations[at].program
+      if not hands.has(code) or payers[at] == code { hands[code] = payers[at] }
+    }
+
+    var dealt = 0
+    for second in calibration.time.start.unix..calibration.time.end.unix {
+      if hands.is_empty() or is_during(log.weather + log.faults, second) { continue }
+      owed.increment(hands.values()[dealt % hands.size])
+      dealt += 1
+    }
+  }
+
+  owed
+}
+
+fn is_during(spans: [Span], second: Int) -> Bool {
+  spans.any(span => span.start.unix <= second and second < span.end.unix)
+}
+
+fn payer(log: NightLog, observation: Observation, terms: Terms) -> Text {
+  if is_ruined(log, observation, terms, log.weather) { return "weather" }
+  if is_ruined(log, observation, terms, log.weather + log.faults) { return "fault" }
+  observation.program
+}
+
+// Imagines the night with the lost seconds exposed, and with all the others exposed.
+fn is_ruined(log: NightLog, observation: Observation, terms: Terms, lost: [Span]) -> Bool {
+  (needs, first) = (terms.requirements, observation.crossing_start.unix)
+  last = first + terms.crossing_seconds
+  phases: List<(Int, Int, Int)> = [
+    (first - needs.before_seconds, first, needs.before_percent),
+    (first, last, needs.during_percent),
+    (last, last + needs.after_seconds, needs.after_percent),
+  ]
+
+  phases.any(((start, end, percent)) => {
+    var really = 0, with_the_lost = 0, at_best = 0
+    for second in start..end {
+      is_seen =
+        is_during(observation.exposures, second) and not is_during(log.weather + log.faults, second)
+      if is_seen { really += 100 }
+      if is_seen or is_during(lost, second) { with_the_lost += 100 }
+      if not is_during(lost, second) { at_best += 100 }
+    }
+
+    bar = percent * (end - start)
+    really < bar and (with_the_lost >= bar or at_best < bar)
+  })
+}
+
+// ## Random nights
+
+const night_seconds = 60
+
+pub fn random_terms(edit rng: random.Rng) -> Terms {
+  Terms {
+    crossing_seconds: 1 + rng.below(5),
+    requirements: Requirements {
+      before_seconds: 1 + rng.below(4),
+      after_seconds: 1 + rng.below(4),
+      before_percent: 1 + rng.below(100),
+      during_percent: 1 + rng.below(100),
+      after_percent: 1 + rng.below(100),
+    },
+  }
+}
+
+pub fn random_span(edit rng: random.Rng) -> Span {
+  start = rng.below(night_seconds)
+  between(start, min(start + 1 + rng.below(8), night_seconds))
+}
+
+// Four observations by up to three programs. Each has most of its own quarter of the night.
+pub fn random_log(edit rng: random.Rng) -> NightLog {
+  var log = NightLog { night: between(0, night_seconds) }
+  for index in 0..4 {
+    log.observations.push(
+      samples.observation("{index}", "p{rng.below(3)}", index * 15 + rng.below(12))
+    )
+  }
+
+  var now = 0
+  while now < night_seconds {
+    end = min(now + 1 + rng.below(5), night_seconds)
+    span = between(now, end)
+    match rng.below(12) {
+      0 => {}
+      1 => log.observations[rng.below(4)].moves.push(span)
+      2 => log.observations[rng.below(4)].exposures.push(span)
+      3 | 4 => {
+        var calibration = Calibration { time: span, used_by: [] }
+        for _ in 0..rng.below(5) { calibration.used_by.push("{rng.below(4)}") }
+        log.calibrations.push(calibration)
+      }
+      else => log.observations[now / 15].exposures.push(span)
+    }
+
+    now = end
+  }
+
+  for _ in 0..rng.below(4) { log.weather.push(random_span(edit rng)) }
+  for _ in 0..rng.below(3) { log.faults.push(random_span(edit rng)) }
+  for edit observation in log.observations { rng.shuffle(edit observation.exposures) }
+  log
+}
