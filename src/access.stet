@@ -1,5 +1,6 @@
 // Who may do what.
 import error
+import server/http
 import server/members
 import server/verbs
 
@@ -9,6 +10,7 @@ pub const investigator_role = 0
 pub const operator_role = 1
 pub const admin_role = 2
 
+pub type Operator = http.Staff<Text>
 pub type Admin = verbs.HasRole<Text, admin_role>
 
 // No request demotes an admin, so the service is never left without one.

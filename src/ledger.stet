@@ -1,6 +1,7 @@
 // Settling a night: where each of its seconds went, and who pays.
 import error
 import json { Json }
+import server/store
 import ./coverage { Terms }
 import ./night_log { Calibration, NightLog, NightSpan, Observation }
 import ./program { Code, Name, Seconds }
@@ -50,6 +51,8 @@ pub type Ledger {
       + @fault_seconds
       + @idle_seconds
     == @night.end.unix - @night.start.unix
+
+pub Ledger is store.Row
 
 // Who pays for a night. A refunded observation's time goes to whatever ruined it.
 pub data Totals is Json {

@@ -1,21 +1,8 @@
 import random
 import ./model
-import ./samples { between, observation }
+import ./samples { between, two_programs }
 
 const terms = Terms { crossing_seconds: 3600, requirements: samples.requirements }
-
-// Ten hours, in which two programs each move for 100 seconds and then watch for two hours. They
-// share a calibration of 601 seconds.
-fn two_programs() -> NightLog {
-  NightLog {
-    night: between(0, 36_000),
-    observations: [
-      observation("a", "giants", 2800, [between(1000, 8200)], [between(900, 1000)]),
-      observation("b", "dwarfs", 11_800, [between(10_000, 17_200)], [between(9900, 10_000)]),
-    ],
-    calibrations: [Calibration { time: between(0, 601), used_by: ["a", "b"] }],
-  }
-}
 
 fn settled(log: NightLog) -> Ledger { settle(log, List.filled(log.observations.size, terms)) }
 

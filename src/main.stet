@@ -11,12 +11,14 @@ import server/members
 import server/saved_state
 import ./access
 import ./accounts
+import ./night_routes
 import ./program_routes
 import ./state { database }
 
 fn add_routes(edit router: http.Router<Text>) {
   accounts.add_routes(edit router)
   program_routes.add_routes(edit router)
+  night_routes.add_routes(edit router)
   router.health("/healthz", () => true)
 }
 
@@ -31,7 +33,7 @@ fn main() {
   http_config = http.Config {
     max_body: 65_536,
     staff_role: access.operator_role,
-    logged_params: ["code", "id"],
+    logged_params: ["code", "date", "id"],
   }
 
   // Check the settings first, since opening the data may upgrade it, and that can't be undone.

@@ -1,8 +1,9 @@
 // These tests run the real server on a simulated network, disk and clock.
 import json
 import server/scenarios { Reply, TestClient, anonymous, as_user, kill, start }
+import ./night_log { NightLog }
 import ./program { Program }
-import ./samples
+import ./samples { between, two_programs }
 
 fn with_server(scenario: fn()) {
   scenarios.run(main, settings: ["ADMIN_NAME=chair", "ADMIN_PASSWORD=chair password"], scenario)
@@ -84,5 +85,58 @@ test "an admin can't be demoted" with scenarios {
     admin = log_in("chair")
     path = "/members/{admin.get("/members").text_at("members.0.id")}/operator"
     expect admin.put(path, "").status() == 403 and admin.delete(path).status() == 403
+  })
+}
+
+// ## Nights
+
+// Ann works on "giants" and Bo on "dwarfs", and Olga is an operator.
+data Observatory { admin: TestClient, olga: TestClient, ann: Person, bo: Person }
+
+fn appoint(admin: TestClient, name: Str) -> TestClient {
+  person = sign_up(name)
+  expect admin.put("/members/{person.id}/operator", "").status() == 204
+  person.client
+}
+
+fn with_observatory(scenario: fn(Observatory)) {
+  with_server(() => {
+    (admin, ann, bo) = (log_in("chair"), sign_up("ann"), sign_up("bo"))
+    expect put_program(admin, "giants", samples.program([ann.id])).status() == 201
+    expect put_program(admin, "dwarfs", samples.program([bo.id])).status() == 201
+    scenario(Observatory { admin, olga: appoint(admin, "olga"), ann, bo })
+  })
+}
+
+const sixth = "/nights/2027-01-06"
+
+// The clouds ruin the observation of "giants".
+fn cloudy_night() -> NightLog {
+  NightLog { ..two_programs(), weather: [between(3000, 4000)] }
+}
+
+test "an operator uploads a night, and its charges survive a crash" with scenarios {
+  with_observatory(site => {
+    expect site.olga.get(sixth).status() == 404
+    reply = site.olga.put(sixth, json.encode(cloudy_night()))
+    expect reply.status() == 201
+    expect reply.json_at("totals")
+      == `{"program_seconds":7600,"weather_seconds":7601,"fault_seconds":0,"idle_seconds":20799}`
+    expect reply.text_at("observations.0.verdict") == "ruined_by_weather"
+    expect reply.int_at("observations.0.coverage.during.covered_seconds") == 2600
+    expect reply.int_at("observations.0.refunded_seconds") == 6601
+    expect reply.int_at("observations.1.calibration_seconds") == 300
+    expect reply.int_at("observations.1.charged_seconds") == 7600
+
+    kill()
+    start([])
+    expect site.olga.get(sixth).body == reply.body
+  })
+}
+
+test "an investigator can't upload or read a night" with scenarios {
+  with_observatory(site => {
+    expect site.ann.client.put(sixth, json.encode(cloudy_night())).status() == 403
+    expect site.ann.client.get(sixth).status() == 403
   })
 }

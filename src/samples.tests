@@ -1,5 +1,6 @@
 // Values that several files' tests share.
-import ./night_log { Observation }
+import time { Date }
+import ./night_log { Calibration, NightLog, Observation }
 import ./program { Code, Name, Planet, Program, Requirements }
 import ./span { Instant, Span }
 
@@ -26,6 +27,9 @@ pub fn program(investigators: List<Text> = []) -> Program {
 
 const dusk = 1_799_272_800  // 2027-01-06T22:00:00Z
 
+// A date in January 2027, where the 6th is that of `dusk`.
+pub fn january(day: Int) -> Date { Date.of(2027, 1, day) else panic("January has that day") }
+
 // Tests give times in seconds after dusk.
 pub fn at(second: Int) -> Instant { Instant { unix: dusk + second } }
 pub fn between(start: Int, end: Int) -> Span { Span { start: at(start), end: at(end) } }
@@ -44,5 +48,18 @@ pub fn observation(
     crossing_start: at(crossing_start),
     exposures,
     moves,
+  }
+}
+
+// Ten hours, in which two programs each move for 100 seconds and then watch for two hours. They
+// share a calibration of 601 seconds.
+pub fn two_programs() -> NightLog {
+  NightLog {
+    night: between(0, 36_000),
+    observations: [
+      observation("a", "giants", 2800, [between(1000, 8200)], [between(900, 1000)]),
+      observation("b", "dwarfs", 11_800, [between(10_000, 17_200)], [between(9900, 10_000)]),
+    ],
+    calibrations: [Calibration { time: between(0, 601), used_by: ["a", "b"] }],
   }
 }

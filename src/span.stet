@@ -35,3 +35,7 @@ pub spec fn Span.has(self, second: Int) -> Bool { @start.unix <= second < @end.u
 pub fn Span.contains(self, other: Span) -> Bool {
   @start.unix <= other.start.unix and other.end.unix <= @end.unix
 }
+
+pub fn Span.overlaps(self, other: Span) -> Bool {
+  @start.unix < other.end.unix and other.start.unix < @end.unix
+}

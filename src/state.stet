@@ -1,21 +1,60 @@
 // The stored data, and the rules that every change has to follow.
+import time { Date }
 import server/saved_state { Tx }
 import server/store
 import ./access
-import ./program { Program }
+import ./ledger { Ledger }
+import ./night_log { NightSpan }
+import ./program { Program, seconds_per_day }
 
-pub type State { pub programs: store.Table<Text, Program> = store.Table() }
+// A night's row is the only record of its charges, and no balance is stored. So replacing the row
+// can't leave an old charge behind.
+pub data Night { ledger: Ledger, uploaded_by: Text, uploaded_at: Moment }
+
+pub data NightIndexes { start: store.Index<Int> }
+
+pub NightIndexes is store.Indexes<Date, Night> {
+  fn add_keys(edit self, _date: Date, night: Night) { @start.add(night.ledger.night.start.unix) }
+}
+
+pub type State {
+  pub programs: store.Table<Text, Program> = store.Table(),  // by code
+  pub nights: store.Table<Date, Night, store.InMemory, NightIndexes> = store.Table(),
+}
+
 pub State is store.Tables
 
 pub const database = saved_state.Database<State>.new()
+
+// Finds a night with another date that has some of these seconds.
+pub fn State.clashing_night(self, date: Date, span: NightSpan) -> NightSpan? {
+  nearby =
+    @nights.all_by(it => it.start).after(span.start.unix - seconds_per_day).before(span.end.unix)
+  for row in nearby {
+    other = row.value().ledger.night
+    if row.key() != date and other.overlaps(span) { return other }
+  }
+
+  none
+}
 
 pub State is saved_state.Stored {
   keeps_members = true
 
   fn rules(before: State, after: State, edit tx: Tx) {
-    State { programs } = after  // A new table won't compile until it's listed here.
+    State { programs, nights } = after  // A new table won't compile until it's listed here.
 
     by_admin = programs.all_changes(before.programs, (_, _, _) => tx.role >= access.admin_role)
     tx.guard_rule("only an admin changes a program", by_admin)
+
+    by_operator = nights.all_changes(before.nights, (_, _, _) => tx.role >= access.operator_role)
+    tx.guard_rule("only an operator changes a night", by_operator)
+
+    are_apart = nights.all_changes(before.nights, (date, _, new_night) => {
+      night = new_night else return true
+      after.clashing_night(date, night.ledger.night) is none
+    })
+
+    tx.guard_rule("no second is in two nights", are_apart)
   }
 }

@@ -1,6 +1,7 @@
 // These tests break each rule in `State.rules` on purpose. The routes never do, so nothing else
 // would notice if a rule were weakened or removed.
-import ./samples
+import ./night_log { NightLog }
+import ./samples { between, january }
 
 fn is_allowed(before: State, role: Int, make_edit: fn(edit State)) -> Bool {
   var after = copy before, tx = saved_state.fake_tx("someone", Moment.epoch(), role)
@@ -13,4 +14,37 @@ test "only an admin changes a program" {
   role = each(0, access.operator_role, access.admin_role)
   allowed = is_allowed(State {}, role, state => state.programs.put("giants", samples.program()))
   expect allowed == (role == access.admin_role)
+}
+
+fn put_night(edit state: State, day: Int, span: NightSpan) {
+  settled = ledger.settle(NightLog { night: span }, [])
+  state.nights.put(january(day), Night {
+    ledger: settled,
+    uploaded_by: "",
+    uploaded_at: Moment.epoch(),
+  })
+}
+
+// The night of the 6th is a whole day long.
+fn with_one_night() -> State {
+  var state = State {}
+  put_night(edit state, 6, between(0, 86_400))
+  state
+}
+
+test "only an operator changes a night" {
+  role = each(0, access.operator_role)
+  may_add = is_allowed(State {}, role, state => put_night(edit state, 6, between(0, 1)))
+  may_remove = is_allowed(with_one_night(), role, state => state.nights.remove(january(6)))
+  expect may_add == (role > 0) and may_remove == (role > 0)
+}
+
+test "no second is in two nights" {
+  start = each(-10, -9, 0, 86_399, 86_400)
+  allowed = is_allowed(
+    with_one_night(),
+    access.operator_role,
+    state => put_night(edit state, 7, between(start, start + 10)),
+  )
+  expect allowed == (start is -10 | 86_400)
 }

@@ -1,0 +1,72 @@
+// Recording a night's charges from its log.
+import error
+import time { Date }
+import server/saved_state { Tx }
+import ./coverage { Terms }
+import ./night_log { NightLog, NightSpan, Observation }
+import ./state { Night, State }
+import ./ledger
+
+pub fn record(edit state: State, tx: Tx, date: Date, log: NightLog) -> Night {
+  check_place(state, date, log.night)
+  var terms = List<Terms>()
+  for at, observation in log.observations {
+    terms.push(
+      current_terms(state, observation) else fail error.bad_request(
+        "observations[{at}] isn't of a known program and one of its planets",
+        code: "unknown_planet",
+      )
+    )
+  }
+
+  check_crossings(log, terms)
+  night = Night { ledger: ledger.settle(log, terms), uploaded_by: tx.user_id, uploaded_at: tx.now }
+  state.nights.put(date, night)
+  night
+}
+
+fn check_place(state: State, date: Date, span: NightSpan) {
+  // An observatory dates its nights by its own clock, which may be a day from UTC.
+  if time.days_between(date, time.date(span.start.moment())).abs() > 1 {
+    fail error.bad_request("the night doesn't start within a day of its date", code: "wrong_date")
+  }
+
+  if state.clashing_night(date, span) is some(other) {
+    fail error.conflict(
+      "it overlaps the night that starts at {other.start.moment()}",
+      code: "overlapping_night",
+    )
+  }
+}
+
+fn current_terms(state: State, observation: Observation) -> Terms? {
+  program = try state.programs.get(observation.program)
+  planet = try program.planets.first_where(it => it.name == observation.planet)
+  Terms { crossing_seconds: planet.crossing_seconds, requirements: program.requirements }
+}
+
+// Either of these slips would have a good observation judged incomplete.
+fn check_crossings(log: NightLog, terms: [Terms]) {
+  for at, observation in log.observations {
+    (start, seconds) = (observation.crossing_start.unix, terms[at].crossing_seconds)
+    if start + seconds <= log.night.start.unix or start >= log.night.end.unix {
+      fail error.bad_request(
+        "the crossing of observations[{at}] isn't during the night",
+        code: "outside_night",
+      )
+    }
+
+    is_repeat = log.observations[..at].any(other => {
+      other.program == observation.program
+        and other.planet == observation.planet
+        and (other.crossing_start.unix - start).abs() < seconds
+    })
+
+    if is_repeat {
+      fail error.bad_request(
+        "observations[{at}] is of the same crossing as an earlier one",
+        code: "repeated_crossing",
+      )
+    }
+  }
+}

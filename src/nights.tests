@@ -1,0 +1,56 @@
+import ./samples { at, between, january, two_programs }
+
+fn with_programs() -> State {
+  var state = State {}
+  for code in ["giants", "dwarfs"] { state.programs.put(code, samples.program()) }
+  state
+}
+
+// Returns the error's code, or "ok".
+fn upload(edit state: State, day: Int, log: NightLog) -> Text {
+  tx = saved_state.fake_tx("olga", Moment.epoch())
+  _ = record(edit state, tx, january(day), log) catch e { return e.code }
+  "ok"
+}
+
+test "a night starts within a day of its date" {
+  var state = with_programs()
+  day = each(4..=8)
+  expect upload(edit state, day, two_programs()) == if day is 5..=7 { "ok" } else { "wrong_date" }
+}
+
+test "the same night can't be charged again under another date" {
+  var state = with_programs()
+  expect upload(edit state, 6, two_programs()) == "ok"
+  expect upload(edit state, 7, two_programs()) == "overlapping_night"
+  expect upload(edit state, 7, NightLog { night: between(36_000, 40_000) }) == "ok"
+}
+
+test "an observation is of a known program and planet" {
+  var state = with_programs(), log = two_programs()
+  if each(true, false) {
+    log.observations[1].program = "comets"
+  } else {
+    log.observations[1].planet = "Vulcan"
+  }
+
+  expect upload(edit state, 6, log) == "unknown_planet"
+  expect state.nights.size() == 0
+}
+
+test "some of a crossing is during the night" {
+  var state = with_programs(), log = two_programs()
+  start = each(-3600, -3599, 35_999, 36_000)
+  log.observations[0].crossing_start = at(start)
+  expect upload(edit state, 6, log) == if start is -3599 | 35_999 { "ok" } else { "outside_night" }
+}
+
+test "a program's crossing can't be split between two observations" {
+  var state = with_programs(), log = two_programs()
+  log.observations[1].crossing_start = at(2800 + 3599)
+  expect upload(edit state, 6, log) == "ok"
+  log.observations[1].program = "giants"
+  expect upload(edit state, 6, log) == "repeated_crossing"
+  log.observations[1].crossing_start = at(2800 + 3600)
+  expect upload(edit state, 6, log) == "ok"
+}

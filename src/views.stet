@@ -1,0 +1,61 @@
+// How nights and observations are shown.
+import json { Json }
+import time { Date }
+import ./ledger { Judged, Totals }
+import ./span { Instant, Span }
+import ./state { Night }
+import ./verdict { Phases, Verdict }
+
+pub data ObservationView is Json {
+  date: Date,
+  name: Text,
+  program: Text,
+  planet: Text,
+  crossing_start: Instant,
+  verdict: Verdict,
+  coverage: Phases,
+  exposure_seconds: Int,
+  move_seconds: Int,
+  calibration_seconds: Int,
+  charged_seconds: Int,
+  refunded_seconds: Int,
+}
+
+pub fn observation(date: Date, judged: Judged) -> ObservationView {
+  claim if judged.verdict is :ruined_by_weather | :ruined_by_fault { result.charged_seconds == 0 }
+
+  ObservationView {
+    date,
+    name: judged.name,
+    program: judged.program,
+    planet: judged.planet,
+    crossing_start: judged.crossing_start,
+    verdict: judged.verdict,
+    coverage: judged.coverage,
+    exposure_seconds: judged.exposure_seconds,
+    move_seconds: judged.move_seconds,
+    calibration_seconds: judged.calibration_seconds,
+    charged_seconds: judged.charged_seconds(),
+    refunded_seconds: judged.refunded_seconds(),
+  }
+}
+
+pub data NightView is Json {
+  date: Date,
+  night: Span,
+  totals: Totals,
+  observations: List<ObservationView>,
+  uploaded_by: Text,
+  uploaded_at: Moment,
+}
+
+pub fn night(date: Date, stored: Night) -> NightView {
+  NightView {
+    date,
+    night: stored.ledger.night,
+    totals: stored.ledger.totals(),
+    observations: stored.ledger.observations.map(it => observation(date, it)),
+    uploaded_by: stored.uploaded_by,
+    uploaded_at: stored.uploaded_at,
+  }
+}
