@@ -140,3 +140,38 @@ test "an investigator can't upload or read a night" with scenarios {
     expect site.ann.client.get(sixth).status() == 403
   })
 }
+
+test "a log is read back, corrected and withdrawn" with scenarios {
+  with_observatory(site => {
+    expect site.olga.put(sixth, json.encode(two_programs())).status() == 201
+    var log = json.decode<NightLog>(site.olga.get("{sixth}/log").body)
+    expect log == two_programs()
+
+    log.weather = cloudy_night().weather
+    expect site.olga.put(sixth, json.encode(log)).status() == 200
+    expect site.olga.get(sixth).int_at("totals.program_seconds") == 7600
+
+    // A correction that's refused leaves the night as it was.
+    log.observations[0].moves.push(between(0, 1))
+    expect site.olga.put(sixth, json.encode(log)).text_at("error") == "overlapping_entries"
+    expect site.olga.get("{sixth}/log").body == json.encode(cloudy_night())
+
+    expect site.olga.delete(sixth).status() == 204
+    expect site.olga.delete(sixth).status() == 404
+    expect site.olga.get(sixth).status() == 404 and site.olga.get("{sixth}/log").status() == 404
+  })
+}
+
+test "nights are listed in pages, latest first" with scenarios {
+  with_observatory(site => {
+    _ = site.olga.put(sixth, json.encode(two_programs()))
+    _ = site.olga.put("/nights/2027-01-07", json.encode(NightLog {
+      night: between(86_400, 90_000),
+    }))
+
+    first = site.olga.get("/nights?limit=1")
+    expect first.int_at("nights.0.totals.idle_seconds") == 3600
+    second = site.olga.get("/nights?limit=1&from={first.text_at("next")}")
+    expect second.text_at("nights.0.date") == "2027-01-06" and not second.contains(`"next"`)
+  })
+}

@@ -3,26 +3,41 @@ import error
 import time { Date }
 import server/saved_state { Tx }
 import ./coverage { Terms }
+import ./ledger
 import ./night_log { NightLog, NightSpan, Observation }
 import ./state { Night, State }
-import ./ledger
 
+// A second log for a date is a correction, whose charges replace the first one's.
 pub fn record(edit state: State, tx: Tx, date: Date, log: NightLog) -> Night {
+  claim state.nights.differs_only_at(old state.nights, date)
+  claim if succeeds {
+    state.nights.row(date) is some(saved) and identical(saved, result)
+  }
+
   check_place(state, date, log.night)
   var terms = List<Terms>()
   for at, observation in log.observations {
     terms.push(
-      current_terms(state, observation) else fail error.bad_request(
-        "observations[{at}] isn't of a known program and one of its planets",
-        code: "unknown_planet",
-      )
+      earlier_terms(state, date, observation)
+        else current_terms(state, observation)
+        else fail error.bad_request(
+          "observations[{at}] isn't of a known program and one of its planets",
+          code: "unknown_planet",
+        )
     )
   }
 
   check_crossings(log, terms)
   night = Night { ledger: ledger.settle(log, terms), uploaded_by: tx.user_id, uploaded_at: tx.now }
   state.nights.put(date, night)
+  state.logs.put(date, log)
   night
+}
+
+pub fn withdraw(edit state: State, date: Date) {
+  if not state.nights.has(date) { fail error.not_found() }
+  state.nights.remove(date)
+  state.logs.remove(date)
 }
 
 fn check_place(state: State, date: Date, span: NightSpan) {
@@ -31,12 +46,28 @@ fn check_place(state: State, date: Date, span: NightSpan) {
     fail error.bad_request("the night doesn't start within a day of its date", code: "wrong_date")
   }
 
+  // Otherwise, a slip in the date would silently erase the charges of the night before or after.
+  if state.nights.get(date) is some(earlier) and not earlier.ledger.night.overlaps(span) {
+    fail error.conflict("this date already has a different night", code: "different_night")
+  }
+
   if state.clashing_night(date, span) is some(other) {
     fail error.conflict(
       "it overlaps the night that starts at {other.start.moment()}",
       code: "overlapping_night",
     )
   }
+}
+
+// A correction is judged as the night first was, so that mending a typo in an old log doesn't bring
+// in requirements that were set since.
+fn earlier_terms(state: State, date: Date, observation: Observation) -> Terms? {
+  night = try state.nights.get(date)
+  earlier = try night.ledger.observations.first_where(it => {
+    it.program == observation.program and it.planet == observation.planet
+  })
+
+  earlier.terms
 }
 
 fn current_terms(state: State, observation: Observation) -> Terms? {

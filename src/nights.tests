@@ -1,4 +1,5 @@
 import ./samples { at, between, january, two_programs }
+import ./verdict
 
 fn with_programs() -> State {
   var state = State {}
@@ -53,4 +54,33 @@ test "a program's crossing can't be split between two observations" {
   expect upload(edit state, 6, log) == "repeated_crossing"
   log.observations[1].crossing_start = at(2800 + 3600)
   expect upload(edit state, 6, log) == "ok"
+}
+
+test "a correction is of the same night as the log that it replaces" {
+  var state = with_programs()
+  expect upload(edit state, 6, two_programs()) == "ok"
+  expect upload(edit state, 6, NightLog { night: between(86_400, 120_000) }) == "different_night"
+  expect upload(edit state, 6, NightLog { night: between(600, 37_000) }) == "ok"
+}
+
+fn first_verdict(state: State) -> verdict.Verdict? {
+  state.nights.get(january(6)).map(night => night.ledger.observations[0].verdict)
+}
+
+test "new requirements reach an old night only if it's withdrawn first" {
+  var state = with_programs()
+  log = NightLog { ..two_programs(), weather: [between(3000, 3100)] }
+  expect upload(edit state, 6, log) == "ok"
+  expect state.programs.update("giants", program => { program.requirements.during_percent = 100 })
+  expect upload(edit state, 6, log) == "ok" and first_verdict(state) == :useful
+
+  withdraw(edit state, january(6))
+  expect upload(edit state, 6, log) == "ok" and first_verdict(state) == :ruined_by_weather
+}
+
+test "a night can be corrected after its planet has left the program" {
+  var state = with_programs()
+  expect upload(edit state, 6, two_programs()) == "ok"
+  expect state.programs.update("giants", program => { program.planets = [] })
+  expect upload(edit state, 6, two_programs()) == "ok"
 }

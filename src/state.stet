@@ -4,7 +4,7 @@ import server/saved_state { Tx }
 import server/store
 import ./access
 import ./ledger { Ledger }
-import ./night_log { NightSpan }
+import ./night_log { NightLog, NightSpan }
 import ./program { Program, seconds_per_day }
 
 // A night's row is the only record of its charges, and no balance is stored. So replacing the row
@@ -20,6 +20,7 @@ pub NightIndexes is store.Indexes<Date, Night> {
 pub type State {
   pub programs: store.Table<Text, Program> = store.Table(),  // by code
   pub nights: store.Table<Date, Night, store.InMemory, NightIndexes> = store.Table(),
+  pub logs: store.Table<Date, NightLog> = store.Table(),  // what each night was settled from
 }
 
 pub State is store.Tables
@@ -42,12 +43,13 @@ pub State is saved_state.Stored {
   keeps_members = true
 
   fn rules(before: State, after: State, edit tx: Tx) {
-    State { programs, nights } = after  // A new table won't compile until it's listed here.
+    State { programs, nights, logs } = after  // A new table won't compile until it's listed here.
 
     by_admin = programs.all_changes(before.programs, (_, _, _) => tx.role >= access.admin_role)
     tx.guard_rule("only an admin changes a program", by_admin)
 
     by_operator = nights.all_changes(before.nights, (_, _, _) => tx.role >= access.operator_role)
+      and logs.all_changes(before.logs, (_, _, _) => tx.role >= access.operator_role)
     tx.guard_rule("only an operator changes a night", by_operator)
 
     are_apart = nights.all_changes(before.nights, (date, _, new_night) => {

@@ -36,7 +36,9 @@ test "only an operator changes a night" {
   role = each(0, access.operator_role)
   may_add = is_allowed(State {}, role, state => put_night(edit state, 6, between(0, 1)))
   may_remove = is_allowed(with_one_night(), role, state => state.nights.remove(january(6)))
-  expect may_add == (role > 0) and may_remove == (role > 0)
+  log = NightLog { night: between(0, 1) }
+  may_edit_log = is_allowed(with_one_night(), role, state => state.logs.put(january(6), log))
+  expect may_add == (role > 0) and may_remove == (role > 0) and may_edit_log == (role > 0)
 }
 
 test "no second is in two nights" {
