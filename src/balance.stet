@@ -1,0 +1,76 @@
+// What a program has left, and whether that covers another crossing.
+import json { Json }
+import ./ledger { Judged }
+import ./program { Hours, Planet, Program }
+
+const seconds_per_hundredth_of_an_hour = 36
+
+// Time that was used is charged even if the program had no hours left, so what remains may be
+// negative.
+pub data Balance is Json {
+  allocated_seconds: Int,
+  charged_seconds: Int,
+  refunded_seconds: Int,
+  remaining_seconds: Int,
+  remaining_hours: Hours,
+}
+
+// `observations` are all of the program's own.
+pub fn of(program: Program, observations: [Judged]) -> Balance {
+  claim result.allocated_seconds * 100 == program.hours.units * 3600
+  claim result.charged_seconds == observations.sum(it => {
+    if it.verdict is :useful | :incomplete {
+      it.exposure_seconds + it.move_seconds + it.calibration_seconds
+    } else {
+      0
+    }
+  })
+
+  claim result.remaining_seconds == result.allocated_seconds - result.charged_seconds
+
+  // The hours are rounded down, so they never promise time that isn't there.
+  claim 0 <= result.remaining_seconds * 100 - result.remaining_hours.units * 3600 < 3600
+
+  allocated_seconds = program.hours.units * seconds_per_hundredth_of_an_hour
+  charged_seconds = observations.sum(it => it.charged_seconds())
+  remaining_seconds = allocated_seconds - charged_seconds
+  Balance {
+    allocated_seconds,
+    charged_seconds,
+    refunded_seconds: observations.sum(it => it.refunded_seconds()),
+    remaining_seconds,
+    remaining_hours: Hours.units(remaining_seconds.floor_div(seconds_per_hundredth_of_an_hour)),
+  }
+}
+
+pub data Outlook is Json {
+  planet: Text,
+  needed_seconds: Int,
+  covers_another_crossing: Bool,
+  crossings_covered: Int,
+}
+
+// A complete crossing is all of its three phases, and not just the least that would be useful.
+pub fn outlook(program: Program, planet: Planet, remaining_seconds: Int) -> Outlook {
+  spec watching = program.requirements.before_seconds
+    + planet.crossing_seconds
+    + program.requirements.after_seconds
+  claim result.covers_another_crossing == (remaining_seconds >= watching + program.overhead_seconds)
+  claim result.covers_another_crossing == (result.crossings_covered > 0)
+
+  // Observing as many as are promised never overdraws the program, and one more would.
+  claim result.crossings_covered == 0
+    or result.crossings_covered * (watching + program.overhead_seconds) <= remaining_seconds
+  claim (result.crossings_covered + 1) * (watching + program.overhead_seconds) > remaining_seconds
+
+  needs = program.requirements
+  needed_seconds =
+    program.overhead_seconds + needs.before_seconds + planet.crossing_seconds + needs.after_seconds
+  covers_another_crossing = remaining_seconds >= needed_seconds
+  Outlook {
+    planet: planet.name,
+    needed_seconds,
+    covers_another_crossing,
+    crossings_covered: if covers_another_crossing { remaining_seconds / needed_seconds } else { 0 },
+  }
+}
