@@ -1,12 +1,19 @@
 // The routes for programs.
 import error
-import server/http { Request, Response }
+import json { Json }
+import server/http { Request, Response, SignedIn }
 import server/verbs { Verbs }
 import ./access { Admin }
+import ./paging { Paging }
 import ./program { Code, Program }
 import ./state { database }
+import ./statement { NightCharges, Statement, Summary }
 
 pub fn add_routes(edit router: http.Router<Text>) {
+  router.read("GET /programs", list)
+  router.read("GET /programs/:code", show)
+  router.read("GET /programs/:code/charges", list_charges)
+
   // allow(mass-assignment): an admin sets every field of a program, and charges aren't among them.
   router.with(http.Options { max_body: 1 << 20 }, group => group.write("PUT /programs/:code", save))
 }
@@ -22,5 +29,35 @@ fn save(admin: Admin, request: Request, code: Code, program: Program) -> Respons
     status: u16 = if state.programs.has(code) { 200 } else { 201 }
     state.programs.put(code, program)
     http.json_of(status, program)
+  })
+}
+
+fn show(caller: SignedIn<Text>, request: Request, code: Code) -> Statement {
+  database.read(request, state => statement.of(state, access.find_program(state, caller, code)))
+}
+
+data ProgramPage is Json { programs: List<Summary>, next: Text? }
+
+fn list(caller: SignedIn<Text>, request: Request, paging: Paging) -> ProgramPage {
+  database.read(request, state => {
+    page = state.programs.all().page(paging.from, paging.limit, (code, program) => {
+      statement.summary(state, try access.view(caller, code, program))
+    })
+
+    ProgramPage { programs: page.items, next: page.next }
+  })
+}
+
+data ChargePage is Json { nights: List<NightCharges>, next: Text? }
+
+fn list_charges(
+  caller: SignedIn<Text>,
+  request: Request,
+  code: Code,
+  paging: Paging,
+) -> ChargePage {
+  database.read(request, state => {
+    page = statement.charges(state, access.find_program(state, caller, code), paging)
+    ChargePage { nights: page.items, next: page.next }
   })
 }

@@ -11,10 +11,13 @@ import ./program { Program, seconds_per_day }
 // can't leave an old charge behind.
 pub data Night { ledger: Ledger, uploaded_by: Text, uploaded_at: Moment }
 
-pub data NightIndexes { start: store.Index<Int> }
+pub data NightIndexes { start: store.Index<Int>, program: store.Index<Text> }
 
 pub NightIndexes is store.Indexes<Date, Night> {
-  fn add_keys(edit self, _date: Date, night: Night) { @start.add(night.ledger.night.start.unix) }
+  fn add_keys(edit self, _date: Date, night: Night) {
+    @start.add(night.ledger.night.start.unix)
+    for code in Set.of(night.ledger.observations.map(it => it.program)) { @program.add(code) }
+  }
 }
 
 pub type State {

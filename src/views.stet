@@ -7,7 +7,6 @@ import ./state { Night }
 import ./verdict { Phases, Verdict }
 
 pub data ObservationView is Json {
-  date: Date,
   name: Text,
   program: Text,
   planet: Text,
@@ -21,11 +20,10 @@ pub data ObservationView is Json {
   refunded_seconds: Int,
 }
 
-pub fn observation(date: Date, judged: Judged) -> ObservationView {
+pub fn observation(judged: Judged) -> ObservationView {
   claim if judged.verdict is :ruined_by_weather | :ruined_by_fault { result.charged_seconds == 0 }
 
   ObservationView {
-    date,
     name: judged.name,
     program: judged.program,
     planet: judged.planet,
@@ -54,7 +52,7 @@ pub fn night(date: Date, stored: Night) -> NightView {
     date,
     night: stored.ledger.night,
     totals: stored.ledger.totals(),
-    observations: stored.ledger.observations.map(it => observation(date, it)),
+    observations: stored.ledger.observations.map(it => observation(it)),
     uploaded_by: stored.uploaded_by,
     uploaded_at: stored.uploaded_at,
   }

@@ -1,0 +1,56 @@
+// What a program's investigators are told. It's added up from the nights each time it's asked for.
+import json { Json }
+import time { Date }
+import server/store
+import ./access { Visible }
+import ./balance { Balance, Outlook }
+import ./ledger { Judged }
+import ./paging { Paging }
+import ./program { Program }
+import ./state { Night, State }
+import ./views { ObservationView }
+
+pub data Statement is Json {
+  code: Text,
+  balance: Balance,
+  outlook: List<Outlook>,
+  program: Program,
+}
+
+pub fn of(state: State, visible: Visible) -> Statement {
+  (program, left) = (visible.program, balance_of(state, visible))
+  outlook = program.planets.map(planet => balance.outlook(program, planet, left.remaining_seconds))
+  Statement { code: visible.code, balance: left, outlook, program }
+}
+
+pub data Summary is Json { code: Text, title: Text, balance: Balance }
+
+pub fn summary(state: State, visible: Visible) -> Summary {
+  Summary { code: visible.code, title: visible.program.title, balance: balance_of(state, visible) }
+}
+
+pub data NightCharges is Json { date: Date, observations: List<ObservationView> }
+
+// Latest first.
+pub fn charges(state: State, visible: Visible, paging: Paging) -> store.Page<NightCharges> {
+  nights = state.nights.all_with_key(it => it.program, visible.code).reversed()
+  nights.page(paging.from, paging.limit, (date, night) => {
+    NightCharges {
+      date,
+      observations: own_observations(night, visible).map(it => views.observation(it)),
+    }
+  })
+}
+
+fn balance_of(state: State, visible: Visible) -> Balance {
+  var observations = List<Judged>()
+  for row in state.nights.all_with_key(it => it.program, visible.code) {
+    observations.append(own_observations(row.value(), visible))
+  }
+
+  balance.of(visible.program, observations)
+}
+
+fn own_observations(night: Night, visible: Visible) -> List<Judged> {
+  night.ledger.observations.filter(it => it.program == visible.code)
+}
