@@ -1,7 +1,10 @@
 // These tests run the real server on a simulated network, disk and clock.
 import json
+import tasks
+import server/access_test { Customer }
+import server/request_search
 import server/scenarios { Reply, TestClient, anonymous, as_user, kill, start }
-import ./night_log { NightLog }
+import ./night_log { Calibration, NightLog }
 import ./program { Program }
 import ./samples { between, two_programs }
 
@@ -70,12 +73,15 @@ test "an admin appoints and dismisses operators, and nobody else does" with scen
     expect admin.put(path, "").status() == 204
     expect admin.get("/members").int_at("members.1.role") == 1
 
+    expect olga.client.get("/nights").status() == 200
+    expect olga.client.put(path, "").status() == 403
     expect olga.client.get("/members").status() == 403
     expect olga.client.delete(path).status() == 403
     expect put_program(olga.client, "giants", samples.program()).status() == 403
 
     expect admin.delete(path).status() == 204
     expect admin.get("/members").int_at("members.1.role") == 0
+    expect olga.client.get("/nights").status() == 403
     expect admin.put("/members/nobody/operator", "").status() == 404
   })
 }
@@ -253,4 +259,100 @@ test "an investigator sees only their own programs, while they're on them" with 
     expect ann.get("/programs/giants").status() == 404
     expect ann.get("/programs").int_at("programs.size") == 0
   })
+}
+
+// ## Races, failures and strangers
+
+test "when two operators upload the same night under different dates, it's charged once"
+    with scenarios {
+  with_observatory(site => {
+    (operators, body) = ([site.olga, site.admin], json.encode(two_programs()))
+    statuses = simulate(only: [], () => tasks.map_index(2, i => {
+      operators[i].put("/nights/2027-01-0{6 + i}", body).status()
+    }))
+
+    expect statuses.sorted() == [201, 409]
+    expect charged(site.olga, "giants") == 7601
+  })
+}
+
+test "when two corrections race, the charges are those of the log that's kept" with scenarios {
+  with_observatory(site => {
+    (operators, logs) = ([site.olga, site.admin], [two_programs(), cloudy_night()])
+    statuses = simulate(only: [], () => tasks.map_index(2, i => {
+      operators[i].put(sixth, json.encode(logs[i])).status()
+    }))
+
+    expect statuses.sorted() == [200, 201]
+    is_cloudy = json.decode<NightLog>(site.olga.get("{sixth}/log").body) == cloudy_night()
+    expect charged(site.olga, "giants") == if is_cloudy { 0 } else { 7601 }
+    expect charged(site.olga, "dwarfs") == 7600
+  })
+}
+
+test "whatever fails, an acknowledged night is kept whole, and a retry doesn't charge twice"
+    with scenarios {
+  set_time_limit(120s)
+  with_observatory(site => {
+    body = json.encode(two_programs())
+    reply = simulate(() => site.olga.put(sixth, body))
+    is_saved = site.olga.get("{sixth}/log").status() == 200
+    if reply.end is :status(201) { expect is_saved }
+    expect charged(site.olga, "giants") == if is_saved { 7601 } else { 0 }
+
+    expect site.olga.put(sixth, body).status() == if is_saved { 200 } else { 201 }
+    expect charged(site.olga, "giants") == 7601 and charged(site.olga, "dwarfs") == 7600
+  })
+}
+
+// A customer is a program, with an investigator, one who is about to leave, and a night of its own.
+fn set_up_customer(name: Str) -> Customer {
+  (admin, lead, spare) = (log_in("chair"), sign_up(name), sign_up("{name}-spare"))
+  (operator, second_session) = (appoint(admin, "{name}-operator"), log_in(name))
+  (code, title) = ("{name}-giants", "The giants of {name}")
+  expect put_program(admin, code, Program { ..samples.program([lead.id, spare.id]), title })
+      .status()
+    == 201
+
+  day = 6 + operator.get("/nights").int_at("nights.size")
+  dusk = (day - 6) * 86_400
+  watched = samples.observation("seen by {name}", code, dusk + 100, [between(dusk, dusk + 200)])
+  (early, late) = (between(dusk + 300, dusk + 310), between(dusk + 400, dusk + 410))
+  log = NightLog {
+    night: between(dusk, dusk + 600),
+    observations: [watched],
+    calibrations: [
+      Calibration { time: early, used_by: [watched.name, watched.name] },
+      Calibration { time: late, used_by: [] },
+    ],
+    weather: [early, late],
+    faults: [early, late],
+  }
+
+  expect operator.put("/nights/{samples.january(day)}", json.encode(log)).status() == 201
+
+  without_spare = json.encode(Program { ..samples.program([lead.id]), title })
+  Customer {
+    people: [lead.client],
+    staff: [admin, operator],
+    staff_only: ["/nights/*", "/members/*", "PUT /programs/:code"],
+    refused: [(operator, "/members/*"), (operator, "PUT /programs/:code")],
+    leavers: [
+      (spare.client, admin.new_request("PUT", "/programs/{code}", without_spare)),
+      (second_session, second_session.new_request("POST", "/logout", "")),
+    ],
+  }
+}
+
+// These two find every route by themselves, including any that's added later.
+test "each route keeps programs apart" with scenarios {
+  set_time_limit(5m)
+
+  // The test would have the admin appoint the leaver, who could then rightly see everything. The
+  // scenes about roles cover that route.
+  access_test.run(with_server, set_up_customer, [:untested("PUT /members/:id/operator")])
+}
+
+test "no sequence of requests breaks a rule" (seed: request_search.Seed) with scenarios {
+  request_search.run(with_server, seed, set_up_customer)
 }
