@@ -1,7 +1,6 @@
 // Who may do what.
 import error
 import server/http
-import server/members
 import server/verbs
 import ./program { Program }
 import ./state { State }
@@ -15,10 +14,11 @@ pub const admin_role = 2
 pub type Operator = http.Staff<Text>
 pub type Admin = verbs.HasRole<Text, admin_role>
 
-// No request demotes an admin, so the service is never left without one.
-pub fn check_role_may_change(member: members.Member) {
-  if member.role >= admin_role {
-    fail error.forbidden("an admin's role can't be changed", code: "is_admin")
+// An admin may demote another, whose password may be lost or stolen. Nobody demotes themselves, so
+// the service is never left without an admin.
+pub fn check_may_set_role(admin: Admin, member_id: Str) {
+  if member_id == admin.caller.id {
+    fail error.forbidden("you can't change your own role", code: "own_role")
   }
 }
 

@@ -53,7 +53,8 @@ fn dismiss(admin: Admin, request: Request, id: Str) -> Response {
 
 fn set_role(admin: Admin, request: Request, id: Str, role: Int) -> Response {
   database.write(request, admin.caller, (_, tx) => {
-    access.check_role_may_change(error.found(tx.members.get(id)))
+    access.check_may_set_role(admin, id)
+    _ = error.found(tx.members.get(id))
     members.set_role(edit tx, id, role, members.allowed_by_app(), database)
     http.empty(204)
   })

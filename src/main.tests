@@ -86,11 +86,26 @@ test "an admin appoints and dismisses operators, and nobody else does" with scen
   })
 }
 
-test "an admin can't be demoted" with scenarios {
+test "an admin can't demote themselves" with scenarios {
   with_server(() => {
     admin = log_in("chair")
     path = "/members/{admin.get("/members").text_at("members.0.id")}/operator"
     expect admin.put(path, "").status() == 403 and admin.delete(path).status() == 403
+  })
+}
+
+test "when two admins demote each other at once, one is left" with scenarios {
+  with_server(() => {
+    kill()
+    start(["ADMIN_NAME=deputy", "ADMIN_PASSWORD=deputy password"])
+    admins = [log_in("chair"), log_in("deputy")]
+    listed = admins[0].get("/members")
+    statuses = simulate(only: [], () => tasks.map_index(2, i => {
+      admins[i].delete("/members/{listed.text_at("members.{1 - i}.id")}/operator").status()
+    }))
+
+    expect statuses.sorted() == [204, 403]
+    expect admins.count(it => it.get("/members").status() == 200) == 1
   })
 }
 
