@@ -26,3 +26,44 @@ The spec leaves these open. Each has the answer that the program gives today.
 6. Nobody is told that their hours cover another crossing when they don't.
 7. Only operators change the charges, only admins give out hours, and investigators see only their
    own programs.
+
+## Other rules
+Coverage
+- The phases before and after are the seconds right next to the crossing. An exposure outside the
+  three phases is charged, but covers nothing.
+- The clear seconds of a partly cloudy exposure count as coverage.
+- The seconds that a phase needs are rounded up. Any part of it that's outside the night is uncovered.
+- The log says when a crossing starts, and the program says how long it lasts. The service predicts
+  nothing, so an outlook is about hours alone, and not about when the next crossing comes.
+
+Charges
+- No program pays for a second of bad weather or of a fault. A second that has both goes to weather.
+- Gaps between entries are idle, so log readout as part of an exposure if it should be charged and
+  count as coverage. A calibration that nobody used is idle too.
+- A program pays one share of a calibration, however many of its observations used it. The share is
+  refunded only if all of those are. Odd seconds go to the programs that `used_by` lists first.
+- A program is charged even when it has no hours left, and its balance is then negative.
+- Another crossing needs all three phases in full, and the program's `overhead_seconds`. Each planet's
+  outlook supposes that all of the remaining hours go to it. `remaining_hours` is rounded down.
+
+Logs
+- Times are whole seconds with a zone. An entry includes its start and not its end.
+- A night is 24 hours at most, starts within a day of its date by UTC, and overlaps no other night.
+- A log is refused whole if an entry isn't within the night, if exposures, moves or calibrations
+  overlap, or if it names an unknown program, planet or observation. Weather and faults may overlap
+  anything.
+- Some of each crossing has to be during the night, and a program's crossing is one observation, even
+  if it was interrupted.
+- A second log for a date replaces the first, whose log and charges aren't kept. It has to overlap the
+  night that it replaces.
+- Changing a program doesn't judge its past nights again, and a correction keeps the requirements and
+  crossing length that the night already had for that program's planet. To judge a night by new ones,
+  withdraw it and upload it again.
+
+People and limits
+- Anyone may join, and sees nothing until an admin puts them on a program. Another's program gets 404.
+- Admins come only from `ADMIN_NAME` and `ADMIN_PASSWORD`, and a new name adds another. An admin may
+  demote another, but not themselves. There's no changing a password, so join again under a new name.
+- Programs and accounts aren't deleted.
+- A log may have 16 MiB, 100 observations and 1,000 calibrations. A program may have 1 MiB, 100,000
+  hours in hundredths, 1,000 planets and 200 investigators. Each phase is 1 second to 24 hours.

@@ -1,3 +1,102 @@
 # Telescope Time Charges
 
-An HTTP service that charges exoplanet programs for telescope time. It's being built from SPEC.md.
+An HTTP service that charges exoplanet programs for one telescope's time. An operator uploads each
+night's log. The service judges every observation against its program's requirements, divides shared
+calibrations, refunds what weather or a fault ruined, and tells investigators whether their hours
+cover another crossing. NOTES.md has the open questions and the finer rules.
+
+## Running it
+
+    stet build
+    ADMIN_NAME=chair ADMIN_PASSWORD='a long password' tmp/main
+
+It listens on `HOST` (127.0.0.1) and `PORT` (8080), and saves its data in the folder `DATA` (data).
+Once it's deployed, set `HOSTS` to the names that it answers to.
+
+## A first night
+
+Log in as the admin, and give a program five hours. An observation of it has to cover half of the
+30 minutes on each side of a crossing, and 80% of the crossing itself.
+
+```sh
+TOKEN=$(curl -s 127.0.0.1:8080/login --json '{"name": "chair", "password": "a long password"}' |
+  sed 's/.*"token":"\([^"]*\)".*/\1/')
+
+curl -X PUT 127.0.0.1:8080/programs/giants -H "Authorization: Bearer $TOKEN" --json '{
+  "title": "Warm giants", "hours": 5, "overhead_seconds": 600, "investigators": [],
+  "requirements": {"before_seconds": 1800, "after_seconds": 1800,
+                   "before_percent": 50, "during_percent": 80, "after_percent": 50},
+  "planets": [{"name": "WASP-12 b", "crossing_seconds": 10800},
+              {"name": "GJ 1214 b", "crossing_seconds": 3600}]}'
+```
+
+Upload a night in which clouds took half of the second crossing, and see what's left.
+
+```sh
+curl -X PUT 127.0.0.1:8080/nights/2027-01-05 -H "Authorization: Bearer $TOKEN" --json '{
+  "night": {"start": "2027-01-05T20:00:00Z", "end": "2027-01-06T06:00:00Z"},
+  "observations": [
+    {"name": "first", "program": "giants", "planet": "WASP-12 b",
+     "crossing_start": "2027-01-05T21:30:00Z",
+     "moves": [{"start": "2027-01-05T20:55:00Z", "end": "2027-01-05T21:00:00Z"}],
+     "exposures": [{"start": "2027-01-05T21:00:00Z", "end": "2027-01-06T01:00:00Z"}]},
+    {"name": "second", "program": "giants", "planet": "GJ 1214 b",
+     "crossing_start": "2027-01-06T04:00:00Z",
+     "exposures": [{"start": "2027-01-06T03:30:00Z", "end": "2027-01-06T05:30:00Z"}]}],
+  "calibrations": [{"time": {"start": "2027-01-05T20:00:00Z", "end": "2027-01-05T20:10:00Z"},
+                    "used_by": ["first", "second"]}],
+  "weather": [{"start": "2027-01-06T04:15:00Z", "end": "2027-01-06T04:45:00Z"}],
+  "faults": []}'
+
+curl 127.0.0.1:8080/programs/giants -H "Authorization: Bearer $TOKEN"
+```
+
+The first observation is `useful`, and costs 15,300 seconds. The second is `ruined_by_weather`, so
+its 5,400 clear seconds are refunded. The 0.75 hours that remain cover neither planet's crossing.
+The other verdicts are `ruined_by_fault`, which is refunded, and `incomplete`, which is charged.
+
+## Routes
+
+| Route | Who | What |
+|-|-|-|
+| `POST /join`, `POST /login` | anyone | Takes `name` and `password`, and gives an `id` and a `token` |
+| `POST /logout` | members | Ends the session |
+| `GET /members` | admins | Each member's id, name and role: 0, 1 for an operator, or 2 for an admin |
+| `PUT`, `DELETE /members/:id/operator` | admins | Makes a member an operator, or an ordinary member |
+| `PUT /programs/:code` | admins | Adds or replaces a program. `investigators` are members' ids |
+| `GET /programs` | members | The balance of each program that the caller may see |
+| `GET /programs/:code` | its investigators, operators | Its balance, its outlook for each planet, and its settings |
+| `GET /programs/:code/charges` | its investigators, operators | Its observations by night, with their coverage and cost |
+| `PUT /nights/:date` | operators | Uploads or corrects a log, and gives the night's charges |
+| `GET /nights`, `GET /nights/:date` | operators | Where each night's seconds went |
+| `GET /nights/:date/log` | operators | The log, in the form that `PUT` takes |
+| `DELETE /nights/:date` | operators | Withdraws a night and its charges |
+| `GET /healthz` | anyone | Whether the server is ready |
+
+An admin is an operator too. Lists take `limit` (50, and at most 200) and `from`, which is the `next`
+of the page before. A refusal looks like `{"error": "overlapping_entries", "message": "…"}`.
+
+## What's proved and what's tested
+
+Proved, for every input that gets an answer:
+- A night's totals for programs, weather, faults and idle time add up to its length, and weather's
+  is at least the bad weather that was logged.
+- Given an observation's coverage, it's useful exactly when all three phases have the seconds that
+  they need. If weather made the difference to a phase or left it no chance, it's ruined by weather.
+  It's never refunded unless weather or a fault struck a phase that fell short.
+- A ruined observation is charged nothing.
+- A calibration is divided into one share for each program that used it. The shares add up to the
+  seconds being divided, and differ by a second at most.
+- A balance is the allocation less the cost of the program's useful and incomplete observations.
+  The crossings that an outlook promises fit in the seconds that remain, and one more wouldn't.
+- Uploading a log replaces that date's charges, and changes no other night's.
+
+Checked at every change to the data: only admins change programs, only operators change nights, and
+no second is in two nights.
+
+Only tested:
+- Counting each phase's coverage, and putting each second and each share on the right observation
+  and in the right total. These are compared with a plain model on random nights.
+- Finding a program's observations for its balance, and the requirements for a correction.
+- That every route keeps an investigator to their own programs.
+- Races between operators, crashes and disk failures, and the largest log.
