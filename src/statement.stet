@@ -44,8 +44,10 @@ pub fn charges(state: State, visible: Visible, paging: Paging) -> store.Page<Nig
 
 fn balance_of(state: State, visible: Visible) -> Balance {
   var observations = List<Judged>()
-  for row in state.nights.all_with_key(it => it.program, visible.code) {
-    observations.append(own_observations(row.value(), visible))
+  for date in state.nights.all_with_key(it => it.program, visible.code).keys() {
+    // Unlike a walk's `value()`, `read` doesn't copy the other programs' observations.
+    own = state.nights.read(date, night => own_observations(night, visible))
+    observations.append(own else panic("the index has only stored nights"))
   }
 
   balance.of(visible.program, observations)
