@@ -66,7 +66,9 @@ pub fn Ledger.totals(self) -> Totals {
   claim result.program_seconds + result.weather_seconds + result.fault_seconds + result.idle_seconds
     == @night.seconds()
   claim result.program_seconds == @observations.sum(it => it.charged_seconds())
-  claim result.weather_seconds >= @weather_seconds and result.fault_seconds >= @fault_seconds
+  claim result.weather_seconds == @weather_seconds + used_with(@observations, :ruined_by_weather)
+  claim result.fault_seconds == @fault_seconds + used_with(@observations, :ruined_by_fault)
+  claim result.idle_seconds == @idle_seconds
 
   var totals = Totals {
     program_seconds: 0,
@@ -170,6 +172,16 @@ fn charge_calibration(edit observations: List<Judged>, calibration: Calibration,
 
 spec fn used(observations: [Judged]) -> Int {
   observations.sum(it => it.exposure_seconds + it.move_seconds + it.calibration_seconds)
+}
+
+spec fn used_with(observations: [Judged], verdict: Verdict) -> Int {
+  observations.sum(it => {
+    if it.verdict == verdict {
+      it.exposure_seconds + it.move_seconds + it.calibration_seconds
+    } else {
+      0
+    }
+  })
 }
 
 // How many seconds there are of each kind. The lists go by position in the log.

@@ -18,6 +18,8 @@ pub data Phases is Json { before: Coverage, during: Coverage, after: Coverage }
 pub type Verdict = useful | incomplete | ruined_by_weather | ruined_by_fault
 
 pub fn Verdict.is_refunded(self) -> Bool {
+  claim result == (self is :ruined_by_weather | :ruined_by_fault)
+
   match self {
     :useful | :incomplete => false
     :ruined_by_weather | :ruined_by_fault => true
@@ -63,6 +65,12 @@ pub fn judge(phases: Phases) -> Verdict {
     }
   }
 
+  // Nor for a few lost seconds that changed nothing. A fault is blamed only where weather isn't.
+  spec by_weather = any it in each_phase { is_spoiled(it, it.weather_seconds) }
+  spec by_both = any it in each_phase { is_spoiled(it, it.weather_seconds + it.fault_seconds) }
+  claim (result is :ruined_by_weather) == by_weather
+  claim (result is :ruined_by_fault) == (by_both and not by_weather)
+
   three = [phases.before, phases.during, phases.after]
   if three.all(it => it.is_enough()) {
     :useful
@@ -73,4 +81,11 @@ pub fn judge(phases: Phases) -> Verdict {
   } else {
     :incomplete
   }
+}
+
+// The phase fell short, and either by no more than was lost, or with more lost than it could spare.
+spec fn is_spoiled(phase: Coverage, lost: Int) -> Bool {
+  shortfall = phase.needed_seconds - phase.covered_seconds
+  spare = phase.phase_seconds - phase.needed_seconds
+  shortfall > 0 and (lost >= shortfall or lost > spare)
 }
