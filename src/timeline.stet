@@ -23,6 +23,13 @@ pub fn lay_out(log: NightLog) -> List<Second> {
     every at, second in result { is_logged(log, second, dusk + at) }
   }
 
+  // No clear second of logged work comes out as idle, or as other work.
+  claim if succeeds {
+    every at, second in result {
+      every kind: Second { (second == kind) == is_spent_on(log, kind, dusk + at) }
+    }
+  }
+
   work = work_by_second(log)
   is_bad_weather = mark(log.night, log.weather)
   is_fault = mark(log.night, log.faults)
@@ -45,7 +52,30 @@ pub spec fn is_logged(log: NightLog, work: Second, time: Int) -> Bool {
   }
 }
 
+pub spec fn is_clear(log: NightLog, time: Int) -> Bool {
+  not is_in(log.weather, time) and not is_in(log.faults, time)
+}
+
+// Whether, by the log, this second of the night went to this.
+pub spec fn is_spent_on(log: NightLog, kind: Second, time: Int) -> Bool {
+  match kind {
+    :weather => is_in(log.weather, time)
+    :fault => is_in(log.faults, time) and not is_in(log.weather, time)
+    :idle => is_clear(log, time) and entries_at(log, time) == 0
+    :exposure(_) | :move(_) | :calibration(_) => is_clear(log, time) and is_logged(log, kind, time)
+  }
+}
+
+// How many exposures, moves and calibrations the log has at this time.
+pub spec fn entries_at(log: NightLog, time: Int) -> Int {
+  log.observations.sum(it => spans_at(it.exposures, time) + spans_at(it.moves, time))
+    + log.calibrations.count(it => it.time.has(time))
+}
+
+pub spec fn spans_at(spans: [Span], time: Int) -> Int { spans.count(span => span.has(time)) }
+
 fn work_by_second(log: NightLog) -> List<Second> {
+  spec dusk = log.night.start.unix
   claim if succeeds { result.size == log.night.seconds() }
   claim if succeeds {
     every second in result { second is not :weather | :fault }
@@ -55,17 +85,67 @@ fn work_by_second(log: NightLog) -> List<Second> {
     every at, second in result { is_logged(log, second, log.night.start.unix + at) }
   }
 
+  claim if succeeds {
+    every at, second in result { entries_at(log, dusk + at) == Int(second is not :idle) }
+  }
+
+  claim if succeeds {
+    every at, second in result {
+      every work: Second {
+        if work is not :idle | :weather | :fault and is_logged(log, work, dusk + at) {
+          second == work
+        }
+      }
+    }
+  }
+
   var seconds = List.filled(log.night.seconds(), Second.idle)
   for index, observation in log.observations {
-    for span in observation.exposures { occupy(edit seconds, log.night, span, :exposure(index)) }
-    for span in observation.moves { occupy(edit seconds, log.night, span, :move(index)) }
+    invariant every at, second in seconds {
+      Int(second is not :idle) == log.observations[..index].sum(
+        it => spans_at(it.exposures, dusk + at) + spans_at(it.moves, dusk + at)
+      )
+    }
+
+    occupy_all(edit seconds, log.night, observation.exposures, :exposure(index))
+    occupy_all(edit seconds, log.night, observation.moves, :move(index))
   }
 
   for index, calibration in log.calibrations {
+    invariant every at, second in seconds {
+      Int(second is not :idle)
+        == log.observations.sum(
+          it => spans_at(it.exposures, dusk + at) + spans_at(it.moves, dusk + at)
+        ) + log.calibrations[..index].count(it => it.time.has(dusk + at))
+    }
+
     occupy(edit seconds, log.night, calibration.time, :calibration(index))
   }
 
   seconds
+}
+
+fn occupy_all(edit seconds: List<Second>, night: NightSpan, spans: [Span], work: Second) {
+  proved require seconds.size == night.seconds() and work is not :idle
+  spec dusk = night.start.unix
+  claim seconds.size == (old seconds).size
+  claim if succeeds {
+    every at, second in seconds {
+      second == (if is_in(spans, dusk + at) { work } else { (old seconds)[at] })
+        and Int(second is not :idle)
+          == Int((old seconds)[at] is not :idle) + spans_at(spans, dusk + at)
+    }
+  }
+
+  for done, span in spans {
+    invariant every at, second in seconds {
+      second == (if is_in(spans[..done], dusk + at) { work } else { (old seconds)[at] })
+        and Int(second is not :idle)
+          == Int((old seconds)[at] is not :idle) + spans_at(spans[..done], dusk + at)
+    }
+
+    occupy(edit seconds, night, span, work)
+  }
 }
 
 fn occupy(edit seconds: List<Second>, night: NightSpan, span: Span, work: Second) {
