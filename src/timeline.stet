@@ -1,6 +1,6 @@
 // Lays a log out second by second, which settles what happened wherever its entries overlap.
 import error
-import ./night_log { NightLog, NightSpan }
+import ./night_log { Calibration, NightLog, NightSpan, Observation }
 import ./span { Span }
 
 // What happened in one second. The numbers are positions in the log's observations or calibrations.
@@ -10,6 +10,7 @@ pub type Second = idle | weather | fault | exposure(Size) | move(Size) | calibra
 // whatever the telescope was doing.
 pub fn lay_out(log: NightLog) -> List<Second> {
   spec dusk = log.night.start.unix
+  claim succeeds == is_consistent(log)
   claim if succeeds { result.size == log.night.seconds() }
   claim if succeeds {
     every at, second in result {
@@ -36,6 +37,29 @@ pub fn lay_out(log: NightLog) -> List<Second> {
   List.filled_by(work.size, at => {
     if is_bad_weather[at] { Second.weather } else if is_fault[at] { Second.fault } else { work[at] }
   })
+}
+
+// Every entry is within the night, and the telescope never does two things at once.
+pub spec fn is_consistent(log: NightLog) -> Bool {
+  are_within(log.night, log.weather)
+    and are_within(log.night, log.faults)
+    and is_work_consistent(log)
+}
+
+spec fn is_work_consistent(log: NightLog) -> Bool {
+  (every it in log.observations {
+    are_within(log.night, it.exposures) and are_within(log.night, it.moves)
+  })
+    and (every it in log.calibrations { is_within(log.night, it.time) })
+    and every at in 0..log.night.seconds() { entries_at(log, log.night.start.unix + at) <= 1 }
+}
+
+spec fn are_within(night: Span, spans: [Span]) -> Bool {
+  every span in spans { is_within(night, span) }
+}
+
+spec fn is_within(night: Span, span: Span) -> Bool {
+  night.has(span.start.unix) and night.has(span.end.unix - 1)
 }
 
 pub spec fn is_in(spans: [Span], second: Int) -> Bool {
@@ -67,15 +91,23 @@ pub spec fn is_spent_on(log: NightLog, kind: Second, time: Int) -> Bool {
 }
 
 // How many exposures, moves and calibrations the log has at this time.
-pub spec fn entries_at(log: NightLog, time: Int) -> Int {
-  log.observations.sum(it => spans_at(it.exposures, time) + spans_at(it.moves, time))
-    + log.calibrations.count(it => it.time.has(time))
+spec fn entries_at(log: NightLog, time: Int) -> Int {
+  observing_at(log.observations, time) + calibrating_at(log.calibrations, time)
 }
 
-pub spec fn spans_at(spans: [Span], time: Int) -> Int { spans.count(span => span.has(time)) }
+spec fn observing_at(observations: [Observation], time: Int) -> Int {
+  observations.sum(it => spans_at(it.exposures, time) + spans_at(it.moves, time))
+}
+
+spec fn calibrating_at(calibrations: [Calibration], time: Int) -> Int {
+  calibrations.count(it => it.time.has(time))
+}
+
+spec fn spans_at(spans: [Span], time: Int) -> Int { spans.count(span => span.has(time)) }
 
 fn work_by_second(log: NightLog) -> List<Second> {
   spec dusk = log.night.start.unix
+  claim succeeds == is_work_consistent(log)
   claim if succeeds { result.size == log.night.seconds() }
   claim if succeeds {
     every second in result { second is not :weather | :fault }
@@ -89,22 +121,35 @@ fn work_by_second(log: NightLog) -> List<Second> {
     every at, second in result { entries_at(log, dusk + at) == Int(second is not :idle) }
   }
 
+  // Nothing that was logged is overwritten.
   claim if succeeds {
     every at, second in result {
-      every work: Second {
-        if work is not :idle | :weather | :fault and is_logged(log, work, dusk + at) {
-          second == work
-        }
-      }
+      shows_observations(second, log, log.observations.size, dusk + at)
+        and shows_calibrations(second, log, log.calibrations.size, dusk + at)
     }
   }
 
   var seconds = List.filled(log.night.seconds(), Second.idle)
   for index, observation in log.observations {
+    invariant seconds.size == log.night.seconds()
     invariant every at, second in seconds {
-      Int(second is not :idle) == log.observations[..index].sum(
-        it => spans_at(it.exposures, dusk + at) + spans_at(it.moves, dusk + at)
-      )
+      Int(second is not :idle) == observing_at(log.observations[..index], dusk + at)
+    }
+
+    invariant every at, second in seconds { shows_observations(second, log, index, dusk + at) }
+    invariant every at, second in seconds {
+      second is not :weather | :fault and is_logged(log, second, dusk + at)
+    }
+
+    invariant every it in log.observations[..index] {
+      are_within(log.night, it.exposures) and are_within(log.night, it.moves)
+    }
+
+    prove every at in 0..seconds.size {
+      observing_at(log.observations[..index], dusk + at)
+          + spans_at(observation.exposures, dusk + at)
+          + spans_at(observation.moves, dusk + at)
+        <= entries_at(log, dusk + at)
     }
 
     occupy_all(edit seconds, log.night, observation.exposures, :exposure(index))
@@ -112,11 +157,26 @@ fn work_by_second(log: NightLog) -> List<Second> {
   }
 
   for index, calibration in log.calibrations {
+    invariant seconds.size == log.night.seconds()
     invariant every at, second in seconds {
       Int(second is not :idle)
-        == log.observations.sum(
-          it => spans_at(it.exposures, dusk + at) + spans_at(it.moves, dusk + at)
-        ) + log.calibrations[..index].count(it => it.time.has(dusk + at))
+        == observing_at(log.observations, dusk + at)
+          + calibrating_at(log.calibrations[..index], dusk + at)
+    }
+
+    invariant every at, second in seconds {
+      shows_observations(second, log, log.observations.size, dusk + at)
+    }
+
+    invariant every at, second in seconds { shows_calibrations(second, log, index, dusk + at) }
+    invariant every at, second in seconds {
+      second is not :weather | :fault and is_logged(log, second, dusk + at)
+    }
+
+    invariant every it in log.calibrations[..index] { is_within(log.night, it.time) }
+
+    prove every at, second in seconds {
+      Int(second is not :idle) + Int(calibration.time.has(dusk + at)) <= entries_at(log, dusk + at)
     }
 
     occupy(edit seconds, log.night, calibration.time, :calibration(index))
@@ -125,10 +185,30 @@ fn work_by_second(log: NightLog) -> List<Second> {
   seconds
 }
 
+// If one of the log's first `count` observations was at work at this time, `second` says so.
+spec fn shows_observations(second: Second, log: NightLog, count: Int, time: Int) -> Bool {
+  every index, it in log.observations {
+    index >= count
+      or ((second == :exposure(index) or not is_in(it.exposures, time))
+        and (second == :move(index) or not is_in(it.moves, time)))
+  }
+}
+
+spec fn shows_calibrations(second: Second, log: NightLog, count: Int, time: Int) -> Bool {
+  every index, it in log.calibrations {
+    index >= count or second == :calibration(index) or not it.time.has(time)
+  }
+}
+
 fn occupy_all(edit seconds: List<Second>, night: NightSpan, spans: [Span], work: Second) {
   proved require seconds.size == night.seconds() and work is not :idle
   spec dusk = night.start.unix
   claim seconds.size == (old seconds).size
+  claim succeeds
+    == (are_within(night, spans) and every at, second in old seconds {
+      Int(second is not :idle) + spans_at(spans, dusk + at) <= 1
+    })
+
   claim if succeeds {
     every at, second in seconds {
       second == (if is_in(spans, dusk + at) { work } else { (old seconds)[at] })
@@ -138,10 +218,15 @@ fn occupy_all(edit seconds: List<Second>, night: NightSpan, spans: [Span], work:
   }
 
   for done, span in spans {
+    invariant are_within(night, spans[..done])
     invariant every at, second in seconds {
       second == (if is_in(spans[..done], dusk + at) { work } else { (old seconds)[at] })
         and Int(second is not :idle)
           == Int((old seconds)[at] is not :idle) + spans_at(spans[..done], dusk + at)
+    }
+
+    prove every at in 0..seconds.size {
+      spans_at(spans[..done], dusk + at) + Int(span.has(dusk + at)) <= spans_at(spans, dusk + at)
     }
 
     occupy(edit seconds, night, span, work)
@@ -149,6 +234,18 @@ fn occupy_all(edit seconds: List<Second>, night: NightSpan, spans: [Span], work:
 }
 
 fn occupy(edit seconds: List<Second>, night: NightSpan, span: Span, work: Second) {
+  proved require seconds.size == night.seconds()
+  spec dusk = night.start.unix
+  claim seconds.size == (old seconds).size
+  claim succeeds
+    == (is_within(night, span)
+      and every at, second in old seconds { second is :idle or not span.has(dusk + at) })
+  claim if succeeds {
+    every at, second in seconds {
+      second == if span.has(dusk + at) { work } else { (old seconds)[at] }
+    }
+  }
+
   (first, end) = positions(night, span)
   for at in first..end {
     if seconds[at] is not :idle {
@@ -164,6 +261,7 @@ fn occupy(edit seconds: List<Second>, night: NightSpan, span: Span, work: Second
 
 // Says of each second of the night whether it's in any of the spans, which may overlap.
 fn mark(night: NightSpan, spans: [Span]) -> List<Bool> {
+  claim succeeds == are_within(night, spans)
   claim if succeeds { result.size == night.seconds() }
   claim if succeeds {
     every at, is_marked in result { is_marked == is_in(spans, night.start.unix + at) }
