@@ -1,5 +1,6 @@
 // Measuring how much of each phase an observation covered.
 import json { Json }
+import ./night_log { NightLog }
 import ./program { Length, Percent, Requirements }
 import ./timeline { Second }
 import ./verdict { Coverage, Phases }
@@ -10,6 +11,12 @@ pub data Terms is Json { crossing_seconds: Length, requirements: Requirements }
 // `crossing_start` is in seconds from the start of the night, and `observation` is a position in
 // the log.
 pub fn measure(night: [Second], observation: Size, crossing_start: Int, terms: Terms) -> Phases {
+  claim every log: NightLog {
+    if timeline.is_layout(night, log) {
+      are_as_logged(result, log, observation, log.night.start.unix + crossing_start, terms)
+    }
+  }
+
   Requirements { before_seconds, after_seconds, before_percent, during_percent, after_percent } =
     terms.requirements
   before_start = crossing_start - before_seconds
@@ -30,6 +37,16 @@ fn measure_phase(
   length: Length,
   percent: Percent,
 ) -> Coverage {
+  claim every log: NightLog {
+    if timeline.is_layout(night, log) {
+      is_as_logged(result, log, observation, log.night.start.unix + start, length, percent)
+    }
+  } by {
+    timeline.counts_as_logged(night, log, :exposure(observation), start, start + length)
+    timeline.counts_as_logged(night, log, :weather, start, start + length)
+    timeline.counts_as_logged(night, log, :fault, start, start + length)
+  }
+
   // A phase may reach into daylight, which is neither covered nor lost.
   in_the_night = night[start.clamp(0, night.size)..(start + length).clamp(0, night.size)]
   Coverage {
@@ -39,4 +56,48 @@ fn measure_phase(
     weather_seconds: in_the_night.count(second => second is :weather),
     fault_seconds: in_the_night.count(second => second is :fault),
   }
+}
+
+// Whether these are the phases that the log gives an observation whose crossing starts at `start`.
+pub spec fn are_as_logged(
+  phases: Phases,
+  log: NightLog,
+  observation: Size,
+  start: Int,
+  terms: Terms,
+) -> Bool {
+  (needs, crossing) = (terms.requirements, terms.crossing_seconds)
+  is_as_logged(
+    phases.before,
+    log,
+    observation,
+    start - needs.before_seconds,
+    needs.before_seconds,
+    needs.before_percent,
+  )
+    and is_as_logged(phases.during, log, observation, start, crossing, needs.during_percent)
+    and is_as_logged(
+      phases.after,
+      log,
+      observation,
+      start + crossing,
+      needs.after_seconds,
+      needs.after_percent,
+    )
+}
+
+spec fn is_as_logged(
+  phase: Coverage,
+  log: NightLog,
+  observation: Size,
+  start: Int,
+  length: Int,
+  percent: Int,
+) -> Bool {
+  end = start + length
+  phase.phase_seconds == length
+    and (phase.needed_seconds - 1) * 100 < length * percent <= phase.needed_seconds * 100
+    and phase.covered_seconds == timeline.seconds_spent(log, :exposure(observation), start, end)
+    and phase.weather_seconds == timeline.seconds_spent(log, :weather, start, end)
+    and phase.fault_seconds == timeline.seconds_spent(log, :fault, start, end)
 }

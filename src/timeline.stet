@@ -25,11 +25,7 @@ pub fn lay_out(log: NightLog) -> List<Second> {
   }
 
   // No clear second of logged work comes out as idle, or as other work.
-  claim if succeeds {
-    every at, second in result {
-      every kind: Second { (second == kind) == is_spent_on(log, kind, dusk + at) }
-    }
-  }
+  claim if succeeds { is_layout(result, log) }
 
   work = work_by_second(log)
   is_bad_weather = mark(log.night, log.weather)
@@ -88,6 +84,42 @@ pub spec fn is_spent_on(log: NightLog, kind: Second, time: Int) -> Bool {
     :idle => is_clear(log, time) and entries_at(log, time) == 0
     :exposure(_) | :move(_) | :calibration(_) => is_clear(log, time) and is_logged(log, kind, time)
   }
+}
+
+// How many seconds of the night, from `start` up to `end`, the log gives to this.
+pub spec fn seconds_spent(log: NightLog, kind: Second, start: Int, end: Int) -> Int {
+  opaque
+  range_list(start, end).count(time => log.night.has(time) and is_spent_on(log, kind, time))
+}
+
+pub spec fn is_layout(seconds: [Second], log: NightLog) -> Bool {
+  opaque
+  seconds.size == log.night.seconds() and every at, second in seconds {
+    every kind: Second {
+      (second == kind) == is_spent_on(log, kind, log.night.start.unix + at)
+    }
+  }
+}
+
+// Counting in a part of the layout is counting in the log. `start` and `end` are in seconds from
+// the start of the night, and may be in daylight.
+pub proof fn counts_as_logged(
+  seconds: [Second],
+  log: NightLog,
+  kind: Second,
+  start: Int,
+  end: Int,
+) {
+  require is_layout(seconds, log), start <= end
+
+  spec dusk = log.night.start.unix
+  claim seconds[min(max(start, 0), seconds.size)..min(max(end, 0), seconds.size)].count(
+    second => second == kind
+  ) == seconds_spent(log, kind, dusk + start, dusk + end)
+
+  decreases end - start
+
+  if start < end { counts_as_logged(seconds, log, kind, start, end - 1) }
 }
 
 // How many exposures, moves and calibrations the log has at this time.
