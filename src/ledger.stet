@@ -5,6 +5,7 @@ import server/store
 import ./coverage { Terms }
 import ./night_log { Calibration, NightLog, NightSpan, Observation }
 import ./program { Code, Name, Seconds }
+import ./settlement { all_night, is_judged_as_logged, is_settlement }
 import ./sharing { User }
 import ./span { Instant, Span }
 import ./timeline { Second }
@@ -95,6 +96,10 @@ pub fn Ledger.totals(self) -> Totals {
 pub fn settle(log: NightLog, terms: [Terms]) -> Ledger {
   require terms.size == log.observations.size
   claim if succeeds { result.night == log.night }
+  claim if succeeds { is_settlement(result, log) }
+  claim if succeeds {
+    every index, judged in result.observations { judged.terms == terms[index] }
+  }
 
   // Every second of logged bad weather is set aside, so nobody can be charged for it.
   claim if succeeds {
@@ -104,9 +109,19 @@ pub fn settle(log: NightLog, terms: [Terms]) -> Ledger {
 
   seconds = timeline.lay_out(log)
   counts = tally(seconds, log.observations.size, log.calibrations.size)
+  prove every kind: Second {
+    seconds.count(second => second == kind) == all_night(log, kind)
+  } by {
+    timeline.counts_as_logged(seconds, log, kind, 0, seconds.size)
+  }
+
   var observations = List<Judged>()
   for index, observation in log.observations {
     invariant used(observations) == counts.exposures[..index].sum() + counts.moves[..index].sum()
+    invariant observations.size == index
+    invariant every at, judged in observations {
+      is_judged_as_logged(judged, log, at) and judged.terms == terms[at]
+    }
 
     crossing_start = observation.crossing_start.unix - log.night.start.unix
     phases = coverage.measure(seconds, index, crossing_start, terms[index])
@@ -130,6 +145,10 @@ pub fn settle(log: NightLog, terms: [Terms]) -> Ledger {
         + counts.moves.sum()
         + counts.idle
         + counts.calibrations[..index].sum()
+    invariant observations.size == log.observations.size
+    invariant every at, judged in observations {
+      is_judged_as_logged(judged, log, at) and judged.terms == terms[at]
+    }
 
     if calibration.used_by.is_empty() { idle_seconds += counts.calibrations[index] }
     charge_calibration(edit observations, calibration, counts.calibrations[index])
@@ -148,6 +167,11 @@ fn charge_calibration(edit observations: List<Judged>, calibration: Calibration,
   claim if succeeds {
     used(observations)
       == used(old observations) + if calibration.used_by.is_empty() { 0 } else { seconds }
+  }
+
+  claim observations.size == (old observations).size
+  claim every at, judged in observations {
+    judged == Judged { ..(old observations)[at], calibration_seconds: judged.calibration_seconds }
   }
 
   var users = List<User>()
@@ -206,6 +230,18 @@ fn tally(seconds: [Second], observation_count: Size, calibration_count: Size) ->
     and result.moves.size == observation_count
     and result.calibrations.size == calibration_count
   claim result.weather == seconds.count(second => second is :weather)
+  claim result.fault == seconds.count(second => second is :fault)
+  claim every index, count in result.exposures {
+    count == seconds.count(second => second == :exposure(index))
+  }
+
+  claim every index, count in result.moves {
+    count == seconds.count(second => second == :move(index))
+  }
+
+  claim every index, count in result.calibrations {
+    count == seconds.count(second => second == :calibration(index))
+  }
 
   var counts = Tally {
     exposures: List.filled(observation_count, 0),
