@@ -22,6 +22,8 @@ pub fn divide(seconds: Seconds, users: [User]) -> List<Share> {
     }
   }
 
+  claim every user: User { given_to(result, user) == share_of(user, seconds, users) }
+
   payers = one_for_each_program(users)
   if payers.is_empty() { return [] }
 
@@ -29,11 +31,56 @@ pub fn divide(seconds: Seconds, users: [User]) -> List<Share> {
   var shares = List<Share>()
   for at, user in payers {
     invariant shares.sum(share => share.seconds) == at * equal_share + min(at, left_over)
+    invariant every one: User {
+      given_to(shares, one) == if payers[..at].has(one) { share_of(one, seconds, users) } else { 0 }
+    }
 
+    prove programs_of(users).find(user.program) == at
     shares.push(Share { user, seconds: if at < left_over { equal_share + 1 } else { equal_share } })
   }
 
   shares
+}
+
+pub spec fn given_to(shares: [Share], user: User) -> Int {
+  shares.sum(share => if share.user == user { share.seconds } else { 0 })
+}
+
+// What goes on one observation: its program's share if it carries that, and otherwise nothing.
+pub spec fn share_of(user: User, seconds: Int, users: [User]) -> Int {
+  programs = programs_of(users)
+  place = programs.find(user.program) else return 0
+  if carrier(users, user.program) != user { return 0 }
+  seconds / programs.size + Int(place < seconds % programs.size)
+}
+
+// Each program once, in the order that they're first listed.
+spec fn programs_of(users: [User]) -> [Code] {
+  last = users.last() else return []
+  earlier = programs_of(users[..users.size - 1])
+  if earlier.has(last.program) { earlier } else { earlier + [last.program] }
+}
+
+// A program's first observation that's charged, or else its first.
+spec fn carrier(users: [User], code: Str) -> User? {
+  opaque
+  users.first_where(it => it.program == code and not it.is_refunded)
+    else users.first_where(it => it.program == code)
+}
+
+proof fn carrier_after_one_more(users: [User], done: Int, code: Str) {
+  require 0 <= done < users.size
+
+  spec before = carrier(users[..done], code)
+  spec next = users[done]
+  claim (before is none) == every it in users[..done] { it.program != code }
+  claim carrier(users[..done + 1], code)
+    == if next.program == code
+        and (before is not some(it) or (it.is_refunded and not next.is_refunded)) {
+          some(next)
+        } else {
+          before
+        }
 }
 
 // A program's share is refunded only if all of its observations that used the calibration are.
@@ -51,8 +98,26 @@ fn one_for_each_program(users: [User]) -> List<User> {
     every j, b in result { i == j or a.program != b.program }
   }
 
+  claim result.map(payer => payer.program) == programs_of(users)
+  claim every payer in result { carrier(users, payer.program) == payer }
+
   var payers = List<User>()
-  for user in users {
+  for done, user in users {
+    invariant payers.map(payer => payer.program) == programs_of(users[..done])
+    invariant every payer in payers { carrier(users[..done], payer.program) == payer }
+
+    proof carrier_after_one_more(users, done, user.program)
+    prove every payer in payers {
+      carrier(users[..done + 1], payer.program)
+        == if payer.program == user.program and payer.is_refunded and not user.is_refunded {
+          user
+        } else {
+          payer
+        }
+    } by {
+      carrier_after_one_more(users, done, payer.program)
+    }
+
     match payers.find_where(payer => payer.program == user.program) {
       none => payers.push(user)
       some(at) => if payers[at].is_refunded and not user.is_refunded { payers[at] = user }
