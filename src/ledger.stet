@@ -95,6 +95,7 @@ pub fn Ledger.totals(self) -> Totals {
 // `terms` has an item for each of the log's observations. Fails with 400 if the log makes no sense.
 pub fn settle(log: NightLog, terms: [Terms]) -> Ledger {
   require terms.size == log.observations.size
+  claim succeeds == settlement.makes_sense(log)
   claim if succeeds { result.night == log.night }
   claim if succeeds { is_settlement(result, log) }
   claim if succeeds {
@@ -119,6 +120,7 @@ pub fn settle(log: NightLog, terms: [Terms]) -> Ledger {
   for index, observation in log.observations {
     invariant used(observations) == counts.exposures[..index].sum() + counts.moves[..index].sum()
     invariant observations.size == index
+    invariant every judged in observations { judged.calibration_seconds == 0 }
     invariant every at, judged in observations {
       is_judged_as_logged(judged, log, at) and judged.terms == terms[at]
     }
@@ -138,6 +140,7 @@ pub fn settle(log: NightLog, terms: [Terms]) -> Ledger {
     })
   }
 
+  spec unshared = observations
   var idle_seconds = counts.idle
   for index, calibration in log.calibrations {
     invariant used(observations) + idle_seconds
@@ -145,15 +148,35 @@ pub fn settle(log: NightLog, terms: [Terms]) -> Ledger {
         + counts.moves.sum()
         + counts.idle
         + counts.calibrations[..index].sum()
-    invariant observations.size == log.observations.size
+    invariant settlement.differ_only_in_shares(observations, unshared)
     invariant every at, judged in observations {
-      is_judged_as_logged(judged, log, at) and judged.terms == terms[at]
+      judged.calibration_seconds == settlement.shares(log, index, unshared, at)
     }
 
+    invariant every it in log.calibrations[..index] { settlement.knows_its_users(log, it) }
+
+    proof settlement.users_ignore_shares(calibration.used_by, observations, unshared)
+    prove every at in 0..unshared.size {
+      settlement.as_user(observations, at) == settlement.as_user(unshared, at)
+    }
+
+    prove every at, judged in observations { judged.name == log.observations[at].name }
+    prove counts.calibrations[index] == all_night(log, :calibration(index))
+    spec earlier = observations
     if calibration.used_by.is_empty() { idle_seconds += counts.calibrations[index] }
     charge_calibration(edit observations, calibration, counts.calibrations[index])
+    prove every at, judged in observations {
+      judged.calibration_seconds
+        == earlier[at].calibration_seconds + settlement.share(log, index, unshared, at)
+    }
+
+    prove every at in 0..unshared.size {
+      settlement.shares(log, index + 1, unshared, at)
+        == settlement.shares(log, index, unshared, at) + settlement.share(log, index, unshared, at)
+    }
   }
 
+  proof settlement.shares_ignore_shares(log, log.calibrations.size, observations, unshared)
   Ledger {
     night: log.night,
     observations,
@@ -169,13 +192,28 @@ fn charge_calibration(edit observations: List<Judged>, calibration: Calibration,
       == used(old observations) + if calibration.used_by.is_empty() { 0 } else { seconds }
   }
 
-  claim observations.size == (old observations).size
-  claim every at, judged in observations {
-    judged == Judged { ..(old observations)[at], calibration_seconds: judged.calibration_seconds }
+  claim settlement.differ_only_in_shares(observations, old observations)
+  claim succeeds == every name in calibration.used_by {
+    any it in old observations { it.name == name }
+  }
+
+  claim if succeeds {
+    every at, judged in observations {
+      settlement.as_user(old observations, at) is some(user)
+        and judged.calibration_seconds
+          == (old observations)[at].calibration_seconds + sharing.share_of(
+            user,
+            seconds,
+            settlement.users_named(calibration.used_by, old observations),
+          )
+    }
   }
 
   var users = List<User>()
-  for name in calibration.used_by {
+  for done, name in calibration.used_by {
+    invariant users == settlement.users_named(calibration.used_by[..done], observations)
+    invariant every user in users { settlement.as_user(observations, user.observation) == user }
+
     index = observations.find_where(it => it.name == name) else fail error.bad_request(
       "the calibration at {calibration.time.start.moment()} names an observation that isn't in the log",
       code: "unknown_observation",
@@ -189,7 +227,15 @@ fn charge_calibration(edit observations: List<Judged>, calibration: Calibration,
     })
   }
 
-  for share in sharing.divide(seconds, users) {
+  shares = sharing.divide(seconds, users)
+  for done, share in shares {
+    invariant settlement.differ_only_in_shares(observations, old observations)
+    invariant every at, judged in observations {
+      settlement.as_user(old observations, at) is some(user)
+        and judged.calibration_seconds
+          == (old observations)[at].calibration_seconds + sharing.given_to(shares[..done], user)
+    }
+
     observations[share.user.observation].calibration_seconds += share.seconds
   }
 }

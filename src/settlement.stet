@@ -2,9 +2,22 @@
 // nothing here runs.
 import ./coverage
 import ./ledger { Judged, Ledger }
-import ./night_log { NightLog }
+import ./night_log { Calibration, NightLog }
+import ./program { Name }
+import ./sharing { User }
 import ./timeline { Second }
 import ./verdict
+
+pub spec fn makes_sense(log: NightLog) -> Bool {
+  timeline.is_consistent(log)
+    and every calibration in log.calibrations { knows_its_users(log, calibration) }
+}
+
+pub spec fn knows_its_users(log: NightLog, calibration: Calibration) -> Bool {
+  every name in calibration.used_by {
+    any it in log.observations { it.name == name }
+  }
+}
 
 pub spec fn is_settlement(ledger: Ledger, log: NightLog) -> Bool {
   opaque
@@ -12,7 +25,11 @@ pub spec fn is_settlement(ledger: Ledger, log: NightLog) -> Bool {
     and ledger.weather_seconds == all_night(log, :weather)
     and ledger.fault_seconds == all_night(log, :fault)
     and ledger.observations.size == log.observations.size
-    and every index, judged in ledger.observations { is_judged_as_logged(judged, log, index) }
+    and every index, judged in ledger.observations {
+      is_judged_as_logged(judged, log, index)
+        and judged.calibration_seconds
+          == shares(log, log.calibrations.size, ledger.observations, index)
+    }
 }
 
 // Whether this is the log's observation at `index`, measured and judged by the terms that it holds.
@@ -32,4 +49,66 @@ pub spec fn is_judged_as_logged(judged: Judged, log: NightLog, index: Int) -> Bo
 
 pub spec fn all_night(log: NightLog, kind: Second) -> Int {
   timeline.seconds_spent(log, kind, log.night.start.unix, log.night.end.unix)
+}
+
+// ## Calibrations
+
+// An observation's shares of the clear seconds of the log's first `count` calibrations.
+pub spec fn shares(log: NightLog, count: Int, observations: [Judged], index: Int) -> Int {
+  range_list(0, count).sum(at => share(log, at, observations, index))
+}
+
+pub spec fn share(log: NightLog, at: Int, observations: [Judged], index: Int) -> Int {
+  opaque
+  calibration = log.calibrations.get(at) else return 0
+  user = as_user(observations, index) else return 0
+  sharing.share_of(
+    user,
+    all_night(log, :calibration(at)),
+    users_named(calibration.used_by, observations),
+  )
+}
+
+pub spec fn users_named(names: [Name], observations: [Judged]) -> [User] {
+  last = names.last() else return []
+  earlier = users_named(names[..names.size - 1], observations)
+  index = observations.find_where(it => it.name == last) else return earlier
+  user = as_user(observations, index) else return earlier
+  earlier + [user]
+}
+
+pub spec fn as_user(observations: [Judged], index: Int) -> User? {
+  judged = try observations.get(index)
+  is_refunded = judged.verdict is :ruined_by_weather | :ruined_by_fault
+  User { observation: try Size.of(index), program: judged.program, is_refunded }
+}
+
+pub spec fn differ_only_in_shares(these: [Judged], those: [Judged]) -> Bool {
+  these.size == those.size and every at, judged in these {
+    judged == Judged { ..those[at], calibration_seconds: judged.calibration_seconds }
+  }
+}
+
+// Charging one calibration doesn't change how another is divided.
+pub proof fn users_ignore_shares(names: [Name], these: [Judged], those: [Judged]) {
+  require differ_only_in_shares(these, those)
+  claim users_named(names, these) == users_named(names, those)
+
+  if names.last() is some(last) {
+    users_ignore_shares(names[..names.size - 1], these, those)
+    prove these.find_where(it => it.name == last) == those.find_where(it => it.name == last)
+  }
+}
+
+pub proof fn shares_ignore_shares(log: NightLog, count: Int, these: [Judged], those: [Judged]) {
+  require differ_only_in_shares(these, those)
+  claim every index in 0..these.size {
+    shares(log, count, these, index) == shares(log, count, those, index)
+  } by {
+    prove every at in 0..count { share(log, at, these, index) == share(log, at, those, index) } by {
+      if log.calibrations.get(at) is some(calibration) {
+        users_ignore_shares(calibration.used_by, these, those)
+      }
+    }
+  }
 }
