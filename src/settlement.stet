@@ -1,8 +1,8 @@
 // What a night's ledger has to say, given its log. `ledger.settle` is proved to meet this, and
 // nothing here runs.
-import ./coverage
+import ./coverage { Terms }
 import ./ledger { Judged, Ledger }
-import ./night_log { Calibration, NightLog }
+import ./night_log { Calibration, NightLog, Observation }
 import ./program { Name }
 import ./sharing { User }
 import ./timeline { Second }
@@ -110,5 +110,76 @@ pub proof fn shares_ignore_shares(log: NightLog, count: Int, these: [Judged], th
         users_ignore_shares(calibration.used_by, these, those)
       }
     }
+  }
+}
+
+// ## What must never happen to a program
+// These go from the log straight to the bill, and don't mention coverage, verdicts or shares.
+
+// `start` and `end` are those of a phase, of which `percent` is required.
+pub proof fn a_clouded_out_phase_costs_nothing(
+  ledger: Ledger,
+  log: NightLog,
+  index: Size,
+  start: Int,
+  end: Int,
+  percent: Int,
+) {
+  require is_settlement(ledger, log), index < log.observations.size
+  require is_phase(log.observations[index], ledger.observations[index].terms, start, end, percent)
+
+  spec seen = timeline.seconds_spent(log, :exposure(index), start, end)
+  spec clouded = timeline.seconds_spent(log, :weather, start, end)
+  claim if seen * 100 < (end - start) * percent <= (seen + clouded) * 100 {
+    ledger.observations[index].charged_seconds() == 0
+  }
+}
+
+spec fn is_phase(logged: Observation, terms: Terms, start: Int, end: Int, percent: Int) -> Bool {
+  (needs, first) = (terms.requirements, logged.crossing_start.unix)
+  last = first + terms.crossing_seconds
+  (start == first - needs.before_seconds and end == first and percent == needs.before_percent)
+    or (start == first and end == last and percent == needs.during_percent)
+    or (start == last and end == last + needs.after_seconds and percent == needs.after_percent)
+}
+
+pub proof fn a_clear_night_refunds_nothing(ledger: Ledger, log: NightLog) {
+  require is_settlement(ledger, log), log.weather.is_empty(), log.faults.is_empty()
+  claim every judged in ledger.observations { judged.refunded_seconds() == 0 }
+
+  prove every judged in ledger.observations { judged.verdict is :useful | :incomplete } by {
+    spec start = judged.crossing_start.unix
+    spec end = start + judged.terms.crossing_seconds
+    nothing_is_lost(log, start - judged.terms.requirements.before_seconds, start)
+    nothing_is_lost(log, start, end)
+    nothing_is_lost(log, end, end + judged.terms.requirements.after_seconds)
+  }
+}
+
+proof fn nothing_is_lost(log: NightLog, start: Int, end: Int) {
+  require log.weather.is_empty(), log.faults.is_empty()
+  claim timeline.seconds_spent(log, :weather, start, end) == 0
+  claim timeline.seconds_spent(log, :fault, start, end) == 0
+}
+
+pub proof fn nobody_pays_for_a_calibration_they_didnt_use(
+  ledger: Ledger,
+  log: NightLog,
+  index: Size,
+) {
+  require is_settlement(ledger, log), index < log.observations.size
+  require every it in log.calibrations { not it.used_by.has(log.observations[index].name) }
+  claim ledger.observations[index].calibration_seconds == 0
+
+  prove every at in 0..log.calibrations.size {
+    share(log, at, ledger.observations, index) == 0
+  } by {
+    users_were_named(log.calibrations[at].used_by, ledger.observations)
+  }
+}
+
+proof fn users_were_named(names: [Name], observations: [Judged]) {
+  claim every user in users_named(names, observations) {
+    observations.get(user.observation) is some(judged) and names.has(judged.name)
   }
 }
