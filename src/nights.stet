@@ -5,6 +5,7 @@ import server/saved_state { Tx }
 import ./coverage { Terms }
 import ./ledger
 import ./night_log { NightLog, NightSpan, Observation }
+import ./settlement { is_settlement }
 import ./state { Night, State }
 
 // A second log for a date is a correction, whose charges replace the first one's.
@@ -14,9 +15,27 @@ pub fn record(edit state: State, tx: Tx, date: Date, log: NightLog) -> Night {
     state.nights.row(date) is some(saved) and identical(saved, result)
   }
 
+  claim state.logs.differs_only_at(old state.logs, date)
+  claim identical(state.programs, old state.programs)
+  claim if fails { identical(state, old state) }
+  claim if succeeds {
+    state.logs.row(date) == log and is_settlement(result.ledger, log)
+  }
+
+  claim if succeeds {
+    every at, judged in result.ledger.observations {
+      are_its_terms(judged.terms, old state, date, log.observations[at])
+    }
+  }
+
   check_place(state, date, log.night)
   var terms = List<Terms>()
   for at, observation in log.observations {
+    invariant terms.size == at
+    invariant every done, found in terms {
+      are_its_terms(found, state, date, log.observations[done])
+    }
+
     terms.push(
       earlier_terms(state, date, observation)
         else current_terms(state, observation)
@@ -35,6 +54,14 @@ pub fn record(edit state: State, tx: Tx, date: Date, log: NightLog) -> Night {
 }
 
 pub fn withdraw(edit state: State, date: Date) {
+  claim succeeds == ((old state.nights).row(date) is not none)
+  claim if succeeds {
+    state.nights.row(date) is none and state.logs.row(date) is none
+  }
+
+  claim state.nights.differs_only_at(old state.nights, date)
+  claim state.logs.differs_only_at(old state.logs, date)
+
   if not state.nights.has(date) { fail error.not_found() }
   state.nights.remove(date)
   state.logs.remove(date)
@@ -56,6 +83,21 @@ fn check_place(state: State, date: Date, span: NightSpan) {
       "it overlaps the night that starts at {other.start.moment()}",
       code: "overlapping_night",
     )
+  }
+}
+
+// They're those that the night already has for this program's planet, or else the program's own.
+spec fn are_its_terms(terms: Terms, state: State, date: Date, logged: Observation) -> Bool {
+  earlier = state.nights.row(date)?.ledger.observations else []
+  if any it in earlier { it.program == logged.program and it.planet == logged.planet } {
+    return any it in earlier {
+      it.program == logged.program and it.planet == logged.planet and it.terms == terms
+    }
+  }
+
+  program = state.programs.row(logged.program) else return false
+  terms.requirements == program.requirements and any planet in program.planets {
+    planet.name == logged.planet and planet.crossing_seconds == terms.crossing_seconds
   }
 }
 

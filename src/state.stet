@@ -6,6 +6,7 @@ import ./access
 import ./ledger { Ledger }
 import ./night_log { NightLog, NightSpan }
 import ./program { Program, seconds_per_day }
+import ./settlement { is_settlement }
 
 // A night's row is the only record of its charges, and no balance is stored. So replacing the row
 // can't leave an old charge behind.
@@ -42,6 +43,19 @@ pub fn State.clashing_night(self, date: Date, span: NightSpan) -> NightSpan? {
   none
 }
 
+// Each saved night is the settlement of the log that's saved with it, and neither is there alone.
+spec fn State.is_settled(self) -> Bool {
+  every date: Date {
+    match (@nights.row(date), @logs.row(date)) {
+      (some(night), some(log)) => is_settlement(night.ledger, log)
+      (none, none) => true
+      else => false
+    }
+  }
+}
+
+pub proof fn a_new_state_is_settled() { claim State {}.is_settled() }
+
 pub State is saved_state.Stored {
   keeps_members = true
 
@@ -61,5 +75,9 @@ pub State is saved_state.Stored {
     })
 
     tx.guard_rule("no second is in two nights", are_apart)
+
+    if not tx.skips_proof {
+      proved require if before.is_settled() { after.is_settled() }
+    }
   }
 }
