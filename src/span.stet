@@ -37,5 +37,9 @@ pub fn Span.contains(self, other: Span) -> Bool {
 }
 
 pub fn Span.overlaps(self, other: Span) -> Bool {
+  // If they have any second in common, they have the later of their first ones.
+  spec first = max(@start.unix, other.start.unix)
+  claim result == (@has(first) and other.has(first))
+
   @start.unix < other.end.unix and other.start.unix < @end.unix
 }

@@ -16,6 +16,15 @@ pub data NightIndexes { start: store.Index<Int>, program: store.Index<Text> }
 
 pub NightIndexes is store.Indexes<Date, Night> {
   fn add_keys(edit self, _date: Date, night: Night) {
+    claim every key: Int {
+      @start.has(key) == ((old @start).has(key) or key == night.ledger.night.start.unix)
+    }
+
+    claim every code: Text {
+      @program.has(code)
+        == ((old @program).has(code) or any it in night.ledger.observations { it.program == code })
+    }
+
     @start.add(night.ledger.night.start.unix)
     for code in Set.of(night.ledger.observations.map(it => it.program)) { @program.add(code) }
   }
@@ -33,11 +42,25 @@ pub const database = saved_state.Database<State>.new()
 
 // Finds a night with another date that has some of these seconds.
 pub fn State.clashing_night(self, date: Date, span: NightSpan) -> NightSpan? {
+  claim (result is none) == every other: Date {
+    other == date or @nights.row(other) is not some(night) or not night.ledger.night.overlaps(span)
+  }
+
   nearby =
     @nights.all_by(it => it.start).after(span.start.unix - seconds_per_day).before(span.end.unix)
-  for row in nearby {
-    other = row.value().ledger.night
-    if row.key() != date and other.overlaps(span) { return other }
+  dates = nearby.keys()
+  prove every other: Date {
+    if @nights.row(other) is some(night) and night.ledger.night.overlaps(span) { dates.has(other) }
+  } by {
+    if @nights.row(other) is some(night) {
+      prove span.start.unix - seconds_per_day < night.ledger.night.start.unix < span.end.unix
+      prove @nights.rows_with(it => it.start, night.ledger.night.start.unix).get(other) is not none
+    }
+  }
+
+  for key in dates {
+    other = @nights.read(key, it => it.ledger.night) else panic("the index has only stored nights")
+    if key != date and other.overlaps(span) { return other }
   }
 
   none
@@ -74,7 +97,8 @@ pub State is saved_state.Stored {
       after.clashing_night(date, night.ledger.night) is none
     })
 
-    tx.guard_rule("no second is in two nights", are_apart)
+    kept_are_apart = tx.keeps_rule("no second is in two nights", are_apart)
+    proved require kept_are_apart
 
     if not tx.skips_proof {
       proved require if before.is_settled() { after.is_settled() }
