@@ -10,6 +10,7 @@ import ./state { Night, State }
 
 // A second log for a date is a correction, whose charges replace the first one's.
 pub fn record(edit state: State, tx: Tx, date: Date, log: NightLog) -> Night {
+  claim succeeds == is_acceptable(old state, date, log)
   claim state.nights.differs_only_at(old state.nights, date)
   claim if succeeds {
     state.nights.row(date) is some(saved) and identical(saved, result)
@@ -24,7 +25,7 @@ pub fn record(edit state: State, tx: Tx, date: Date, log: NightLog) -> Night {
 
   claim if succeeds {
     every at, judged in result.ledger.observations {
-      are_its_terms(judged.terms, old state, date, log.observations[at])
+      terms_for(old state, date, log.observations[at]) == judged.terms
     }
   }
 
@@ -32,9 +33,7 @@ pub fn record(edit state: State, tx: Tx, date: Date, log: NightLog) -> Night {
   var terms = List<Terms>()
   for at, observation in log.observations {
     invariant terms.size == at
-    invariant every done, found in terms {
-      are_its_terms(found, state, date, log.observations[done])
-    }
+    invariant every done, found in terms { terms_for(state, date, log.observations[done]) == found }
 
     terms.push(
       earlier_terms(state, date, observation)
@@ -68,6 +67,8 @@ pub fn withdraw(edit state: State, date: Date) {
 }
 
 fn check_place(state: State, date: Date, span: NightSpan) {
+  claim succeeds == is_its_place(state, date, span)
+
   // An observatory dates its nights by its own clock, which may be a day from UTC.
   if time.days_between(date, time.date(span.start.moment())).abs() > 1 {
     fail error.bad_request("the night doesn't start within a day of its date", code: "wrong_date")
@@ -83,21 +84,6 @@ fn check_place(state: State, date: Date, span: NightSpan) {
       "it overlaps the night that starts at {other.start.moment()}",
       code: "overlapping_night",
     )
-  }
-}
-
-// They're those that the night already has for this program's planet, or else the program's own.
-spec fn are_its_terms(terms: Terms, state: State, date: Date, logged: Observation) -> Bool {
-  earlier = state.nights.row(date)?.ledger.observations else []
-  if any it in earlier { it.program == logged.program and it.planet == logged.planet } {
-    return any it in earlier {
-      it.program == logged.program and it.planet == logged.planet and it.terms == terms
-    }
-  }
-
-  program = state.programs.row(logged.program) else return false
-  terms.requirements == program.requirements and any planet in program.planets {
-    planet.name == logged.planet and planet.crossing_seconds == terms.crossing_seconds
   }
 }
 
@@ -120,6 +106,9 @@ fn current_terms(state: State, observation: Observation) -> Terms? {
 
 // Either of these slips would have a good observation judged incomplete.
 fn check_crossings(log: NightLog, terms: [Terms]) {
+  proved require terms.size == log.observations.size
+  claim succeeds == every at, its in terms { is_a_new_crossing(log, at, its.crossing_seconds) }
+
   for at, observation in log.observations {
     (start, seconds) = (observation.crossing_start.unix, terms[at].crossing_seconds)
     if start + seconds <= log.night.start.unix or start >= log.night.end.unix {
@@ -142,4 +131,46 @@ fn check_crossings(log: NightLog, terms: [Terms]) {
       )
     }
   }
+}
+
+// ## Which logs are taken, for the claims above
+
+spec fn is_acceptable(state: State, date: Date, log: NightLog) -> Bool {
+  is_its_place(state, date, log.night)
+    and settlement.makes_sense(log)
+    and every at, logged in log.observations {
+      terms_for(state, date, logged) is some(terms)
+        and is_a_new_crossing(log, at, terms.crossing_seconds)
+    }
+}
+
+// It starts within a day of its date, and overlaps the night that it replaces and no other.
+spec fn is_its_place(state: State, date: Date, span: NightSpan) -> Bool {
+  -1 <= time.days_between(date, time.date(span.start.moment())) <= 1 and every other: Date {
+    state.nights.row(other) is not some(night)
+      or night.ledger.night.overlaps(span) == (other == date)
+  }
+}
+
+// Those that the night already has for this program's planet, or else the program's own.
+spec fn terms_for(state: State, date: Date, logged: Observation) -> Terms? {
+  earlier = state.nights.row(date)?.ledger.observations else []
+  same = earlier.first_where(it => it.program == logged.program and it.planet == logged.planet)
+  if same is some(judged) { return judged.terms }
+
+  program = try state.programs.row(logged.program)
+  planet = try program.planets.first_where(it => it.name == logged.planet)
+  Terms { crossing_seconds: planet.crossing_seconds, requirements: program.requirements }
+}
+
+// Some of it is during the night, and none of it is in an earlier observation of the same thing.
+spec fn is_a_new_crossing(log: NightLog, at: Int, seconds: Int) -> Bool {
+  logged = log.observations.get(at) else return false
+  start = logged.crossing_start.unix
+  log.night.start.unix - seconds < start < log.night.end.unix
+    and every other in log.observations[..at] {
+      other.program != logged.program
+        or other.planet != logged.planet
+        or not (start - seconds < other.crossing_start.unix < start + seconds)
+    }
 }
