@@ -28,7 +28,7 @@ pub check Visible { pub readonly code: Text, pub readonly program: Program }
 pub fn view(caller: http.SignedIn<Text>, code: Str, program: Program) -> Visible? {
   claim (result is not none)
     == (caller.role >= operator_role or program.investigators.has(caller.id))
-  claim if result is some(visible) { visible.code == code }
+  claim if result is some(visible) { visible.code == code and visible.program == program }
 
   if caller.role < operator_role and not program.investigators.has(caller.id) { return none }
   Visible { code, program }

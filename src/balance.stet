@@ -17,19 +17,7 @@ pub data Balance is Json {
 
 // `observations` are all of the program's own.
 pub fn of(program: Program, observations: [Judged]) -> Balance {
-  claim result.allocated_seconds * 100 == program.hours.units * 3600
-  claim result.charged_seconds == observations.sum(it => {
-    if it.verdict is :useful | :incomplete {
-      it.exposure_seconds + it.move_seconds + it.calibration_seconds
-    } else {
-      0
-    }
-  })
-
-  claim result.remaining_seconds == result.allocated_seconds - result.charged_seconds
-
-  // The hours are rounded down, so they never promise time that isn't there.
-  claim 0 <= result.remaining_seconds * 100 - result.remaining_hours.units * 3600 < 3600
+  claim is_balance(result, program, observations)
 
   allocated_seconds = program.hours.units * seconds_per_hundredth_of_an_hour
   charged_seconds = observations.sum(it => it.charged_seconds())
@@ -41,6 +29,27 @@ pub fn of(program: Program, observations: [Judged]) -> Balance {
     remaining_seconds,
     remaining_hours: Hours.units(remaining_seconds.floor_div(seconds_per_hundredth_of_an_hour)),
   }
+}
+
+pub spec fn is_balance(balance: Balance, program: Program, observations: [Judged]) -> Bool {
+  balance.allocated_seconds * 100 == program.hours.units * 3600
+    and balance.charged_seconds == observations.sum(it => cost(it))
+    and balance.refunded_seconds == observations.sum(it => refund(it))
+    and balance.remaining_seconds == balance.allocated_seconds - balance.charged_seconds
+    // The hours are rounded down, so they never promise time that isn't there.
+    and 0 <= balance.remaining_seconds * 100 - balance.remaining_hours.units * 3600 < 3600
+}
+
+pub spec fn cost(judged: Judged) -> Int {
+  if judged.verdict is :useful | :incomplete {
+    judged.exposure_seconds + judged.move_seconds + judged.calibration_seconds
+  } else {
+    0
+  }
+}
+
+spec fn refund(judged: Judged) -> Int {
+  judged.exposure_seconds + judged.move_seconds + judged.calibration_seconds - cost(judged)
 }
 
 pub data Outlook is Json {

@@ -4,6 +4,7 @@ import time { Date }
 import server/store
 import ./access { Visible }
 import ./balance { Balance, Outlook }
+import ./history
 import ./ledger { Judged }
 import ./paging { Paging }
 import ./program { Program }
@@ -18,6 +19,22 @@ pub data Statement is Json {
 }
 
 pub fn of(state: State, visible: Visible) -> Statement {
+  spec observations = history.of(state, visible.code)
+  claim result.code == visible.code and result.program == visible.program
+  claim balance.is_balance(result.balance, visible.program, observations)
+  claim result.outlook.size == visible.program.planets.size
+  claim every at, planet in visible.program.planets {
+    result.outlook[at] == balance.outlook(visible.program, planet, result.balance.remaining_seconds)
+  }
+
+  // Whoever is promised another crossing has the hours for it, after all that they've been charged.
+  claim every at, planet in visible.program.planets {
+    if result.outlook[at].covers_another_crossing {
+      observations.sum(it => balance.cost(it)) + planet.crossing_seconds
+        < visible.program.hours.units * 36
+    }
+  }
+
   (program, left) = (visible.program, balance_of(state, visible))
   outlook = program.planets.map(planet => balance.outlook(program, planet, left.remaining_seconds))
   Statement { code: visible.code, balance: left, outlook, program }
@@ -26,6 +43,9 @@ pub fn of(state: State, visible: Visible) -> Statement {
 pub data Summary is Json { code: Text, title: Text, balance: Balance }
 
 pub fn summary(state: State, visible: Visible) -> Summary {
+  claim result.code == visible.code and result.title == visible.program.title
+  claim balance.is_balance(result.balance, visible.program, history.of(state, visible.code))
+
   Summary { code: visible.code, title: visible.program.title, balance: balance_of(state, visible) }
 }
 
@@ -43,13 +63,19 @@ pub fn charges(state: State, visible: Visible, paging: Paging) -> store.Page<Nig
 }
 
 fn balance_of(state: State, visible: Visible) -> Balance {
+  claim balance.is_balance(result, visible.program, history.of(state, visible.code))
+
   var observations = List<Judged>()
-  for date in state.nights.all_with_key(it => it.program, visible.code).keys() {
+  dates = state.nights.all_with_key(it => it.program, visible.code).keys()
+  for done, date in dates {
+    invariant observations == dates[..done].flat_map(it => history.on(state, it, visible.code))
+
     // Unlike a walk's `value()`, `read` doesn't copy the other programs' observations.
     own = state.nights.read(date, night => own_observations(night, visible))
     observations.append(own else panic("the index has only stored nights"))
   }
 
+  proof history.is_on_these_dates(state, visible.code, dates)
   balance.of(visible.program, observations)
 }
 

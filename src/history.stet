@@ -1,0 +1,33 @@
+// A program's observations, for claims. These go through every saved night, and use no index.
+import time { Date }
+import ./ledger { Judged }
+import ./state { State }
+
+// Each of the program's observations once, earliest night first.
+pub spec fn of(state: State, code: Str) -> [Judged] {
+  opaque
+  all_dates(state).flat_map(date => on(state, date, code))
+}
+
+pub spec fn on(state: State, date: Date, code: Str) -> [Judged] {
+  night = state.nights.row(date) else return []
+  night.ledger.observations.filter(it => it.program == code)
+}
+
+pub spec fn all_dates(state: State) -> [Date] {
+  claim result.strictly_sorted((a, b) => a < b)
+  claim every date: Date { result.has(date) == (state.nights.row(date) is not none) }
+
+  state.nights.entries().map(((date, _)) => date)
+}
+
+// It's enough to look at the nights that have any of them.
+pub proof fn is_on_these_dates(state: State, code: Str, dates: [Date]) {
+  require dates.strictly_sorted((a, b) => a < b)
+  require every date: Date { dates.has(date) == (on(state, date, code).size > 0) }
+  claim of(state, code) == dates.flat_map(date => on(state, date, code))
+
+  spec kept = all_dates(state).filter(date => dates.has(date))
+  same_members_sorted(kept, dates, (a, b) => a < b)
+  filter_flat_map(all_dates(state), date => dates.has(date), date => on(state, date, code))
+}
