@@ -30,8 +30,11 @@ pub fn view(caller: http.SignedIn<Text>, code: Str, program: Program) -> Visible
     == (caller.role >= operator_role or program.investigators.has(caller.id))
   claim if result is some(visible) { visible.code == code and visible.program == program }
 
-  if caller.role < operator_role and not program.investigators.has(caller.id) { return none }
-  Visible { code, program }
+  if may_see(caller, program) { Visible { code, program } } else { none }
+}
+
+pub fn may_see(caller: http.SignedIn<Text>, program: Program) -> Bool {
+  caller.role >= operator_role or program.investigators.has(caller.id)
 }
 
 // Someone else's program gets 404, as if it didn't exist.

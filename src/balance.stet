@@ -48,7 +48,7 @@ pub spec fn cost(judged: Judged) -> Int {
   }
 }
 
-spec fn refund(judged: Judged) -> Int {
+pub spec fn refund(judged: Judged) -> Int {
   judged.exposure_seconds + judged.move_seconds + judged.calibration_seconds - cost(judged)
 }
 

@@ -31,3 +31,14 @@ pub proof fn is_on_these_dates(state: State, code: Str, dates: [Date]) {
   same_members_sorted(kept, dates, (a, b) => a < b)
   filter_flat_map(all_dates(state), date => dates.has(date), date => on(state, date, code))
 }
+
+// Nights that have none of a program's observations make no difference to it.
+pub proof fn goes_by_nights(one: State, other: State, code: Str) {
+  require every date: Date { on(one, date, code) == on(other, date, code) }
+  claim of(one, code) == of(other, code)
+
+  spec dates = all_dates(one).filter(date => on(one, date, code).size > 0)
+  is_on_these_dates(one, code, dates)
+  is_on_these_dates(other, code, dates)
+  flat_map_same(dates, date => on(one, date, code), dates, date => on(other, date, code))
+}

@@ -12,6 +12,7 @@ import server/saved_state
 import ./access
 import ./accounts
 import ./night_routes
+import ./privacy
 import ./program_routes
 import ./state { database }
 

@@ -1,13 +1,13 @@
 // The routes for programs.
 import error
-import json { Json }
 import server/http { Request, Response, SignedIn }
 import server/verbs { Verbs }
 import ./access { Admin }
 import ./paging { Paging }
 import ./program { Code, Program }
+import ./replies { ChargePage, ProgramPage }
 import ./state { database }
-import ./statement { NightCharges, Statement, Summary }
+import ./statement { Statement }
 
 pub fn add_routes(edit router: http.Router<Text>) {
   router.read("GET /programs", list)
@@ -32,23 +32,14 @@ fn save(admin: Admin, request: Request, code: Code, program: Program) -> Respons
   })
 }
 
+// These only pass their inputs to replies.stet, where the proofs about privacy start.
 fn show(caller: SignedIn<Text>, request: Request, code: Code) -> Statement {
-  database.read(request, state => statement.of(state, access.find_program(state, caller, code)))
+  database.read(request, state => replies.program(state, caller, code))
 }
-
-data ProgramPage is Json { programs: List<Summary>, next: Text? }
 
 fn list(caller: SignedIn<Text>, request: Request, paging: Paging) -> ProgramPage {
-  database.read(request, state => {
-    page = state.programs.all().page(paging.from, paging.limit, (code, program) => {
-      statement.summary(state, try access.view(caller, code, program))
-    })
-
-    ProgramPage { programs: page.items, next: page.next }
-  })
+  database.read(request, state => replies.programs(state, caller, paging))
 }
-
-data ChargePage is Json { nights: List<NightCharges>, next: Text? }
 
 fn list_charges(
   caller: SignedIn<Text>,
@@ -56,8 +47,5 @@ fn list_charges(
   code: Code,
   paging: Paging,
 ) -> ChargePage {
-  database.read(request, state => {
-    page = statement.charges(state, access.find_program(state, caller, code), paging)
-    ChargePage { nights: page.items, next: page.next }
-  })
+  database.read(request, state => replies.charges(state, caller, code, paging))
 }

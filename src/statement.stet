@@ -51,8 +51,16 @@ pub fn summary(state: State, visible: Visible) -> Summary {
 
 pub data NightCharges is Json { date: Date, observations: List<ObservationView> }
 
+// It has all of this program's observations on its date, and no others.
+pub spec fn NightCharges.shows_only(self, state: State, code: Str) -> Bool {
+  own = history.on(state, @date, code)
+  @observations.size == own.size and every at, view in @observations { view.shows(own[at]) }
+}
+
 // Latest first.
 pub fn charges(state: State, visible: Visible, paging: Paging) -> store.Page<NightCharges> {
+  claim every it in result.items { it.shows_only(state, visible.code) }
+
   nights = state.nights.all_with_key(it => it.program, visible.code).reversed()
   nights.page(paging.from, paging.limit, (date, night) => {
     NightCharges {

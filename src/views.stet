@@ -1,6 +1,7 @@
 // How nights and observations are shown.
 import json { Json }
 import time { Date }
+import ./balance
 import ./ledger { Judged, Totals }
 import ./span { Instant, Span }
 import ./state { Night }
@@ -22,6 +23,7 @@ pub data ObservationView is Json {
 
 pub fn observation(judged: Judged) -> ObservationView {
   claim if judged.verdict is :ruined_by_weather | :ruined_by_fault { result.charged_seconds == 0 }
+  claim result.shows(judged)
 
   ObservationView {
     name: judged.name,
@@ -36,6 +38,17 @@ pub fn observation(judged: Judged) -> ObservationView {
     charged_seconds: judged.charged_seconds(),
     refunded_seconds: judged.refunded_seconds(),
   }
+}
+
+pub spec fn ObservationView.shows(self, judged: Judged) -> Bool {
+  (@name, @program, @planet) == (judged.name, judged.program, judged.planet)
+    and (@crossing_start, @verdict, @coverage)
+      == (judged.crossing_start, judged.verdict, judged.coverage)
+    and @exposure_seconds == judged.exposure_seconds
+    and @move_seconds == judged.move_seconds
+    and @calibration_seconds == judged.calibration_seconds
+    and @charged_seconds == balance.cost(judged)
+    and @refunded_seconds == balance.refund(judged)
 }
 
 pub data NightView is Json {

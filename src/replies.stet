@@ -1,0 +1,59 @@
+// Every reply that tells an investigator about the stored data. Put a new one here, and in
+// privacy.stet.
+import json { Json }
+import server/http { SignedIn }
+import ./access
+import ./balance
+import ./history
+import ./paging { Paging }
+import ./privacy { seen_by }
+import ./state { State }
+import ./statement { NightCharges, Statement, Summary }
+
+pub fn program(state: State, caller: SignedIn<Text>, code: Str) -> Statement {
+  claim succeeds == (seen_by(caller, state, code) is not none)
+  claim if succeeds {
+    result.code == code and seen_by(caller, state, code) == result.program
+  }
+
+  claim if succeeds {
+    balance.is_balance(result.balance, result.program, history.of(state, code))
+  }
+
+  statement.of(state, access.find_program(state, caller, code))
+}
+
+pub data ProgramPage is Json { programs: List<Summary>, next: Text? }
+
+pub fn programs(state: State, caller: SignedIn<Text>, paging: Paging) -> ProgramPage {
+  claim succeeds and every summary in result.programs { is_own_summary(summary, state, caller) }
+
+  page = state.programs.all().page<Text>(paging.from, paging.limit, (code, stored) => {
+    if access.may_see(caller, stored) { code } else { none }
+  })
+
+  var summaries = List<Summary>()
+  for code in page.items {
+    summaries.push(statement.summary(state, access.find_program(state, caller, code)))
+  }
+
+  ProgramPage { programs: summaries, next: page.next }
+}
+
+spec fn is_own_summary(summary: Summary, state: State, caller: SignedIn<Text>) -> Bool {
+  seen_by(caller, state, summary.code) is some(own)
+    and summary.title == own.title
+    and balance.is_balance(summary.balance, own, history.of(state, summary.code))
+}
+
+pub data ChargePage is Json { nights: List<NightCharges>, next: Text? }
+
+pub fn charges(state: State, caller: SignedIn<Text>, code: Str, paging: Paging) -> ChargePage {
+  claim succeeds == (seen_by(caller, state, code) is not none)
+  claim if succeeds {
+    every night in result.nights { night.shows_only(state, code) }
+  }
+
+  page = statement.charges(state, access.find_program(state, caller, code), paging)
+  ChargePage { nights: page.items, next: page.next }
+}
