@@ -4,8 +4,9 @@ import tasks
 import server/access_test { Customer }
 import server/request_search
 import server/scenarios { Reply, TestClient, anonymous, as_user, kill, start }
+import server/two_worlds
 import ./night_log { Calibration, NightLog }
-import ./program { Program }
+import ./program { Percent, Program }
 import ./samples { between, two_programs }
 
 fn with_server(scenario: fn()) {
@@ -273,6 +274,92 @@ test "an investigator sees only their own programs, while they're on them" with 
     _ = put_program(site.admin, "giants", samples.program())
     expect ann.get("/programs/giants").status() == 404
     expect ann.get("/programs").int_at("programs.size") == 0
+  })
+}
+
+// ## Privacy
+// The proofs stop short of which rows are on a page, its cursor, and routes that are added later.
+
+// Ann's first pages and the ones after, a row at a time. The worlds compare what she's sent.
+fn turn_the_pages(ann: TestClient) {
+  for path in ["/programs", "/programs/giants/charges"] {
+    first = ann.get("{path}?limit=1")
+    expect ann.get("{path}?limit=1&from={first.text_at("next")}").status() == 200
+  }
+}
+
+// Ann has two programs, and "giants" observed on the 5th and the 7th.
+fn give_ann_two_of_each(admin: TestClient, ann: Person) {
+  for code in ["giants", "rocks"] {
+    expect put_program(admin, code, samples.program([ann.id])).status() == 201
+  }
+
+  for day in [5, 7] {
+    expect admin.put("/nights/{samples.january(day)}", short_night(day, ["giants"])).status() == 201
+  }
+}
+
+// Each of these programs watches for 100 seconds.
+fn short_night(day: Int, codes: [Text]) -> Text {
+  dusk = (day - 6) * 86_400
+  var log = NightLog { night: between(dusk, dusk + 600) }
+  for at, code in codes {
+    start = dusk + 500 - 100 * (codes.size - at)
+    log.observations.push(samples.observation(code, code, start, [between(start, start + 100)]))
+  }
+
+  json.encode(log)
+}
+
+test "Ann can't tell that other programs exist, or that they observed" with scenarios {
+  set_time_limit(5m)
+  two_worlds.run(with_server, worlds => {
+    (admin, ann, bo) = (log_in("chair"), sign_up("ann"), sign_up("bo"))
+    give_ann_two_of_each(admin, ann)
+
+    // The hidden rows come before, between and after hers, and the 7th is a night of hers too.
+    hidden: List<Text> = ["dwarfs", "moons", "twins"]
+    _ = worlds.secretly(owner: admin, outsiders: [ann.client, anonymous()], () => {
+      for code in hidden {
+        expect put_program(admin, code, samples.program([bo.id])).status() == 201
+      }
+
+      for day in [4, 6, 8] {
+        expect admin.put("/nights/{samples.january(day)}", short_night(day, hidden)).status() == 201
+      }
+
+      admin.put("/nights/2027-01-07", short_night(7, hidden + ["giants"]))
+    })
+
+    turn_the_pages(ann.client)
+    worlds.also_get(["/programs/dwarfs", "/programs/dwarfs/charges"])
+  })
+}
+
+// Clouds take 100 seconds of the crossing that "dwarfs" watches.
+fn observe_dwarfs(admin: TestClient, during_percent: Percent, verdict: Str) -> Reply {
+  var dwarfs = samples.program()
+  dwarfs.requirements.during_percent = during_percent
+  expect put_program(admin, "dwarfs", dwarfs).status() == 201
+  log = NightLog { ..two_programs(), weather: [between(12_000, 12_100)] }
+  reply = admin.put(sixth, json.encode(log))
+  expect reply.text_at("observations.1.verdict") == verdict
+  reply
+}
+
+test "Ann can't tell what became of a program that she shared a calibration with" with scenarios {
+  set_time_limit(5m)
+  two_worlds.run(with_server, worlds => {
+    (admin, ann) = (log_in("chair"), sign_up("ann"))
+    expect put_program(admin, "giants", samples.program([ann.id])).status() == 201
+    _ = worlds.secretly_either(
+      owner: admin,
+      outsiders: [ann.client],
+      () => observe_dwarfs(admin, during_percent: 80, "useful"),
+      () => observe_dwarfs(admin, during_percent: 100, "ruined_by_weather"),
+    )
+
+    expect charged(ann.client, "giants") == 7601
   })
 }
 
