@@ -1,12 +1,15 @@
 // These tests run the real server on a simulated network, disk and clock.
 import json
+import random
 import tasks
 import server/access_test { Customer }
 import server/request_search
 import server/scenarios { Reply, TestClient, anonymous, as_user, kill, start }
 import server/two_worlds
+import ./coverage { Terms }
+import ./model
 import ./night_log { Calibration, NightLog }
-import ./program { Percent, Program }
+import ./program { Percent, Planet, Program }
 import ./samples { between, two_programs }
 
 fn with_server(scenario: fn()) {
@@ -274,6 +277,106 @@ test "an investigator sees only their own programs, while they're on them" with 
     _ = put_program(site.admin, "giants", samples.program())
     expect ann.get("/programs/giants").status() == 404
     expect ann.get("/programs").int_at("programs.size") == 0
+  })
+}
+
+// ## The server against the model
+// The proofs stop short of the handlers, the JSON, paging, and what's read back after a crash.
+
+type Day = Int where 4 <= it <= 6
+type Action = upload(Day) | withdraw(Day) | crash
+type Actions = List<Action> where it.size <= 8
+
+// Each night's date and cost, read a page at a time.
+fn listed_charges(client: TestClient, code: Str) -> List<(Text, Int)> {
+  var listed = List<(Text, Int)>(), cursor = ""
+  loop {
+    page = json.parse(client.get("/programs/{code}/charges?limit=1&from={cursor}").body)
+    for night in page.at("nights").items() {
+      var cost = 0
+      for it in night.at("observations").items() { cost += it.at("charged_seconds").int() }
+      listed.push((night.at("date").text(), cost))
+    }
+
+    cursor = page.at("next").opt_text() else return listed
+  }
+}
+
+fn expect_charges(client: TestClient, code: Str, logs: Map<Int, NightLog>, terms: Terms) {
+  var expected = List<(Text, Int)>()
+  for day in logs.keys().sorted().reversed() {
+    if logs.get(day) is some(log) and log.observations.any(it => it.program == code) {
+      expected.push(("{samples.january(day)}", model.bill(log, terms).get(code) else 0))
+    }
+  }
+
+  expect listed_charges(client, code) == expected
+  expect charged(client, code) == expected.sum(((_, cost)) => cost)
+}
+
+test "every program's charges agree with the model, through corrections and crashes" (
+  actions: Actions,
+  seed: u64,
+) with scenarios {
+  set_time_limit(120s)
+  with_server(() => {
+    var rng = random.new(seed), logs = Map<Int, NightLog>()
+    (admin, ann, terms) = (log_in("chair"), sign_up("ann"), model.random_terms(edit rng))
+    codes: List<Text> = ["p0", "p1", "p2"]
+    program = Program {
+      ..samples.program([ann.id]),
+      requirements: terms.requirements,
+      planets: [Planet { name: "WASP-12 b", crossing_seconds: terms.crossing_seconds }],
+    }
+
+    for code in codes { expect put_program(admin, code, program).status() == 201 }
+    for action in actions {
+      match action {
+        :upload(day) => {
+          (log, date) = (model.random_log(edit rng), samples.january(day))
+          reply = admin.put("/nights/{date}", json.encode(log).replace("2027-01-06", "{date}"))
+          if model.repeats_a_crossing(log, terms) {
+            expect reply.text_at("error") == "repeated_crossing"
+          } else {
+            expect reply.status() == if logs.has(day) { 200 } else { 201 }
+            for kind in ["weather", "fault", "idle"] {
+              expect reply.int_at("totals.{kind}_seconds")
+                == (model.bill(log, terms).get(kind) else 0)
+            }
+
+            logs[day] = log
+          }
+        }
+        :withdraw(day) => {
+          status = admin.delete("/nights/{samples.january(day)}").status()
+          expect status == if logs.swap_remove(day) is none { 404 } else { 204 }
+        }
+        :crash => {
+          kill()
+          start([])
+        }
+      }
+
+      for code in codes { expect_charges(ann.client, code, logs, terms) }
+    }
+  })
+}
+
+test "an investigator's pages have each of their programs once, among those of others"
+    with scenarios {
+  with_observatory(site => {
+    for code in ["moons", "rocks", "twins"] {
+      _ = put_program(site.admin, code, samples.program([
+        if code == "rocks" { site.bo.id } else { site.ann.id },
+      ]))
+    }
+
+    first = site.ann.client.get("/programs?limit=2")
+    expect first.text_at("programs.0.code") == "giants"
+      and first.text_at("programs.1.code") == "moons"
+    second = site.ann.client.get("/programs?limit=2&from={first.text_at("next")}")
+    expect second.int_at("programs.size") == 1 and second.text_at("programs.0.code") == "twins"
+    expect not second.contains(`"next"`)
   })
 }
 

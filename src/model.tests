@@ -81,6 +81,20 @@ fn is_ruined(log: NightLog, observation: Observation, terms: Terms, lost: [Span]
   })
 }
 
+// Whether a program has two observations of crossings that share a second. There's only one planet.
+pub fn repeats_a_crossing(log: NightLog, terms: Terms) -> Bool {
+  var seen = Set<(Text, Int)>()
+  for it in log.observations {
+    for offset in 0..terms.crossing_seconds {
+      second: (Text, Int) = (it.program, it.crossing_start.unix + offset)
+      if seen.has(second) { return true }
+      seen.add(second)
+    }
+  }
+
+  false
+}
+
 // ## Random nights
 
 const night_seconds = 60
