@@ -40,5 +40,4 @@ pub proof fn goes_by_nights(one: State, other: State, code: Str) {
   spec dates = all_dates(one).filter(date => on(one, date, code).size > 0)
   is_on_these_dates(one, code, dates)
   is_on_these_dates(other, code, dates)
-  flat_map_same(dates, date => on(one, date, code), dates, date => on(other, date, code))
 }

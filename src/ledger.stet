@@ -229,7 +229,6 @@ fn charge_calibration(edit observations: List<Judged>, calibration: Calibration,
 
   shares = sharing.divide(seconds, users)
   for done, share in shares {
-    invariant settlement.differ_only_in_shares(observations, old observations)
     invariant every at, judged in observations {
       settlement.as_user(old observations, at) is some(user)
         and judged.calibration_seconds

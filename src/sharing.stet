@@ -35,7 +35,6 @@ pub fn divide(seconds: Seconds, users: [User]) -> List<Share> {
       given_to(shares, one) == if payers[..at].has(one) { share_of(one, seconds, users) } else { 0 }
     }
 
-    prove programs_of(users).find(user.program) == at
     shares.push(Share { user, seconds: if at < left_over { equal_share + 1 } else { equal_share } })
   }
 
@@ -103,10 +102,8 @@ fn one_for_each_program(users: [User]) -> List<User> {
 
   var payers = List<User>()
   for done, user in users {
-    invariant payers.map(payer => payer.program) == programs_of(users[..done])
     invariant every payer in payers { carrier(users[..done], payer.program) == payer }
 
-    proof carrier_after_one_more(users, done, user.program)
     prove every payer in payers {
       carrier(users[..done + 1], payer.program)
         == if payer.program == user.program and payer.is_refunded and not user.is_refunded {

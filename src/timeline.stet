@@ -163,15 +163,11 @@ fn work_by_second(log: NightLog) -> List<Second> {
 
   var seconds = List.filled(log.night.seconds(), Second.idle)
   for index, observation in log.observations {
-    invariant seconds.size == log.night.seconds()
     invariant every at, second in seconds {
       Int(second is not :idle) == observing_at(log.observations[..index], dusk + at)
     }
 
     invariant every at, second in seconds { shows_observations(second, log, index, dusk + at) }
-    invariant every at, second in seconds {
-      second is not :weather | :fault and is_logged(log, second, dusk + at)
-    }
 
     invariant every it in log.observations[..index] {
       are_within(log.night, it.exposures) and are_within(log.night, it.moves)
@@ -189,27 +185,13 @@ fn work_by_second(log: NightLog) -> List<Second> {
   }
 
   for index, calibration in log.calibrations {
-    invariant seconds.size == log.night.seconds()
     invariant every at, second in seconds {
       Int(second is not :idle)
         == observing_at(log.observations, dusk + at)
           + calibrating_at(log.calibrations[..index], dusk + at)
     }
 
-    invariant every at, second in seconds {
-      shows_observations(second, log, log.observations.size, dusk + at)
-    }
-
-    invariant every at, second in seconds { shows_calibrations(second, log, index, dusk + at) }
-    invariant every at, second in seconds {
-      second is not :weather | :fault and is_logged(log, second, dusk + at)
-    }
-
     invariant every it in log.calibrations[..index] { is_within(log.night, it.time) }
-
-    prove every at, second in seconds {
-      Int(second is not :idle) + Int(calibration.time.has(dusk + at)) <= entries_at(log, dusk + at)
-    }
 
     occupy(edit seconds, log.night, calibration.time, :calibration(index))
   }
@@ -250,15 +232,10 @@ fn occupy_all(edit seconds: List<Second>, night: NightSpan, spans: [Span], work:
   }
 
   for done, span in spans {
-    invariant are_within(night, spans[..done])
     invariant every at, second in seconds {
       second == (if is_in(spans[..done], dusk + at) { work } else { (old seconds)[at] })
         and Int(second is not :idle)
           == Int((old seconds)[at] is not :idle) + spans_at(spans[..done], dusk + at)
-    }
-
-    prove every at in 0..seconds.size {
-      spans_at(spans[..done], dusk + at) + Int(span.has(dusk + at)) <= spans_at(spans, dusk + at)
     }
 
     occupy(edit seconds, night, span, work)
