@@ -7,7 +7,9 @@ The spec leaves these open. Each has the answer that the program gives today.
    after the crossing) fell short, and either the seconds lost to weather would have made up the
    shortfall, or they left too few for anyone to meet the requirement. One such phase is enough,
    since operators rightly abandon an observation once it's lost. So a program that came late, and
-   was then clouded out, is refunded too.
+   was then clouded out, is refunded too. Where a phase reaches into daylight, only its seconds in
+   the night are left for anyone. But if those were too few to begin with, weather is blamed only if
+   it would have left too few of the whole phase.
 2. **Is an observation that a fault ruined refunded?** Yes, by the same test, with the seconds of
    weather and faults taken together. Its time goes to faults.
 3. **Who pays for one that fell short under a clear sky?** Its program. A log doesn't say why an

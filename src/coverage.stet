@@ -55,6 +55,7 @@ fn measure_phase(
     covered_seconds: in_the_night.count(second => second == :exposure(observation)),
     weather_seconds: in_the_night.count(second => second is :weather),
     fault_seconds: in_the_night.count(second => second is :fault),
+    daylight_seconds: length - in_the_night.size,
   }
 }
 
@@ -100,4 +101,10 @@ spec fn is_as_logged(
     and phase.covered_seconds == timeline.seconds_spent(log, :exposure(observation), start, end)
     and phase.weather_seconds == timeline.seconds_spent(log, :weather, start, end)
     and phase.fault_seconds == timeline.seconds_spent(log, :fault, start, end)
+    and phase.daylight_seconds == length - dark_seconds(log, start, end)
+}
+
+// How many seconds from `start` up to `end` are in the night.
+pub spec fn dark_seconds(log: NightLog, start: Int, end: Int) -> Int {
+  max(min(end, log.night.end.unix) - max(start, log.night.start.unix), 0)
 }

@@ -49,6 +49,26 @@ test "an observation that stopped early under a clear sky is charged" {
   expect ledger.charges() == [5801, 7600]
 }
 
+// The first observation gives up after 100 seconds, all of them in the half hour before its
+// crossing. That needs 900 clear seconds, and only `dark` of it are in the night.
+fn verdict_at_dusk(dark: Int, cloudy: Int) -> Verdict {
+  watched = samples.observation("a", "giants", dark, [between(dark - 100, dark)])
+  log = NightLog {
+    night: between(0, 36_000),
+    observations: [watched],
+    weather: [between(0, cloudy)],
+  }
+
+  settled(log).observations[0].verdict
+}
+
+test "clouds that leave too little of a phase at dusk are to blame, unless it never had a chance" {
+  expect verdict_at_dusk(dark: 1000, cloudy: 100) == :incomplete
+  expect verdict_at_dusk(dark: 1000, cloudy: 101) == :ruined_by_weather
+  expect verdict_at_dusk(dark: 900, cloudy: 1) == :ruined_by_weather
+  expect verdict_at_dusk(dark: 899, cloudy: 1) == :incomplete
+}
+
 test "only the clear seconds of a calibration are divided" {
   expect settled(NightLog { ..two_programs(), weather: [between(0, 401)] }).charges()
     == [7400, 7400]

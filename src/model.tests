@@ -67,17 +67,22 @@ fn is_ruined(log: NightLog, observation: Observation, terms: Terms, lost: [Span]
   ]
 
   phases.any(((start, end, percent)) => {
-    var really = 0, with_the_lost = 0, at_best = 0
+    var really = 0, with_the_lost = 0, at_best = 0, in_the_dark = 0, at_best_in_the_dark = 0
     for second in start..end {
       is_seen =
         is_during(observation.exposures, second) and not is_during(log.weather + log.faults, second)
       if is_seen { really += 100 }
       if is_seen or is_during(lost, second) { with_the_lost += 100 }
       if not is_during(lost, second) { at_best += 100 }
+      if is_during([log.night], second) {
+        in_the_dark += 100
+        if not is_during(lost, second) { at_best_in_the_dark += 100 }
+      }
     }
 
     bar = percent * (end - start)
-    really < bar and (with_the_lost >= bar or at_best < bar)
+    really < bar
+      and (with_the_lost >= bar or at_best < bar or at_best_in_the_dark < bar <= in_the_dark)
   })
 }
 

@@ -130,9 +130,15 @@ pub proof fn a_clouded_out_phase_costs_nothing(
 
   spec seen = timeline.seconds_spent(log, :exposure(index), start, end)
   spec clouded = timeline.seconds_spent(log, :weather, start, end)
-  claim if seen * 100 < (end - start) * percent <= (seen + clouded) * 100 {
-    ledger.observations[index].charged_seconds() == 0
-  }
+  spec dark = coverage.dark_seconds(log, start, end)
+  spec bar = (end - start) * percent
+  spec cost = ledger.observations[index].charged_seconds()
+
+  // The observation would have had enough without the clouds.
+  claim if seen * 100 < bar <= (seen + clouded) * 100 { cost == 0 }
+
+  // The night was long enough for it, but with the clouds nobody could have had enough.
+  claim if seen * 100 < bar and (dark - clouded) * 100 < bar <= dark * 100 { cost == 0 }
 }
 
 spec fn is_phase(logged: Observation, terms: Terms, start: Int, end: Int, percent: Int) -> Bool {

@@ -1,16 +1,22 @@
 // Judging an observation by how much of each phase it covered.
 import json { Json }
+import server/store
 import ./program { Length, Percent, Seconds }
 
 // What became of one phase: before, during or after the crossing. No second is in more than one of
-// the last three counts.
-pub data Coverage is Json {
+// the last four counts.
+pub data Coverage {
   phase_seconds: Length,
   needed_seconds: Length,
   covered_seconds: Seconds,
   weather_seconds: Seconds,
   fault_seconds: Seconds,
+  daylight_seconds: Seconds = 0,
 } where needed_seconds <= phase_seconds
+
+// Nights that were saved before daylight was counted have 0 for it, so it isn't shown.
+pub Coverage is Json { skip daylight_seconds }
+pub Coverage is store.Row
 
 pub data Phases is Json { before: Coverage, during: Coverage, after: Coverage }
 
@@ -37,9 +43,12 @@ fn Coverage.is_enough(self) -> Bool { @covered_seconds >= @needed_seconds }
 
 // Whether losing this many seconds is why the phase fell short. Either they'd have made up the
 // shortfall, or they left too few, and then an operator was right to give up on the rest.
+// Daylight is no use to anyone, but a phase that it alone had ruined isn't lost by one more second.
 fn Coverage.is_ruined_by(self, lost: Int) -> Bool {
   would_have_been_enough = @covered_seconds + lost >= @needed_seconds
-  left_too_few = @phase_seconds - lost < @needed_seconds
+  dark_seconds = @phase_seconds - @daylight_seconds
+  usable_seconds = if dark_seconds >= @needed_seconds { dark_seconds } else { @phase_seconds }
+  left_too_few = usable_seconds - lost < @needed_seconds
   not @is_enough() and (would_have_been_enough or left_too_few)
 }
 
@@ -87,5 +96,6 @@ pub fn judge(phases: Phases) -> Verdict {
 spec fn is_spoiled(phase: Coverage, lost: Int) -> Bool {
   shortfall = phase.needed_seconds - phase.covered_seconds
   spare = phase.phase_seconds - phase.needed_seconds
-  shortfall > 0 and (lost >= shortfall or lost > spare)
+  shortfall > 0
+    and (lost >= shortfall or lost > spare or 0 <= spare - phase.daylight_seconds < lost)
 }
