@@ -64,6 +64,8 @@ pub fn outlook(program: Program, planet: Planet, remaining_seconds: Int) -> Outl
   spec watching = program.requirements.before_seconds
     + planet.crossing_seconds
     + program.requirements.after_seconds
+  claim result.planet == planet.name
+    and result.needed_seconds == watching + program.overhead_seconds
   claim result.covers_another_crossing == (remaining_seconds >= watching + program.overhead_seconds)
   claim result.covers_another_crossing == (result.crossings_covered > 0)
 

@@ -61,6 +61,11 @@ pub data NightView is Json {
 }
 
 pub fn night(date: Date, stored: Night) -> NightView {
+  claim result.date == date and result.night == stored.ledger.night
+  claim result.totals == stored.ledger.totals()
+  claim result.observations.size == stored.ledger.observations.size
+  claim every at, view in result.observations { view.shows(stored.ledger.observations[at]) }
+
   NightView {
     date,
     night: stored.ledger.night,
