@@ -18,6 +18,8 @@ The spec leaves these open. Each has the answer that the program gives today.
    programs pay what they would have paid anyway.
 5. **Is a calibration in bad weather charged?** No. Its seconds of bad weather go to weather, even
    if the dome was shut for it, and only the rest are divided.
+6. **May an investigator learn that a calibration was shared?** Yes, as far as their own share shows
+   it, since that depends on how many programs used it. They aren't told which, or what became of them.
 
 ## Rules that must always hold
 1. Every second of a night is assigned exactly once: to a program, weather, a fault or idle time.
@@ -61,6 +63,7 @@ Logs
 - Changing a program doesn't judge its past nights again, and a correction keeps the requirements and
   crossing length that the night already had for that program's planet. To judge a night by new ones,
   withdraw it and upload it again.
+- A new version of the service doesn't judge saved nights again. Uploading a night's log again does.
 
 People and limits
 - Anyone may join, and sees nothing until an admin puts them on a program. Another's program gets 404.

@@ -78,25 +78,49 @@ of the page before. A refusal looks like `{"error": "overlapping_entries", "mess
 
 ## What's proved and what's tested
 
-Proved, for every input that gets an answer:
-- A night's totals for programs, weather, faults and idle time add up to its length, and weather's
-  is at least the bad weather that was logged.
-- Given an observation's coverage, it's useful exactly when all three phases have the seconds that
-  they need. If weather made the difference to a phase or left it no chance, it's ruined by weather.
-  It's never refunded unless weather or a fault struck a phase that fell short.
-- A ruined observation is charged nothing.
-- A calibration is divided into one share for each program that used it. The shares add up to the
-  seconds being divided, and differ by a second at most.
-- A balance is the allocation less the cost of the program's useful and incomplete observations.
-  The crossings that an outlook promises fit in the seconds that remain, and one more wouldn't.
-- Uploading a log replaces that date's charges, and changes no other night's.
+The proofs cover the calls that finish, and take the store and the other libraries on trust.
 
-Checked at every change to the data: only admins change programs, only operators change nights, and
-no second is in two nights.
+**Proved, from a log to its charges** (src/settlement.stet)
+- A log is recorded exactly when it meets the rules in NOTES.md, and changes only its own date. One
+  that's refused changes nothing. Each observation is judged by the requirements that its night
+  already had for that program's planet, or else by the program's.
+- An observation's time, and its coverage of each phase, are the clear seconds that the log gives it.
+- It's useful exactly when all three phases have the seconds that they need, and it's ruined by
+  weather or a fault exactly when NOTES.md blames them. A ruined observation is charged nothing, and
+  a night with no bad weather and no fault refunds nothing.
+- A calibration's clear seconds are divided into one share for each program that used it. The shares
+  add up to those seconds, and differ by a second at most. Each goes on that program's first listed
+  observation that's charged, or else on its first, and never on one that didn't use the calibration.
+- A night's totals add up to its length. Weather's is the bad weather that was logged, and the time
+  of the observations that it ruined. The same goes for faults, in the seconds that weather left.
 
-Only tested:
-- Counting each phase's coverage, and putting each second and each share on the right observation
-  and in the right total. These are compared with a plain model on random nights.
-- Finding a program's observations for its balance, and the requirements for a correction.
-- That every route keeps an investigator to their own programs.
+**Proved of every route, including any that's added** (`State.rules`)
+- Each saved night has the charges of the log that's saved with it, and neither is saved alone. The
+  proof starts from an empty store, so it leaves out nights that an earlier version judged.
+- No second is in two nights. This is also checked at every change.
+
+**Proved of what an investigator is told** (src/replies.stet and src/privacy.stet)
+- A balance is the allocation less the cost of the program's useful and incomplete observations,
+  each counted once, over all of the saved nights.
+- The crossings that an outlook promises fit in the seconds that remain, and one more wouldn't.
+- A program's balance, outlook and charges are given to its investigators and to operators, and to
+  nobody else. Another's program is refused just as one that doesn't exist is.
+- `GET /programs/:code` depends only on the caller's programs and their saved observations. Each row
+  of `GET /programs` and of `GET /programs/:code/charges` is made from those alone too.
+
+These start from the saved observations, and a share of a calibration does depend on who else used
+it (NOTES.md). They trust each handler to pass the real caller, and say nothing of timing.
+
+**Checked at every change, and not proved:** only admins change programs, and only operators change
+nights and logs.
+
+**Only tested**
+- Reading and writing JSON, the limits on what's sent, and that each handler passes on what it was
+  sent and replies with what was worked out. The server is compared with a plain model, through
+  random uploads, corrections, withdrawals and crashes.
+- Which rows are on which page of a list, that none is left out, and that a page and its `next` give
+  nothing away. The server is run with and without other programs, and an investigator has to get the
+  same bytes from every route.
+- Accounts and roles, and that only operators read nights and logs.
+- That more bad weather never raises a program's bill.
 - Races between operators, crashes and disk failures, and the largest log.
