@@ -4,7 +4,7 @@ import random
 import tasks
 import server/access_test { Customer }
 import server/request_search
-import server/scenarios { Reply, TestClient, anonymous, as_user, kill, start }
+import server/scenarios { Reply, TestClient, anonymous, as_user, kill, start, wait }
 import server/two_worlds
 import ./coverage { Terms }
 import ./model
@@ -501,6 +501,9 @@ test "whatever fails, an acknowledged night is kept whole, and a retry doesn't c
   with_observatory(site => {
     body = json.encode(two_programs())
     reply = simulate(() => site.olga.put(sixth, body))
+
+    // An upload whose connection was lost runs to its end, and may still be waiting for the disk.
+    if reply.end is not :status(_) { wait(30s) }
     is_saved = site.olga.get("{sixth}/log").status() == 200
     if reply.end is :status(201) { expect is_saved }
     expect charged(site.olga, "giants") == if is_saved { 7601 } else { 0 }
