@@ -333,7 +333,14 @@ test "every program's charges agree with the model, through corrections and cras
     for action in actions {
       match action {
         :upload(day) => {
-          (log, date) = (model.random_log(edit rng), samples.january(day))
+          date = samples.january(day)
+          var log = model.random_log(edit rng)
+
+          // Now and then two crossings are at once, which is refused if they're one program's.
+          if rng.below(3) == 0 {
+            log.observations[1].crossing_start = log.observations[0].crossing_start
+          }
+
           reply = admin.put("/nights/{date}", json.encode(log).replace("2027-01-06", "{date}"))
           if model.repeats_a_crossing(log, terms) {
             expect reply.text_at("error") == "repeated_crossing"
