@@ -37,3 +37,18 @@ test "a balance is given even if the observations wouldn't fit in a request's me
 
   expect told.balance.charged_seconds == 20_000
 }
+
+test "no reply about a program needs memory for all of its observations" (
+  observations: NightSize,
+  name_size: NameSize,
+) {
+  set_time_limit(120s)
+  nights = 20_000 / observations
+  state = with_history(nights, observations, name_size)
+  tasks.isolated(limits: small_request, () => {
+    visible = access.as_visible("giants", samples.program())
+    expect of(state, visible).balance.charged_seconds == nights * observations
+    expect summary(state, visible).balance.charged_seconds == nights * observations
+    expect charges(state, visible, Paging { limit: 200 }).items[0].observations.size == observations
+  })
+}
