@@ -15,26 +15,56 @@ pub data Balance is Json {
   remaining_hours: Hours,
 }
 
-// `observations` are all of the program's own.
-pub fn of(program: Program, observations: [Judged]) -> Balance {
-  claim is_balance(result, program, observations)
+// A running total of a program's observations, since a request has no room for a copy of them all.
+pub data Usage { charged_seconds: Int = 0, refunded_seconds: Int = 0 }
+
+pub spec fn Usage.is_of(self, observations: [Judged]) -> Bool {
+  @charged_seconds == observations.sum(it => cost(it))
+    and @refunded_seconds == observations.sum(it => refund(it))
+}
+
+// Adds those of the observations that are this program's.
+pub fn Usage.plus(self, observations: [Judged], code: Str) -> Usage {
+  spec own = observations.filter(it => it.program == code)
+  claim result.charged_seconds == @charged_seconds + own.sum(it => cost(it))
+  claim result.refunded_seconds == @refunded_seconds + own.sum(it => refund(it))
+
+  var usage = self
+  for judged in observations {
+    if judged.program == code {
+      usage.charged_seconds += judged.charged_seconds()
+      usage.refunded_seconds += judged.refunded_seconds()
+    }
+  }
+
+  usage
+}
+
+pub fn of(program: Program, usage: Usage) -> Balance {
+  claim result.charged_seconds == usage.charged_seconds
+  claim result.refunded_seconds == usage.refunded_seconds
+  claim adds_up(result, program)
 
   allocated_seconds = program.hours.units * seconds_per_hundredth_of_an_hour
-  charged_seconds = observations.sum(it => it.charged_seconds())
-  remaining_seconds = allocated_seconds - charged_seconds
+  remaining_seconds = allocated_seconds - usage.charged_seconds
   Balance {
     allocated_seconds,
-    charged_seconds,
-    refunded_seconds: observations.sum(it => it.refunded_seconds()),
+    charged_seconds: usage.charged_seconds,
+    refunded_seconds: usage.refunded_seconds,
     remaining_seconds,
     remaining_hours: Hours.units(remaining_seconds.floor_div(seconds_per_hundredth_of_an_hour)),
   }
 }
 
+// `observations` are all of the program's own.
 pub spec fn is_balance(balance: Balance, program: Program, observations: [Judged]) -> Bool {
-  balance.allocated_seconds * 100 == program.hours.units * 3600
-    and balance.charged_seconds == observations.sum(it => cost(it))
+  balance.charged_seconds == observations.sum(it => cost(it))
     and balance.refunded_seconds == observations.sum(it => refund(it))
+    and adds_up(balance, program)
+}
+
+spec fn adds_up(balance: Balance, program: Program) -> Bool {
+  balance.allocated_seconds * 100 == program.hours.units * 3600
     and balance.remaining_seconds == balance.allocated_seconds - balance.charged_seconds
     // The hours are rounded down, so they never promise time that isn't there.
     and 0 <= balance.remaining_seconds * 100 - balance.remaining_hours.units * 3600 < 3600

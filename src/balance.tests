@@ -3,10 +3,11 @@ import ./night_log { NightLog }
 import ./samples { between, two_programs }
 
 // One observation is charged 7,600 seconds, and the other is refunded 6,601.
-fn one_of_each() -> List<Judged> {
+fn one_of_each() -> Usage {
   terms = Terms { crossing_seconds: 3600, requirements: samples.requirements }
   log = NightLog { ..two_programs(), weather: [between(3000, 4000)] }
-  ledger.settle(log, [terms, terms]).observations
+  observations = ledger.settle(log, [terms, terms]).observations
+  Usage {}.plus(observations, "giants").plus(observations, "dwarfs")
 }
 
 test "a refund doesn't come out of the hours" {

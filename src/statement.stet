@@ -3,7 +3,7 @@ import json { Json }
 import time { Date }
 import server/store
 import ./access { Visible }
-import ./balance { Balance, Outlook }
+import ./balance { Balance, Outlook, Usage }
 import ./history
 import ./ledger { Judged }
 import ./paging { Paging }
@@ -73,18 +73,18 @@ pub fn charges(state: State, visible: Visible, paging: Paging) -> store.Page<Nig
 fn balance_of(state: State, visible: Visible) -> Balance {
   claim balance.is_balance(result, visible.program, history.of(state, visible.code))
 
-  var observations = List<Judged>()
+  var usage = Usage {}
   dates = state.nights.all_with_key(it => it.program, visible.code).keys()
   for done, date in dates {
-    invariant observations == dates[..done].flat_map(it => history.on(state, it, visible.code))
+    invariant usage.is_of(dates[..done].flat_map(it => history.on(state, it, visible.code)))
 
-    // Unlike a walk's `value()`, `read` doesn't copy the other programs' observations.
-    own = state.nights.read(date, night => own_observations(night, visible))
-    observations.append(own else panic("the index has only stored nights"))
+    // Unlike a walk's `value()`, `read` doesn't copy the night.
+    usage = state.nights.read(date, night => usage.plus(night.ledger.observations, visible.code))
+      else panic("the index has only stored nights")
   }
 
   proof history.is_on_these_dates(state, visible.code, dates)
-  balance.of(visible.program, observations)
+  balance.of(visible.program, usage)
 }
 
 fn own_observations(night: Night, visible: Visible) -> List<Judged> {
