@@ -51,10 +51,13 @@ pub fn summary(state: State, visible: Visible) -> Summary {
 
 pub data NightCharges is Json { date: Date, observations: List<ObservationView> }
 
-// It has all of this program's observations on its date, and no others.
+// It has all of this program's observations on its date, and no others. There's at least one, or
+// its date would give away a night that only others used.
 pub spec fn NightCharges.shows_only(self, state: State, code: Str) -> Bool {
   own = history.on(state, @date, code)
-  @observations.size == own.size and every at, view in @observations { view.shows(own[at]) }
+  own.size > 0
+    and @observations.size == own.size
+    and every at, view in @observations { view.shows(own[at]) }
 }
 
 // Latest first.
