@@ -20,6 +20,8 @@ pub fn program(state: State, caller: SignedIn<Text>, code: Str) -> Statement {
     balance.is_balance(result.balance, result.program, history.of(state, code))
   }
 
+  claim if succeeds { result.has_its_outlooks() }
+
   statement.of(state, access.find_program(state, caller, code))
 }
 

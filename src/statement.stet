@@ -18,14 +18,18 @@ pub data Statement is Json {
   program: Program,
 }
 
+// Each planet has the outlook that the remaining seconds give it.
+pub spec fn Statement.has_its_outlooks(self) -> Bool {
+  @outlook.size == @program.planets.size and every at, planet in @program.planets {
+    @outlook[at] == balance.outlook(@program, planet, @balance.remaining_seconds)
+  }
+}
+
 pub fn of(state: State, visible: Visible) -> Statement {
   spec observations = history.of(state, visible.code)
   claim result.code == visible.code and result.program == visible.program
   claim balance.is_balance(result.balance, visible.program, observations)
-  claim result.outlook.size == visible.program.planets.size
-  claim every at, planet in visible.program.planets {
-    result.outlook[at] == balance.outlook(visible.program, planet, result.balance.remaining_seconds)
-  }
+  claim result.has_its_outlooks()
 
   // Whoever is promised another crossing has the hours for it, after all that they've been charged.
   claim every at, planet in visible.program.planets {
