@@ -11,6 +11,9 @@ pub const investigator_role = 0
 pub const operator_role = 1
 pub const admin_role = 2
 
+// The claims about privacy go by these too, and the library gives role 0 to anyone who joins.
+claim investigator_role == 0 and investigator_role < operator_role < admin_role
+
 pub type Operator = http.Staff<Text>
 pub type Admin = verbs.HasRole<Text, admin_role>
 

@@ -16,6 +16,8 @@ import ./views { NightView }
 const whole_log = http.Options { max_body: 16 << 20, cpu: 2s }
 
 pub fn add_routes(edit router: http.Router<Text>) {
+  claim before http.Router.adds(_, route, _) { route.entry is :staff }
+
   router.with(whole_log, group => {
     // allow(mass-assignment): a log is kept just as it was sent, and its charges are worked out.
     group.write("PUT /nights/:date", upload)
