@@ -1,6 +1,7 @@
 // Who may do what.
 import error
 import server/http
+import server/saved_state { Tx }
 import server/verbs
 import ./program { Program }
 import ./state { State }
@@ -16,6 +17,12 @@ claim investigator_role == 0 and investigator_role < operator_role < admin_role
 
 pub type Operator = http.Staff<Text>
 pub type Admin = verbs.HasRole<Text, admin_role>
+
+// A change that needs a role starts with this, since the proofs in `State.rules` don't see what its
+// route asked of the caller.
+pub fn check_role(tx: Tx, needed: Int) {
+  if tx.role < needed { fail error.forbidden() }
+}
 
 // An admin may demote another, whose password may be lost or stolen. Nobody demotes themselves, so
 // the service is never left without an admin.

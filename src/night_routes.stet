@@ -31,6 +31,7 @@ pub fn add_routes(edit router: http.Router<Text>) {
 
 fn upload(operator: Operator, request: Request, date: Date, log: NightLog) -> Response {
   database.write(request, operator, (state, tx) => {
+    access.check_role(tx, access.operator_role)
     status: u16 = if state.nights.has(date) { 200 } else { 201 }
     http.json_of(status, views.night(date, nights.record(edit state, tx, date, log)))
   })
@@ -58,7 +59,8 @@ fn list(_: Operator, request: Request, paging: Paging) -> NightPage {
 }
 
 fn withdraw(operator: Operator, request: Request, date: Date) -> Response {
-  database.write(request, operator, (state, _) => {
+  database.write(request, operator, (state, tx) => {
+    access.check_role(tx, access.operator_role)
     nights.withdraw(edit state, date)
     http.empty(204)
   })

@@ -20,6 +20,7 @@ pub fn add_routes(edit router: http.Router<Text>) {
 
 fn save(admin: Admin, request: Request, code: Code, program: Program) -> Response {
   database.write(request, admin.caller, (state, tx) => {
+    access.check_role(tx, access.admin_role)
     for at, id in program.investigators {
       if tx.members.get(id) is none {
         fail error.bad_request("investigators[{at}] isn't a member's id", code: "unknown_member")

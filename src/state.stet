@@ -86,11 +86,13 @@ pub State is saved_state.Stored {
     State { programs, nights, logs } = after  // A new table won't compile until it's listed here.
 
     by_admin = programs.all_changes(before.programs, (_, _, _) => tx.role >= access.admin_role)
-    tx.guard_rule("only an admin changes a program", by_admin)
+    kept_by_admin = tx.keeps_rule("only an admin changes a program", by_admin)
+    proved require kept_by_admin
 
     by_operator = nights.all_changes(before.nights, (_, _, _) => tx.role >= access.operator_role)
       and logs.all_changes(before.logs, (_, _, _) => tx.role >= access.operator_role)
-    tx.guard_rule("only an operator changes a night", by_operator)
+    kept_by_operator = tx.keeps_rule("only an operator changes a night", by_operator)
+    proved require kept_by_operator
 
     are_apart = nights.all_changes(before.nights, (date, _, new_night) => {
       night = new_night else return true
