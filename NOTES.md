@@ -20,6 +20,19 @@ The spec leaves these open. Each has the answer that the program gives today.
    if the dome was shut for it, and only the rest are divided.
 6. **May an investigator learn that a calibration was shared?** Yes, as far as their own share shows
    it, since that depends on how many programs used it. They aren't told which, or what became of them.
+7. **Is a crossing that's in two nights' logs one observation?** No. Each night's part is judged
+   alone, so neither is useful, and **a clear part is charged even if clouds ruined the other**. That
+   falls short of rule 3 if crossings are ever watched that way. Judging the parts together would let
+   one night's log change another's charges. Refusing the second would leave real time unrecorded.
+8. **Is weather to blame for the time that it takes to get back on the star?** No. If the sky clears
+   just before a phase, and the move that follows leaves it short, the observation is charged. To
+   refund it, log the bad weather as lasting until the telescope was ready.
+9. **Which requirements judge a planet that a correction adds to an old night?** Today's, even if it
+   only mends the planet's name, or puts back what an earlier correction left out. So the same log can
+   get another verdict. Using those of the night itself would take a history of each program.
+10. **Should a correction be refused if the log has changed since the operator read it?** It isn't.
+    The last upload wins, so one operator can undo another's, and so can an upload that was thought
+    lost. The same goes for admins and programs. Refusing would need a version in each request.
 
 ## Rules that must always hold
 1. Every second of a night is assigned exactly once: to a program, weather, a fault or idle time.
@@ -45,7 +58,8 @@ Charges
 - Gaps between entries are idle, so log readout as part of an exposure if it should be charged and
   count as coverage. A calibration that nobody used is idle too.
 - A program pays one share of a calibration, however many of its observations used it. The share is
-  refunded only if all of those are. Odd seconds go to the programs that `used_by` lists first.
+  refunded only if all of those are. Odd seconds go to the programs that `used_by` lists first, even
+  if the observation that's listed was refunded.
 - A program is charged even when it has no hours left, and its balance is then negative.
 - Another crossing needs all three phases in full, and the program's `overhead_seconds`. Each planet's
   outlook supposes that all of the remaining hours go to it. `remaining_hours` is rounded down.
@@ -56,8 +70,8 @@ Logs
 - A log is refused whole if an entry isn't within the night, if exposures, moves or calibrations
   overlap, or if it names an unknown program, planet or observation. Weather and faults may overlap
   anything.
-- Some of each crossing has to be during the night, and a program's crossing is one observation, even
-  if it was interrupted.
+- Some of each crossing has to be during the night, and a log has a program's crossing as one
+  observation, even if it was interrupted. Other nights' logs aren't compared (question 7).
 - A second log for a date replaces the first, whose log and charges aren't kept. It has to overlap the
   night that it replaces.
 - Changing a program doesn't judge its past nights again, and a correction keeps the requirements and
@@ -67,8 +81,11 @@ Logs
 
 People and limits
 - Anyone may join, and sees nothing until an admin puts them on a program. Another's program gets 404.
-- Admins come only from `ADMIN_NAME` and `ADMIN_PASSWORD`, and a new name adds another. An admin may
-  demote another, but not themselves. There's no changing a password, so join again under a new name.
-- Programs and accounts aren't deleted.
+- Admins come only from `ADMIN_NAME` and `ADMIN_PASSWORD`, and a name that no member has adds another.
+  An admin may demote another, but not themselves. There's no changing a password, so join again
+  under a new name.
+- Programs and accounts aren't deleted. An address may add 600 accounts an hour, with no limit in all.
 - A log may have 16 MiB, 100 observations and 1,000 calibrations. A program may have 1 MiB, 100,000
   hours in hundredths, 1,000 planets and 200 investigators. Each phase is 1 second to 24 hours.
+- A log is read back with its empty lists written out, so one that nearly filled the 16 MiB may have
+  to be trimmed before it's uploaded again.

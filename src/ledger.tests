@@ -69,6 +69,12 @@ test "clouds that leave too little of a phase at dusk are to blame, unless it ne
   expect verdict_at_dusk(dark: 899, cloudy: 1) == :incomplete
 }
 
+test "weather isn't blamed for the move that follows it" {
+  late = samples.observation("a", "giants", 2800, [between(1901, 8200)], [between(1000, 1901)])
+  log = NightLog { night: between(0, 36_000), observations: [late], weather: [between(0, 1000)] }
+  expect settled(log).observations[0].verdict == :incomplete and settled(log).charges() == [7200]
+}
+
 test "only the clear seconds of a calibration are divided" {
   expect settled(NightLog { ..two_programs(), weather: [between(0, 401)] }).charges()
     == [7400, 7400]

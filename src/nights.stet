@@ -87,8 +87,8 @@ fn check_place(state: State, date: Date, span: NightSpan) {
   }
 }
 
-// A correction is judged as the night first was, so that mending a typo in an old log doesn't bring
-// in requirements that were set since.
+// A planet that the night already has keeps its terms, so that mending the times in an old log
+// doesn't bring in requirements that were set since.
 fn earlier_terms(state: State, date: Date, observation: Observation) -> Terms? {
   night = try state.nights.get(date)
   earlier = try night.ledger.observations.first_where(it => {

@@ -67,7 +67,7 @@ fn first_verdict(state: State) -> verdict.Verdict? {
   state.nights.get(january(6)).map(night => night.ledger.observations[0].verdict)
 }
 
-test "new requirements reach an old night only if it's withdrawn first" {
+test "a log that's sent again gets new requirements only if its night was withdrawn" {
   var state = with_programs()
   log = NightLog { ..two_programs(), weather: [between(3000, 3100)] }
   expect upload(edit state, 6, log) == "ok"
@@ -83,4 +83,33 @@ test "a night can be corrected after its planet has left the program" {
   expect upload(edit state, 6, two_programs()) == "ok"
   expect state.programs.update("giants", program => { program.planets = [] })
   expect upload(edit state, 6, two_programs()) == "ok"
+}
+
+// ## Today's answers to NOTES.md's open questions
+
+test "a correction that leaves a planet out forgets its requirements" {
+  var state = with_programs()
+  log = NightLog { ..two_programs(), weather: [between(3000, 3100)] }
+  expect upload(edit state, 6, log) == "ok" and first_verdict(state) == :useful
+  expect state.programs.update("giants", program => { program.requirements.during_percent = 100 })
+
+  expect upload(edit state, 6, NightLog { night: log.night }) == "ok"
+  expect upload(edit state, 6, log) == "ok" and first_verdict(state) == :ruined_by_weather
+}
+
+test "each night's part of a crossing is judged alone" {
+  var state = with_programs()
+  clear_half = NightLog {
+    night: between(0, 7200),
+    observations: [samples.observation("a", "giants", 5400, [between(3600, 7200)])],
+  }
+
+  cloudy_half = NightLog {
+    night: between(7200, 20_000),
+    observations: [samples.observation("a", "giants", 5400, [between(7200, 10_800)])],
+    weather: [between(7200, 10_800)],
+  }
+
+  expect upload(edit state, 6, clear_half) == "ok" and upload(edit state, 7, cloudy_half) == "ok"
+  expect first_verdict(state) == :incomplete
 }
