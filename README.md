@@ -95,9 +95,11 @@ The proofs cover the calls that finish, and take the store and the other librari
   of the observations that it ruined. The same goes for faults, in the seconds that weather left.
 
 **Proved of every route, including any that's added** (`State.rules`)
-- Each saved night has the charges of the log that's saved with it, and neither is saved alone. The
-  proof starts from an empty store, so it leaves out nights that an earlier version judged.
+- Each saved night has the charges that follow from the log and the requirements that are saved with
+  it, and neither a night nor a log is saved alone. The proof starts from an empty store, so it leaves
+  out nights that an earlier version judged.
 - No second is in two nights. This is also checked at every change.
+- Only admins change programs, and only operators change nights and logs. This too is also checked.
 
 **Proved of what an investigator is told** (src/replies.stet and src/privacy.stet)
 - A balance is the allocation less the cost of the program's useful and incomplete observations,
@@ -106,13 +108,13 @@ The proofs cover the calls that finish, and take the store and the other librari
 - A program's balance, outlook and charges are given to its investigators and to operators, and to
   nobody else. Another's program is refused just as one that doesn't exist is.
 - `GET /programs/:code` depends only on the caller's programs and their saved observations. Each row
-  of `GET /programs` and of `GET /programs/:code/charges` is made from those alone too.
+  of `GET /programs` and of `GET /programs/:code/charges` is made from those alone too, and the
+  charges never list a night on which the program didn't observe.
+- Every route in src/night_routes.stet asks for a member of staff. That this means an operator is
+  only tested.
 
 These start from the saved observations, and a share of a calibration does depend on who else used
 it (NOTES.md). They trust each handler to pass the real caller, and say nothing of timing.
-
-**Checked at every change, and not proved:** only admins change programs, and only operators change
-nights and logs.
 
 **Only tested**
 - Reading and writing JSON, the limits on what's sent, and that each handler passes on what it was
@@ -121,6 +123,7 @@ nights and logs.
 - Which rows are on which page of a list, that none is left out, and that a page and its `next` give
   nothing away. The server is run with and without other programs, and an investigator has to get the
   same bytes from every route.
-- Accounts and roles, and that only operators read nights and logs.
+- Accounts, who may give out roles, and that no other route shows a night or a log.
 - That more bad weather never raises a program's bill.
-- Races between operators, crashes and disk failures, and the largest log.
+- Races between operators, crashes and disk failures, the largest log, and that a long history
+  doesn't use up a request's memory.
