@@ -3,7 +3,7 @@
 An HTTP service that charges exoplanet programs for one telescope's time. An operator uploads each
 night's log. The service judges every observation against its program's requirements, divides shared
 calibrations, refunds what weather or a fault ruined, and tells investigators whether their hours
-cover another crossing. NOTES.md has the open questions and the finer rules.
+cover another crossing. NOTES.md has the finer rules.
 
 ## Running it
 
@@ -54,6 +54,10 @@ curl 127.0.0.1:8080/programs/giants -H "Authorization: Bearer $TOKEN"
 The first observation is `useful`, and costs 15,300 seconds. The second is `ruined_by_weather`, so
 its 5,400 clear seconds are refunded. The 0.75 hours that remain cover neither planet's crossing.
 The other verdicts are `ruined_by_fault`, which is refunded, and `incomplete`, which is charged.
+
+**Don't split a night's log during an observation.** An observation is one night's attempt at a
+crossing, and the refund rule speaks of that. If a crossing is in two nights' logs, each part is
+judged alone, so a clear part is charged even if clouds ruined the other.
 
 ## Routes
 

@@ -85,7 +85,7 @@ test "a night can be corrected after its planet has left the program" {
   expect upload(edit state, 6, two_programs()) == "ok"
 }
 
-// ## Today's answers to NOTES.md's open questions
+// ## What NOTES.md says isn't carried from one log to another
 
 test "a correction that leaves a planet out forgets its requirements" {
   var state = with_programs()
