@@ -7,6 +7,7 @@ import ./ledger { Ledger }
 import ./night_log { NightLog, NightSpan }
 import ./program { Program, seconds_per_day }
 import ./settlement { is_settlement }
+import ./span { Span }
 
 // A night's row is the only record of its charges, and no balance is stored. So replacing the row
 // can't leave an old charge behind.
@@ -40,30 +41,39 @@ pub State is store.Tables
 
 pub const database = saved_state.Database<State>.new()
 
+// The dates of the nights that have some of these seconds.
+pub fn State.nights_during(self, span: Span) -> List<Date> {
+  claim every date: Date {
+    result.has(date) == (@nights.row(date) is some(night) and night.ledger.night.overlaps(span))
+  }
+
+  nearby =
+    @nights.all_by(it => it.start).after(span.start.unix - seconds_per_day).before(span.end.unix)
+  dates = nearby.keys()
+  prove every date: Date {
+    if @nights.row(date) is some(night) and night.ledger.night.overlaps(span) { dates.has(date) }
+  } by {
+    if @nights.row(date) is some(night) {
+      prove span.start.unix - seconds_per_day < night.ledger.night.start.unix < span.end.unix
+      prove @nights.rows_with(it => it.start, night.ledger.night.start.unix).get(date) is not none
+    }
+  }
+
+  dates.filter(date => @span_of(date).overlaps(span))
+}
+
+fn State.span_of(self, date: Date) -> NightSpan {
+  @nights.read(date, it => it.ledger.night) else panic("the index has only stored nights")
+}
+
 // Finds a night with another date that has some of these seconds.
 pub fn State.clashing_night(self, date: Date, span: NightSpan) -> NightSpan? {
   claim (result is none) == every other: Date {
     other == date or @nights.row(other) is not some(night) or not night.ledger.night.overlaps(span)
   }
 
-  nearby =
-    @nights.all_by(it => it.start).after(span.start.unix - seconds_per_day).before(span.end.unix)
-  dates = nearby.keys()
-  prove every other: Date {
-    if @nights.row(other) is some(night) and night.ledger.night.overlaps(span) { dates.has(other) }
-  } by {
-    if @nights.row(other) is some(night) {
-      prove span.start.unix - seconds_per_day < night.ledger.night.start.unix < span.end.unix
-      prove @nights.rows_with(it => it.start, night.ledger.night.start.unix).get(other) is not none
-    }
-  }
-
-  for key in dates {
-    other = @nights.read(key, it => it.ledger.night) else panic("the index has only stored nights")
-    if key != date and other.overlaps(span) { return other }
-  }
-
-  none
+  dates = @nights_during(span)
+  @span_of(try dates.first_where(other => other != date))
 }
 
 // Each saved night is the settlement of the log that's saved with it, and neither is there alone.

@@ -50,3 +50,11 @@ test "no second is in two nights" {
   )
   expect allowed == (start is -10 | 86_400)
 }
+
+test "the nights during a span are those that have any of its seconds" {
+  var state = with_one_night()
+  put_night(edit state, 7, between(90_000, 100_000))
+  expect state.nights_during(between(86_400, 90_000)).is_empty()
+  expect state.nights_during(between(86_399, 90_000)) == [january(6)]
+  expect state.nights_during(between(86_399, 90_001)) == [january(6), january(7)]
+}
