@@ -32,7 +32,7 @@ pub fn check_may_set_role(admin: Admin, member_id: Str) {
   }
 }
 
-// A program that the caller may see. Only `view` makes one, and its charges are read through it.
+// A program that the caller may see. Only this module makes one, and its data is read through it.
 pub check Visible { pub readonly code: Text, pub readonly program: Program }
 
 pub fn view(caller: http.SignedIn<Text>, code: Str, program: Program) -> Visible? {
@@ -50,4 +50,14 @@ pub fn may_see(caller: http.SignedIn<Text>, program: Program) -> Bool {
 // Someone else's program gets 404, as if it didn't exist.
 pub fn find_program(state: State, caller: http.SignedIn<Text>, code: Str) -> Visible {
   error.found(view(caller, code, error.found(state.programs.get(code))))
+}
+
+// The same for a change to its bookings, by who the change is made for.
+pub fn find_program_to_book(state: State, tx: Tx, code: Str) -> Visible {
+  program = error.found(state.programs.get(code))
+  if tx.role < operator_role and not program.investigators.has(tx.user_id) {
+    fail error.not_found()
+  }
+
+  Visible { code, program }
 }

@@ -11,6 +11,7 @@ import server/members
 import server/saved_state
 import ./access
 import ./accounts
+import ./booking_routes
 import ./night_routes
 import ./privacy
 import ./program_routes
@@ -19,6 +20,7 @@ import ./state { database }
 fn add_routes(edit router: http.Router<Text>) {
   accounts.add_routes(edit router)
   program_routes.add_routes(edit router)
+  booking_routes.add_routes(edit router)
   night_routes.add_routes(edit router)
   router.health("/healthz", () => true)
 }

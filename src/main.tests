@@ -9,7 +9,7 @@ import server/two_worlds
 import ./coverage { Terms }
 import ./model
 import ./night_log { Calibration, NightLog }
-import ./program { Percent, Planet, Program }
+import ./program { Allocation, Percent, Planet, Program }
 import ./samples { between, two_programs }
 
 fn with_server(scenario: fn()) {
@@ -333,6 +333,95 @@ test "README.md's program and log read back" {
   expect json.decode<NightLog>(json.encode(log)) == log
 }
 
+// ## Bookings
+
+const wasp = "WASP-12 b"
+const gj = "GJ 1214 b"
+
+// README.md's example, with other hours and an investigator.
+fn example_program(investigator: Person, hours: Allocation = 10) -> Program {
+  Program { ..json.decode<Program>(readme_program), hours, investigators: [investigator.id] }
+}
+
+fn with_example_programs(scenario: fn(Observatory)) {
+  with_observatory(site => {
+    expect put_program(site.admin, "giants", example_program(site.ann)).status() == 200
+    expect put_program(site.admin, "dwarfs", example_program(site.bo)).status() == 200
+    scenario(site)
+  })
+}
+
+// `time` is such as "01T21:30:00".
+fn march(time: Str) -> Text { "2027-03-{time}Z" }
+
+fn book(client: TestClient, code: Str, planet: Str, crossing_start: Str) -> Reply {
+  body = json.object().put("planet", planet).put("crossing_start", crossing_start).finish()
+  client.post("/programs/{code}/bookings", body)
+}
+
+fn refusal(reply: Reply) -> Text { "{reply.status()} {reply.text_at("error")}" }
+
+test "a booking takes its window from everyone, and survives a crash" with scenarios {
+  with_example_programs(site => {
+    reply = book(site.ann.client, "giants", wasp, "2027-03-01T22:30:00+01:00")
+    expect reply.status() == 201 and reply.text_at("status") == "held"
+    expect reply.text_at("program") == "giants" and reply.text_at("planet") == wasp
+    expect reply.text_at("crossing_start") == march("01T21:30:00")
+    expect reply.json_at("window")
+      == `{"start":"2027-03-01T20:50:00Z","end":"2027-03-02T01:00:00Z"}`
+    expect reply.int_at("seconds") == 15_000
+
+    kill()
+    start([])
+    for time in ["01T19:20:01", "02T01:39:59"] {
+      expect refusal(book(site.bo.client, "dwarfs", gj, march(time))) == "409 time_taken"
+    }
+
+    for time in ["01T19:20:00", "02T01:40:00"] {
+      expect book(site.bo.client, "dwarfs", gj, march(time)).status() == 201
+    }
+  })
+}
+
+test "a program's investigators and operators book for it, and nobody else" with scenarios {
+  with_example_programs(site => {
+    time = march("01T21:30:00")
+    expect book(anonymous(), "giants", wasp, time).status() == 401
+    hidden = book(site.bo.client, "giants", "Vulcan", time)
+    expect hidden.status() == 404 and hidden.body == book(site.olga, "comets", wasp, time).body
+    expect book(site.olga, "giants", wasp, time).status() == 201
+  })
+}
+
+test "a crossing of any year is booked, if its window can be written" with scenarios {
+  with_example_programs(site => {
+    for time in ["0000-01-01T00:39:59Z", "9999-12-31T22:30:00Z", "9999-12-31T23:59:59Z"] {
+      expect refusal(book(site.ann.client, "giants", gj, time)) == "400 outside_calendar"
+    }
+
+    for time in [
+      "0000-01-01T00:00:00+23:59", "9999-12-31T23:59:59-23:59", "2027-03-01T21:30:00.5Z",
+    ] {
+      expect book(site.ann.client, "giants", gj, time).status() == 400
+    }
+
+    for time in ["0000-01-01T00:40:00Z", "9999-12-31T22:29:59Z"] {
+      expect book(site.ann.client, "giants", gj, time).status() == 201
+    }
+  })
+}
+
+test "when two programs ask for the same time at once, one gets it" with scenarios {
+  with_example_programs(site => {
+    (clients, codes) = ([site.ann.client, site.bo.client], ["giants", "dwarfs"])
+    statuses = simulate(only: [], () => tasks.map_index(2, i => {
+      book(clients[i], codes[i], gj, march("01T2{i}:00:00")).status()
+    }))
+
+    expect statuses.sorted() == [201, 409]
+  })
+}
+
 // ## The server against the model
 // The proofs stop short of the handlers, the JSON, paging, and what's read back after a crash.
 
@@ -598,6 +687,9 @@ fn set_up_customer(name: Str) -> Customer {
   }
 
   expect operator.put("/nights/{samples.january(day)}", json.encode(log)).status() == 201
+
+  crossing_start = "{samples.at(dusk + 40_000)}"
+  expect book(lead.client, code, wasp, crossing_start).status() == 201
 
   without_spare = json.encode(Program { ..samples.program([lead.id]), title })
   Customer {

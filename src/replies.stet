@@ -2,13 +2,17 @@
 // privacy.stet.
 import json { Json }
 import server/http { SignedIn }
+import server/saved_state { Tx }
 import ./access
 import ./balance
+import ./booking { Wanted }
+import ./bookings
 import ./history
 import ./paging { Paging }
 import ./privacy { seen_by }
 import ./state { State }
 import ./statement { NightCharges, Statement, Summary }
+import ./views { BookingView }
 
 pub fn program(state: State, caller: SignedIn<Text>, code: Str) -> Statement {
   claim succeeds == (seen_by(caller, state, code) is not none)
@@ -58,4 +62,9 @@ pub fn charges(state: State, caller: SignedIn<Text>, code: Str, paging: Paging) 
 
   page = statement.charges(state, access.find_program(state, caller, code), paging)
   ChargePage { nights: page.items, next: page.next }
+}
+
+pub fn book(edit state: State, tx: Tx, code: Str, id: Text, wanted: Wanted) -> BookingView {
+  booked = bookings.book(edit state, access.find_program_to_book(state, tx, code), id, wanted)
+  views.booking((code, id), booked, state.status(code, booked))
 }

@@ -1,5 +1,6 @@
 // Values that several files' tests share.
 import time { Date }
+import ./booking { Booking }
 import ./night_log { Calibration, NightLog, Observation }
 import ./program { Code, Name, Planet, Program, Requirements }
 import ./span { Instant, Span }
@@ -62,4 +63,9 @@ pub fn two_programs() -> NightLog {
     ],
     calibrations: [Calibration { time: between(0, 601), used_by: ["a", "b"] }],
   }
+}
+
+// Its crossing is all of its window.
+pub fn booking(start: Int, end: Int) -> Booking {
+  Booking { planet: "WASP-12 b", crossing: between(start, end), window: between(start, end) }
 }

@@ -3,6 +3,7 @@ import time { Date }
 import server/saved_state { Tx }
 import server/store
 import ./access
+import ./booking { Booking, Status, Window, longest_window }
 import ./ledger { Ledger }
 import ./night_log { NightLog, NightSpan }
 import ./program { Program, seconds_per_day }
@@ -31,10 +32,19 @@ pub NightIndexes is store.Indexes<Date, Night> {
   }
 }
 
+pub type BookingKey = (Text, Text)  // the program's code, and the booking's id
+
+pub data BookingIndexes { start: store.Index<Int> }
+
+pub BookingIndexes is store.Indexes<BookingKey, Booking> {
+  fn add_keys(edit self, _key: BookingKey, booked: Booking) { @start.add(booked.window.start.unix) }
+}
+
 pub type State {
   pub programs: store.Table<Text, Program> = store.Table(),  // by code
   pub nights: store.Table<Date, Night, store.InMemory, NightIndexes> = store.Table(),
   pub logs: store.Table<Date, NightLog> = store.Table(),  // what each night was settled from
+  pub bookings: store.Table<BookingKey, Booking, store.InMemory, BookingIndexes> = store.Table(),
 }
 
 pub State is store.Tables
@@ -76,6 +86,36 @@ pub fn State.clashing_night(self, date: Date, span: NightSpan) -> NightSpan? {
   @span_of(try dates.first_where(other => other != date))
 }
 
+pub fn State.is_held(self, booked: Booking) -> Bool { @nights_during(booked.crossing).is_empty() }
+
+// `code` is the booking's program.
+pub fn State.status(self, code: Str, booked: Booking) -> Status {
+  dates = @nights_during(booked.crossing)
+  for date in dates {
+    is_observed = @nights.read(date, night => {
+      night.ledger.observations.any(it => booked.is_observed_by(code, it))
+    })
+
+    if is_observed else panic("the index has only stored nights") { return :observed }
+  }
+
+  if dates.is_empty() { :held } else { :missed }
+}
+
+// Whether a booking with another key has any of these seconds, whatever its program or status.
+pub fn State.is_taken(self, key: BookingKey, window: Window) -> Bool {
+  nearby = @bookings
+    .all_by(it => it.start)
+    .after(window.start.unix - longest_window)
+    .before(window.end.unix)
+  for other in nearby.keys() {
+    taken = @bookings.read(other, it => it.window) else panic("the index has only stored bookings")
+    if other != key and taken.overlaps(window) { return true }
+  }
+
+  false
+}
+
 // Each saved night is the settlement of the log that's saved with it, and neither is there alone.
 spec fn State.is_settled(self) -> Bool {
   every date: Date {
@@ -93,7 +133,8 @@ pub State is saved_state.Stored {
   keeps_members = true
 
   fn rules(before: State, after: State, edit tx: Tx) {
-    State { programs, nights, logs } = after  // A new table won't compile until it's listed here.
+    // A new table won't compile until it's listed here.
+    State { programs, nights, logs, bookings } = after
 
     by_admin = programs.all_changes(before.programs, (_, _, _) => tx.role >= access.admin_role)
     kept_by_admin = tx.keeps_rule("only an admin changes a program", by_admin)
@@ -111,6 +152,25 @@ pub State is saved_state.Stored {
 
     kept_are_apart = tx.keeps_rule("no second is in two nights", are_apart)
     proved require kept_are_apart
+
+    by_its_people = bookings.all_changes(before.bookings, ((code, _), _, _) => {
+      program = before.programs.get(code) else return false
+      tx.role >= access.operator_role or program.investigators.has(tx.user_id)
+    })
+
+    kept_by_its_people = tx.keeps_rule(
+      "only its investigators and operators change a program's bookings",
+      by_its_people,
+    )
+    proved require kept_by_its_people
+
+    booked_once = bookings.all_changes(before.bookings, (key, _, new_booking) => {
+      booked = new_booking else return true
+      not after.is_taken(key, booked.window)
+    })
+
+    kept_booked_once = tx.keeps_rule("no second is booked twice", booked_once)
+    proved require kept_booked_once
 
     if not tx.skips_proof {
       proved require if before.is_settled() { after.is_settled() }

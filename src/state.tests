@@ -58,3 +58,31 @@ test "the nights during a span are those that have any of its seconds" {
   expect state.nights_during(between(86_399, 90_000)) == [january(6)]
   expect state.nights_during(between(86_399, 90_001)) == [january(6), january(7)]
 }
+
+// "someone" works on "giants", and not on "dwarfs", which has booked four days.
+fn with_one_booking() -> State {
+  var state = State {}
+  state.programs.put("giants", samples.program(["someone"]))
+  state.programs.put("dwarfs", samples.program())
+  state.bookings.put(("dwarfs", "first"), samples.booking(0, longest_window))
+  state
+}
+
+test "only its investigators and operators change a program's bookings" {
+  (role, code) = (each(0, access.operator_role), each("giants", "dwarfs", "comets"))
+  var before = with_one_booking()
+  before.bookings.remove(("dwarfs", "first"))
+  may_add = is_allowed(before, role, it => it.bookings.put((code, "a"), samples.booking(0, 1)))
+  before.bookings.put((code, "a"), samples.booking(0, 1))
+  may_remove = is_allowed(before, role, it => it.bookings.remove((code, "a")))
+  expect may_add == (code == "giants" or (code == "dwarfs" and role > 0)) and may_remove == may_add
+}
+
+test "no second is booked twice" {
+  start = each(-10, -9, 0, longest_window - 1, longest_window)
+  allowed = is_allowed(with_one_booking(), 0, state => {
+    state.bookings.put(("giants", "second"), samples.booking(start, start + 10))
+  })
+
+  expect allowed == (start == -10 or start == longest_window)
+}

@@ -1,10 +1,11 @@
-// How nights and observations are shown.
+// How nights, observations and bookings are shown.
 import json { Json }
 import time { Date }
 import ./balance
+import ./booking { Booking, Status }
 import ./ledger { Judged, Totals }
 import ./span { Instant, Span }
-import ./state { Night }
+import ./state { BookingKey, Night }
 import ./verdict { Phases, Verdict }
 
 pub data ObservationView is Json {
@@ -73,5 +74,28 @@ pub fn night(date: Date, stored: Night) -> NightView {
     observations: stored.ledger.observations.map(it => observation(it)),
     uploaded_by: stored.uploaded_by,
     uploaded_at: stored.uploaded_at,
+  }
+}
+
+pub data BookingView is Json {
+  id: Text,
+  program: Text,
+  planet: Text,
+  crossing_start: Instant,
+  window: Span,
+  seconds: Int,
+  status: Status,
+}
+
+pub fn booking(key: BookingKey, booked: Booking, status: Status) -> BookingView {
+  (code, id) = key
+  BookingView {
+    id,
+    program: code,
+    planet: booked.planet,
+    crossing_start: booked.crossing.start,
+    window: booked.window,
+    seconds: booked.window.seconds(),
+    status,
   }
 }

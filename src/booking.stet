@@ -1,0 +1,40 @@
+// A coming crossing that a program has booked the telescope for.
+import json { Json }
+import ./ledger { Judged }
+import ./program { Name, Planet, Program, seconds_per_day }
+import ./span { Instant, Span, UnixSecond }
+
+// The overhead and the three phases are each a day at most.
+pub const longest_window = 4 * seconds_per_day
+pub type Window = Span where it.seconds() <= longest_window
+
+// It has its own times, so changing the program doesn't move them. It has no status, which is
+// worked out from the nights each time, and so can't be left behind by a correction.
+pub data Booking { planet: Name, crossing: Span, window: Window }
+
+pub type Status = held | observed | missed
+
+// What an investigator asks for.
+pub data Wanted is Json { planet: Text, crossing_start: Instant }
+
+// Returns none if the window would reach outside the years that a time can have.
+pub fn plan(program: Program, planet: Planet, crossing_start: Instant) -> Booking? {
+  needs = program.requirements
+  start = try UnixSecond.of(crossing_start.unix - needs.before_seconds - program.overhead_seconds)
+  crossing_end = try UnixSecond.of(crossing_start.unix + planet.crossing_seconds)
+  end = try UnixSecond.of(crossing_end + needs.after_seconds)
+  Booking {
+    planet: planet.name,
+    crossing: Span { start: crossing_start, end: Instant { unix: crossing_end } },
+    window: Span { start: Instant { unix: start }, end: Instant { unix: end } },
+  }
+}
+
+// `code` is the booking's program. Each crossing has the length that was saved with it.
+pub fn Booking.is_observed_by(self, code: Str, judged: Judged) -> Bool {
+  start = judged.crossing_start.unix
+  judged.program == code
+    and judged.planet == @planet
+    and start < @crossing.end.unix
+    and @crossing.start.unix < start + judged.terms.crossing_seconds
+}

@@ -1,0 +1,20 @@
+// The routes for bookings.
+import uuid
+import server/http { Request, Response, SignedIn }
+import server/verbs { Verbs }
+import ./booking { Wanted }
+import ./program { Code }
+import ./replies
+import ./state { database }
+
+pub fn add_routes(edit router: http.Router<Text>) {
+  router.write("POST /programs/:code/bookings", book)
+}
+
+fn book(caller: SignedIn<Text>, request: Request, code: Code, wanted: Wanted) -> Response {
+  // The ids from `tx.new_id()` are in one order for all programs, and so could hint at others.
+  id = "{uuid.v4(Random.bytes(16))}"
+  database.write(request, caller, (state, tx) => {
+    http.json_of(201, replies.book(edit state, tx, code, id, wanted))
+  })
+}

@@ -1,0 +1,80 @@
+import server/saved_state
+import ./booking { Status }
+import ./night_log { NightLog, Observation }
+import ./nights
+import ./program { Planet }
+import ./samples { at, between, january }
+
+// A crossing takes 3,600 seconds, and its window starts 2,400 earlier and ends 1,800 later.
+fn with_programs() -> State {
+  var state = State {}
+  for code in ["giants", "dwarfs"] { state.programs.put(code, samples.program()) }
+  state
+}
+
+fn visible(state: State, code: Str) -> Visible {
+  access.as_visible(code, state.programs.get(code) else panic("the test has saved it"))
+}
+
+// Returns the error's code, or "ok". The booking's id is its time.
+fn ask(edit state: State, code: Str, crossing_start: Int, planet: Str = "WASP-12 b") -> Text {
+  wanted = Wanted { planet, crossing_start: at(crossing_start) }
+  _ = book(edit state, visible(state, code), "{crossing_start}", wanted) catch e { return e.code }
+  "ok"
+}
+
+fn upload(edit state: State, day: Int, log: NightLog) {
+  _ = nights.record(edit state, saved_state.fake_tx("olga", Moment.epoch()), january(day), log)
+}
+
+fn status_of(state: State, crossing_start: Int) -> Status? {
+  state.bookings.get(("giants", "{crossing_start}")).map(it => state.status("giants", it))
+}
+
+test "a night refuses a booking if it has any of the crossing, and not just of the window" {
+  var state = with_programs()
+  upload(edit state, 6, NightLog { night: between(0, 36_000) })
+  start = each(-3600, -3599, 35_999, 36_000)
+  expect ask(edit state, "giants", start)
+    == if start is -3600 | 36_000 { "ok" } else { "already_logged" }
+}
+
+test "the first refusal that applies is given" {
+  var state = with_programs()
+  expect ask(edit state, "dwarfs", 1000) == "ok"
+  upload(edit state, 6, NightLog { night: between(0, 2000) })
+  expect ask(edit state, "giants", 1000, "Vulcan") == "unknown_planet"
+  expect ask(edit state, "giants", 1000) == "already_logged"
+  expect ask(edit state, "giants", 2000) == "time_taken"
+  expect state.bookings.size() == 1
+}
+
+test "a booking is observed only by its own program and planet, at an overlapping time" {
+  var state = with_programs()
+  expect ask(edit state, "giants", 10_000) == "ok"
+
+  // The log's crossing is shorter than the booked one now.
+  var changed = samples.program()
+  changed.planets[0].crossing_seconds = 100
+  changed.planets.push(Planet { name: "Vulcan", crossing_seconds: 100 })
+  for changed_code in ["giants", "dwarfs"] { state.programs.put(changed_code, changed) }
+
+  (code, planet, start) =
+    (each("giants", "dwarfs"), each("WASP-12 b", "Vulcan"), each(9900, 9901, 13_599, 13_600))
+  seen = Observation { ..samples.observation("a", code, start), planet }
+  upload(edit state, 6, NightLog { night: between(0, 36_000), observations: [seen] })
+  is_its_own = code == "giants" and planet == "WASP-12 b" and start is 9901 | 13_599
+  expect status_of(state, 10_000) == if is_its_own { Status.observed } else { Status.missed }
+}
+
+test "only a night that has some of the booked crossing gives it a status" {
+  var state = with_programs()
+  expect ask(edit state, "giants", 10_000) == "ok"
+  early = [samples.observation("a", "giants", 9000)]
+  upload(edit state, 5, NightLog { night: between(0, 10_000), observations: early })
+  expect status_of(state, 10_000) == :held
+  upload(edit state, 6, NightLog { night: between(10_000, 11_000) })
+  expect status_of(state, 10_000) == :missed
+  upload(edit state, 7, NightLog { night: between(11_000, 20_000), observations: early })
+  expect status_of(state, 10_000) == :observed
+}
