@@ -11,18 +11,26 @@ fn one_of_each() -> Usage {
 }
 
 test "a refund doesn't come out of the hours" {
-  expect of(samples.program(), one_of_each()) == Balance {
+  expect of(samples.program(), one_of_each(), []) == Balance {
     allocated_seconds: 36_000,
     charged_seconds: 7600,
     refunded_seconds: 6601,
     remaining_seconds: 28_400,
     remaining_hours: 7.88,
+    held_seconds: 0,
+    free_seconds: 28_400,
   }
 }
 
 test "a program can be overdrawn" {
-  balance = of(Program { ..samples.program(), hours: 2.11 }, one_of_each())
+  balance = of(Program { ..samples.program(), hours: 2.11 }, one_of_each(), [])
   expect balance.remaining_seconds == -4 and balance.remaining_hours == -0.01
+}
+
+test "held hours aren't free, but they still remain" {
+  balance = of(samples.program(), one_of_each(), [between(0, 20_000), between(30_000, 40_000)])
+  expect balance.remaining_seconds == 28_400 and balance.remaining_hours == 7.88
+  expect balance.held_seconds == 30_000 and balance.free_seconds == -1600
 }
 
 test "another crossing needs all three phases and the overhead, to the second" {

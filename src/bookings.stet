@@ -1,8 +1,12 @@
 // Booking the telescope for a crossing.
 import error
 import ./access { Visible }
+import ./balance
 import ./booking { Booking, Wanted }
 import ./state { State }
+import ./statement
+
+const most_held = 1000
 
 pub fn book(edit state: State, visible: Visible, id: Text, wanted: Wanted) -> Booking {
   planet = visible.program.planets.first_where(it => it.name == wanted.planet)
@@ -14,6 +18,16 @@ pub fn book(edit state: State, visible: Visible, id: Text, wanted: Wanted) -> Bo
   if not state.is_held(planned) { fail already_logged() }
   if state.is_taken((visible.code, id), planned.window) {
     fail error.conflict("some of the window is already booked", code: "time_taken")
+  }
+
+  held = state.held_windows(visible.code)
+  left = balance.of(visible.program, statement.usage_of(state, visible), held)
+  if planned.window.seconds() > left.free_seconds {
+    fail error.conflict("the window is longer than the free hours", code: "not_enough_hours")
+  }
+
+  if held.size >= most_held {
+    fail error.conflict("the program can't have more bookings held", code: "too_many_bookings")
   }
 
   state.bookings.insert((visible.code, id), planned)

@@ -2,7 +2,7 @@ import server/saved_state
 import ./booking { Status }
 import ./night_log { NightLog, Observation }
 import ./nights
-import ./program { Planet }
+import ./program { Allocation, Planet }
 import ./samples { at, between, january }
 
 // A crossing takes 3,600 seconds, and its window starts 2,400 earlier and ends 1,800 later.
@@ -27,6 +27,10 @@ fn upload(edit state: State, day: Int, log: NightLog) {
   _ = nights.record(edit state, saved_state.fake_tx("olga", Moment.epoch()), january(day), log)
 }
 
+fn set_hours(edit state: State, hours: Allocation) {
+  expect state.programs.update("giants", program => { program.hours = hours })
+}
+
 fn status_of(state: State, crossing_start: Int) -> Status? {
   state.bookings.get(("giants", "{crossing_start}")).map(it => state.status("giants", it))
 }
@@ -43,10 +47,40 @@ test "the first refusal that applies is given" {
   var state = with_programs()
   expect ask(edit state, "dwarfs", 1000) == "ok"
   upload(edit state, 6, NightLog { night: between(0, 2000) })
+  set_hours(edit state, 0)
   expect ask(edit state, "giants", 1000, "Vulcan") == "unknown_planet"
   expect ask(edit state, "giants", 1000) == "already_logged"
   expect ask(edit state, "giants", 2000) == "time_taken"
+  expect ask(edit state, "giants", 20_000) == "not_enough_hours"
   expect state.bookings.size() == 1
+}
+
+test "a booking may take the last free second, after what's spent and held" {
+  var state = with_programs()
+  set_hours(edit state, 5)
+  expect ask(edit state, "giants", 50_000) == "ok"
+
+  spent = each(2400, 2401)
+  observations = [samples.observation("a", "giants", 0, [between(0, spent)])]
+  upload(edit state, 6, NightLog { night: between(0, 36_000), observations })
+  expect ask(edit state, "giants", 60_000) == if spent == 2400 { "ok" } else { "not_enough_hours" }
+}
+
+test "a program may have 1,000 held, besides those that are logged" {
+  var state = with_programs()
+  set_hours(edit state, 100_000)
+  for number in 0..999 {
+    state.bookings.put(("giants", "old {number}"), samples.booking(number, number + 1))
+  }
+
+  expect ask(edit state, "giants", 50_000) == "ok"
+  expect ask(edit state, "giants", 60_000) == "too_many_bookings"
+  expect ask(edit state, "dwarfs", 70_000) == "ok"
+  upload(edit state, 6, NightLog { night: between(0, 1) })
+  expect ask(edit state, "giants", 60_000) == "ok"
+
+  set_hours(edit state, 0)
+  expect ask(edit state, "giants", 80_000) == "not_enough_hours"
 }
 
 test "a booking is observed only by its own program and planet, at an overlapping time" {

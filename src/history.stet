@@ -1,6 +1,9 @@
-// A program's observations, for claims. These go through every saved night, and use no index.
+// A program's observations and bookings, for claims. These go through every row, and use no index.
 import time { Date }
+import ./balance { Balance }
+import ./booking { Booking, Window }
 import ./ledger { Judged }
+import ./program { Program }
 import ./state { State }
 
 // Each of the program's observations once, earliest night first.
@@ -40,4 +43,25 @@ pub proof fn goes_by_nights(one: State, other: State, code: Str) {
   spec dates = all_dates(one).filter(date => on(one, date, code).size > 0)
   is_on_these_dates(one, code, dates)
   is_on_these_dates(other, code, dates)
+}
+
+// ## Bookings
+
+// No saved night has any of its crossing.
+pub spec fn is_held(state: State, booked: Booking) -> Bool {
+  every date: Date {
+    state.nights.row(date) is not some(night) or not night.ledger.night.overlaps(booked.crossing)
+  }
+}
+
+// The window of each of the program's held bookings, once.
+pub spec fn held(state: State, code: Str) -> [Window] {
+  state.bookings.entries()
+    .filter(((key, booked)) => key.0 == code and is_held(state, booked))
+    .map(((_, booked)) => booked.window)
+}
+
+// Whether this is the balance that the program's observations and bookings give it.
+pub spec fn gives(state: State, code: Str, program: Program, left: Balance) -> Bool {
+  balance.is_balance(left, program, of(state, code), held(state, code))
 }

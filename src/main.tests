@@ -422,6 +422,47 @@ test "when two programs ask for the same time at once, one gets it" with scenari
   })
 }
 
+// The seconds that remain, are held and are free.
+fn hours_of(client: TestClient, code: Str) -> (Int, Int, Int) {
+  told = client.get("/programs/{code}")
+  (
+    told.int_at("balance.remaining_seconds"),
+    told.int_at("balance.held_seconds"),
+    told.int_at("balance.free_seconds"),
+  )
+}
+
+// How many crossings of each of its two planets the outlook of "giants" covers.
+fn covered(client: TestClient) -> (Int, Int) {
+  told = client.get("/programs/giants")
+  (told.int_at("outlook.0.crossings_covered"), told.int_at("outlook.1.crossings_covered"))
+}
+
+test "a five-hour program that books one planet is no longer promised the other" with scenarios {
+  with_example_programs(site => {
+    ann = site.ann.client
+    _ = put_program(site.admin, "giants", example_program(site.ann, hours: 5))
+    expect covered(ann) == (1, 2)
+    expect book(ann, "giants", wasp, march("01T21:30:00")).status() == 201
+    expect hours_of(ann, "giants") == (18_000, 15_000, 3000) and covered(ann) == (0, 0)
+    expect ann.get("/programs").int_at("programs.0.balance.free_seconds") == 3000
+    expect refusal(book(ann, "giants", gj, march("03T21:30:00"))) == "409 not_enough_hours"
+  })
+}
+
+test "when two people ask for a program's last hours at once, one gets them" with scenarios {
+  with_example_programs(site => {
+    _ = put_program(site.admin, "giants", example_program(site.ann, hours: 5))
+    clients = [site.ann.client, site.olga]
+    statuses = simulate(only: [], () => tasks.map_index(2, i => {
+      book(clients[i], "giants", wasp, march("0{i + 1}T21:30:00")).status()
+    }))
+
+    expect statuses.sorted() == [201, 409]
+    expect hours_of(site.olga, "giants") == (18_000, 15_000, 3000)
+  })
+}
+
 // ## The server against the model
 // The proofs stop short of the handlers, the JSON, paging, and what's read back after a crash.
 

@@ -20,13 +20,16 @@ pub spec fn seen_by(caller: SignedIn<Text>, state: State, code: Str) -> Program?
   }
 }
 
-// The caller's own programs, and those programs' observations, are the same in both. Anything else
-// may differ: other programs, their observations, whole nights and all of the logs.
+// The caller's own programs, and those programs' observations and held windows, are the same in
+// both.
+// Anything else may differ: other programs, their observations and bookings, whole nights and all
+// of the logs.
 spec fn look_alike(caller: SignedIn<Text>, one: State, other: State) -> Bool {
   every code: Text {
     seen_by(caller, one, code) == seen_by(caller, other, code)
       and (seen_by(caller, one, code) is none
-        or every date: Date { history.on(one, date, code) == history.on(other, date, code) })
+        or (history.held(one, code) == history.held(other, code)
+          and every date: Date { history.on(one, date, code) == history.on(other, date, code) }))
   }
 }
 

@@ -4,7 +4,6 @@ import json { Json }
 import server/http { SignedIn }
 import server/saved_state { Tx }
 import ./access
-import ./balance
 import ./booking { Wanted }
 import ./bookings
 import ./history
@@ -20,9 +19,7 @@ pub fn program(state: State, caller: SignedIn<Text>, code: Str) -> Statement {
     result.code == code and seen_by(caller, state, code) == result.program
   }
 
-  claim if succeeds {
-    balance.is_balance(result.balance, result.program, history.of(state, code))
-  }
+  claim if succeeds { history.gives(state, code, result.program, result.balance) }
 
   claim if succeeds { result.has_its_outlooks() }
 
@@ -49,7 +46,7 @@ pub fn programs(state: State, caller: SignedIn<Text>, paging: Paging) -> Program
 spec fn is_own_summary(summary: Summary, state: State, caller: SignedIn<Text>) -> Bool {
   seen_by(caller, state, summary.code) is some(own)
     and summary.title == own.title
-    and balance.is_balance(summary.balance, own, history.of(state, summary.code))
+    and history.gives(state, summary.code, own, summary.balance)
 }
 
 pub data ChargePage is Json { nights: List<NightCharges>, next: Text? }

@@ -88,6 +88,16 @@ pub fn State.clashing_night(self, date: Date, span: NightSpan) -> NightSpan? {
 
 pub fn State.is_held(self, booked: Booking) -> Bool { @nights_during(booked.crossing).is_empty() }
 
+pub fn State.held_windows(self, code: Str) -> List<Window> {
+  var held = List<Window>()
+  for row in @bookings.all().under(code) {
+    booked = row.value()
+    if @is_held(booked) { held.push(booked.window) }
+  }
+
+  held
+}
+
 // `code` is the booking's program.
 pub fn State.status(self, code: Str, booked: Booking) -> Status {
   dates = @nights_during(booked.crossing)

@@ -18,29 +18,32 @@ pub data Statement is Json {
   program: Program,
 }
 
-// Each planet has the outlook that the remaining seconds give it.
+// Each planet has the outlook that the free seconds give it.
 pub spec fn Statement.has_its_outlooks(self) -> Bool {
   @outlook.size == @program.planets.size and every at, planet in @program.planets {
-    @outlook[at] == balance.outlook(@program, planet, @balance.remaining_seconds)
+    @outlook[at] == balance.outlook(@program, planet, @balance.free_seconds)
   }
 }
 
 pub fn of(state: State, visible: Visible) -> Statement {
   spec observations = history.of(state, visible.code)
+  spec held = history.held(state, visible.code)
   claim result.code == visible.code and result.program == visible.program
-  claim balance.is_balance(result.balance, visible.program, observations)
+  claim balance.is_balance(result.balance, visible.program, observations, held)
   claim result.has_its_outlooks()
 
-  // Whoever is promised another crossing has the hours for it, after all that they've been charged.
+  // Whoever is promised another crossing has the hours for it, after all that's spent or held.
   claim every at, planet in visible.program.planets {
     if result.outlook[at].covers_another_crossing {
-      observations.sum(it => balance.cost(it)) + planet.crossing_seconds
+      observations.sum(it => balance.cost(it))
+          + held.sum(it => it.seconds())
+          + planet.crossing_seconds
         < visible.program.hours.units * 36
     }
   }
 
   (program, left) = (visible.program, balance_of(state, visible))
-  outlook = program.planets.map(planet => balance.outlook(program, planet, left.remaining_seconds))
+  outlook = program.planets.map(planet => balance.outlook(program, planet, left.free_seconds))
   Statement { code: visible.code, balance: left, outlook, program }
 }
 
@@ -48,7 +51,7 @@ pub data Summary is Json { code: Text, title: Text, balance: Balance }
 
 pub fn summary(state: State, visible: Visible) -> Summary {
   claim result.code == visible.code and result.title == visible.program.title
-  claim balance.is_balance(result.balance, visible.program, history.of(state, visible.code))
+  claim history.gives(state, visible.code, visible.program, result.balance)
 
   Summary { code: visible.code, title: visible.program.title, balance: balance_of(state, visible) }
 }
@@ -78,7 +81,13 @@ pub fn charges(state: State, visible: Visible, paging: Paging) -> store.Page<Nig
 }
 
 fn balance_of(state: State, visible: Visible) -> Balance {
-  claim balance.is_balance(result, visible.program, history.of(state, visible.code))
+  claim history.gives(state, visible.code, visible.program, result)
+
+  balance.of(visible.program, usage_of(state, visible), state.held_windows(visible.code))
+}
+
+pub fn usage_of(state: State, visible: Visible) -> Usage {
+  claim result.is_of(history.of(state, visible.code))
 
   var usage = Usage {}
   dates = state.nights.all_with_key(it => it.program, visible.code).keys()
@@ -91,7 +100,7 @@ fn balance_of(state: State, visible: Visible) -> Balance {
   }
 
   proof history.is_on_these_dates(state, visible.code, dates)
-  balance.of(visible.program, usage)
+  usage
 }
 
 fn own_observations(night: Night, visible: Visible) -> List<Judged> {
