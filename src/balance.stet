@@ -96,6 +96,15 @@ pub spec fn refund(judged: Judged) -> Int {
   judged.exposure_seconds + judged.move_seconds + judged.calibration_seconds - cost(judged)
 }
 
+// A program's balance, and the windows of its held bookings.
+pub data Funds { left: Balance, held: List<Window> }
+
+// Whether the hours that remain cover this held window, after the earlier ones.
+pub fn Funds.cover(self, window: Window) -> Bool {
+  @held.sum(it => if it.start.unix <= window.start.unix { it.seconds() } else { 0 })
+    <= @left.remaining_seconds
+}
+
 pub data Outlook is Json {
   planet: Text,
   needed_seconds: Int,

@@ -33,6 +33,15 @@ test "held hours aren't free, but they still remain" {
   expect balance.held_seconds == 30_000 and balance.free_seconds == -1600
 }
 
+test "held windows are funded from the earliest, and none after one that isn't" {
+  held: List<Window> = [between(30_000, 38_400), between(50_000, 50_001), between(0, 20_000)]
+  funds = Funds { left: of(samples.program(), one_of_each(), held), held }
+  expect held.map(it => funds.cover(it)) == [true, false, true]
+
+  poorer = Funds { left: of(Program { ..samples.program(), hours: 5 }, one_of_each(), held), held }
+  expect not held.any(it => poorer.cover(it))
+}
+
 test "another crossing needs all three phases and the overhead, to the second" {
   sample = samples.program()
   (remaining, crossings) = each((-8000, 0), (0, 0), (7799, 0), (7800, 1), (15_599, 1), (15_600, 2))

@@ -3,12 +3,14 @@ import uuid
 import server/http { Request, Response, SignedIn }
 import server/verbs { Verbs }
 import ./booking { Wanted }
+import ./paging { Paging }
 import ./program { Code }
-import ./replies
+import ./replies { BookingPage }
 import ./state { database }
 
 pub fn add_routes(edit router: http.Router<Text>) {
   router.write("POST /programs/:code/bookings", book)
+  router.read("GET /programs/:code/bookings", list)
 }
 
 fn book(caller: SignedIn<Text>, request: Request, code: Code, wanted: Wanted) -> Response {
@@ -17,4 +19,8 @@ fn book(caller: SignedIn<Text>, request: Request, code: Code, wanted: Wanted) ->
   database.write(request, caller, (state, tx) => {
     http.json_of(201, replies.book(edit state, tx, code, id, wanted))
   })
+}
+
+fn list(caller: SignedIn<Text>, request: Request, code: Code, paging: Paging) -> BookingPage {
+  database.read(request, state => replies.list_bookings(state, caller, code, paging))
 }

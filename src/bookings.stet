@@ -1,7 +1,6 @@
 // Booking the telescope for a crossing.
 import error
 import ./access { Visible }
-import ./balance
 import ./booking { Booking, Wanted }
 import ./state { State }
 import ./statement
@@ -20,13 +19,12 @@ pub fn book(edit state: State, visible: Visible, id: Text, wanted: Wanted) -> Bo
     fail error.conflict("some of the window is already booked", code: "time_taken")
   }
 
-  held = state.held_windows(visible.code)
-  left = balance.of(visible.program, statement.usage_of(state, visible), held)
-  if planned.window.seconds() > left.free_seconds {
+  funds = statement.funds_of(state, visible)
+  if planned.window.seconds() > funds.left.free_seconds {
     fail error.conflict("the window is longer than the free hours", code: "not_enough_hours")
   }
 
-  if held.size >= most_held {
+  if funds.held.size >= most_held {
     fail error.conflict("the program can't have more bookings held", code: "too_many_bookings")
   }
 

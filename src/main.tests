@@ -463,6 +463,39 @@ test "when two people ask for a program's last hours at once, one gets them" wit
   })
 }
 
+// Every booking in a list, read a page at a time, such as "giants 01T21:30:00 held".
+fn listed(client: TestClient, path: Str) -> List<Text> {
+  var lines = List<Text>(), cursor = ""
+  loop {
+    page = json.parse(client.get("{path}?limit=2&from={cursor}").body)
+    for it in page.at("bookings").items() {
+      time = it.at("crossing_start").text().replace("2027-03-", "").replace("Z", "")
+      funding = if it.at("funded").bool() { "" } else { " unfunded" }
+      lines.push("{it.at("program").text()} {time} {it.at("status").text()}{funding}")
+    }
+
+    cursor = page.at("next").opt_text() else return lines
+  }
+}
+
+const giants_bookings = "/programs/giants/bookings"
+
+test "a program's bookings are listed latest first, and outlast its hours and planets"
+    with scenarios {
+  with_example_programs(site => {
+    ann = site.ann.client
+    replies = ["05", "01", "03"].map(day => book(ann, "giants", gj, march("{day}T22:00:00")))
+    expect book(site.bo.client, "dwarfs", gj, march("02T22:00:00")).status() == 201
+    expect ann.get(giants_bookings).json_at("bookings.0") == replies[0].body
+
+    _ = put_program(site.admin, "giants", Program { ..example_program(site.ann, 5), planets: [] })
+    expect listed(ann, giants_bookings)
+      == ["giants 05T22:00:00 held unfunded", "giants 03T22:00:00 held", "giants 01T22:00:00 held"]
+    expect ann.get(giants_bookings).json_at("bookings.2") == replies[1].body
+    expect site.bo.client.get(giants_bookings).status() == 404
+  })
+}
+
 // ## The server against the model
 // The proofs stop short of the handlers, the JSON, paging, and what's read back after a crash.
 

@@ -63,5 +63,17 @@ pub fn charges(state: State, caller: SignedIn<Text>, code: Str, paging: Paging) 
 
 pub fn book(edit state: State, tx: Tx, code: Str, id: Text, wanted: Wanted) -> BookingView {
   booked = bookings.book(edit state, access.find_program_to_book(state, tx, code), id, wanted)
-  views.booking((code, id), booked, state.status(code, booked))
+  views.booking((code, id), booked, status: :held, funded: true)
+}
+
+pub data BookingPage is Json { bookings: List<BookingView>, next: Text? }
+
+pub fn list_bookings(
+  state: State,
+  caller: SignedIn<Text>,
+  code: Str,
+  paging: Paging,
+) -> BookingPage {
+  page = statement.bookings(state, access.find_program(state, caller, code), paging)
+  BookingPage { bookings: page.items, next: page.next }
 }

@@ -34,10 +34,13 @@ pub NightIndexes is store.Indexes<Date, Night> {
 
 pub type BookingKey = (Text, Text)  // the program's code, and the booking's id
 
-pub data BookingIndexes { start: store.Index<Int> }
+pub data BookingIndexes { start: store.Index<Int>, program_and_start: store.Index<(Text, Int)> }
 
 pub BookingIndexes is store.Indexes<BookingKey, Booking> {
-  fn add_keys(edit self, _key: BookingKey, booked: Booking) { @start.add(booked.window.start.unix) }
+  fn add_keys(edit self, key: BookingKey, booked: Booking) {
+    @start.add(booked.window.start.unix)
+    @program_and_start.add((key.0, booked.window.start.unix))
+  }
 }
 
 pub type State {

@@ -3,13 +3,13 @@ import json { Json }
 import time { Date }
 import server/store
 import ./access { Visible }
-import ./balance { Balance, Outlook, Usage }
+import ./balance { Balance, Funds, Outlook, Usage }
 import ./history
 import ./ledger { Judged }
 import ./paging { Paging }
 import ./program { Program }
 import ./state { Night, State }
-import ./views { ObservationView }
+import ./views { BookingView, ObservationView }
 
 pub data Statement is Json {
   code: Text,
@@ -42,7 +42,7 @@ pub fn of(state: State, visible: Visible) -> Statement {
     }
   }
 
-  (program, left) = (visible.program, balance_of(state, visible))
+  (program, left) = (visible.program, funds_of(state, visible).left)
   outlook = program.planets.map(planet => balance.outlook(program, planet, left.free_seconds))
   Statement { code: visible.code, balance: left, outlook, program }
 }
@@ -53,7 +53,11 @@ pub fn summary(state: State, visible: Visible) -> Summary {
   claim result.code == visible.code and result.title == visible.program.title
   claim history.gives(state, visible.code, visible.program, result.balance)
 
-  Summary { code: visible.code, title: visible.program.title, balance: balance_of(state, visible) }
+  Summary {
+    code: visible.code,
+    title: visible.program.title,
+    balance: funds_of(state, visible).left,
+  }
 }
 
 pub data NightCharges is Json { date: Date, observations: List<ObservationView> }
@@ -80,13 +84,25 @@ pub fn charges(state: State, visible: Visible, paging: Paging) -> store.Page<Nig
   })
 }
 
-fn balance_of(state: State, visible: Visible) -> Balance {
-  claim history.gives(state, visible.code, visible.program, result)
-
-  balance.of(visible.program, usage_of(state, visible), state.held_windows(visible.code))
+// Latest first.
+pub fn bookings(state: State, visible: Visible, paging: Paging) -> store.Page<BookingView> {
+  funds = funds_of(state, visible)
+  own = state.bookings.all_by(it => it.program_and_start).under(visible.code).reversed()
+  own.page(paging.from, paging.limit, (key, booked) => {
+    status = state.status(visible.code, booked)
+    views.booking(key, booked, status, funded: status != :held or funds.cover(booked.window))
+  })
 }
 
-pub fn usage_of(state: State, visible: Visible) -> Usage {
+pub fn funds_of(state: State, visible: Visible) -> Funds {
+  claim history.gives(state, visible.code, visible.program, result.left)
+  claim result.held == history.held(state, visible.code)
+
+  held = state.held_windows(visible.code)
+  Funds { left: balance.of(visible.program, usage_of(state, visible), held), held }
+}
+
+fn usage_of(state: State, visible: Visible) -> Usage {
   claim result.is_of(history.of(state, visible.code))
 
   var usage = Usage {}

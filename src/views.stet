@@ -85,9 +85,10 @@ pub data BookingView is Json {
   window: Span,
   seconds: Int,
   status: Status,
+  funded: Bool,
 }
 
-pub fn booking(key: BookingKey, booked: Booking, status: Status) -> BookingView {
+pub fn booking(key: BookingKey, booked: Booking, status: Status, funded: Bool) -> BookingView {
   (code, id) = key
   BookingView {
     id,
@@ -97,5 +98,6 @@ pub fn booking(key: BookingKey, booked: Booking, status: Status) -> BookingView 
     window: booked.window,
     seconds: booked.window.seconds(),
     status,
+    funded,
   }
 }
