@@ -11,6 +11,7 @@ import ./state { database }
 pub fn add_routes(edit router: http.Router<Text>) {
   router.write("POST /programs/:code/bookings", book)
   router.read("GET /programs/:code/bookings", list)
+  router.write("DELETE /programs/:code/bookings/:id", cancel)
 }
 
 fn book(caller: SignedIn<Text>, request: Request, code: Code, wanted: Wanted) -> Response {
@@ -23,4 +24,11 @@ fn book(caller: SignedIn<Text>, request: Request, code: Code, wanted: Wanted) ->
 
 fn list(caller: SignedIn<Text>, request: Request, code: Code, paging: Paging) -> BookingPage {
   database.read(request, state => replies.list_bookings(state, caller, code, paging))
+}
+
+fn cancel(caller: SignedIn<Text>, request: Request, code: Code, id: Str) -> Response {
+  database.write(request, caller, (state, tx) => {
+    replies.cancel(edit state, tx, code, id)
+    http.empty(204)
+  })
 }

@@ -1,4 +1,4 @@
-// Booking the telescope for a crossing.
+// Booking the telescope for a crossing, and giving it back.
 import error
 import ./access { Visible }
 import ./booking { Booking, Wanted }
@@ -30,6 +30,12 @@ pub fn book(edit state: State, visible: Visible, id: Text, wanted: Wanted) -> Bo
 
   state.bookings.insert((visible.code, id), planned)
   planned
+}
+
+pub fn cancel(edit state: State, visible: Visible, id: Text) {
+  booked = error.found(state.bookings.get((visible.code, id)))
+  if not state.is_held(booked) { fail already_logged() }
+  state.bookings.remove((visible.code, id))
 }
 
 fn already_logged() -> error.Error {

@@ -496,6 +496,45 @@ test "a program's bookings are listed latest first, and outlast its hours and pl
   })
 }
 
+fn cancel(client: TestClient, code: Str, booking: Reply) -> Reply {
+  client.delete("/programs/{code}/bookings/{booking.text_at("id")}")
+}
+
+test "cancelling frees a booking's time and hours, and its id isn't used again" with scenarios {
+  with_example_programs(site => {
+    (ann, bo, time) = (site.ann.client, site.bo.client, march("01T21:30:00"))
+    first = book(ann, "giants", wasp, time)
+    for client in [bo, site.olga] { expect cancel(client, "dwarfs", first).status() == 404 }
+    expect cancel(bo, "giants", first).status() == 404
+    expect ann.delete("{giants_bookings}/{"a".repeat(4000)}").status() == 404
+
+    expect cancel(ann, "giants", first).status() == 204
+    expect hours_of(ann, "giants") == (36_000, 0, 36_000)
+
+    kill()
+    start([])
+    second = book(ann, "giants", wasp, time)
+    expect cancel(ann, "giants", first).status() == 404
+    expect cancel(site.olga, "giants", second).status() == 204
+  })
+}
+
+test "whatever fails, an acknowledged booking is kept, and a retry doesn't hold its hours twice"
+    with scenarios {
+  set_time_limit(120s)
+  with_example_programs(site => {
+    (ann, time) = (site.ann.client, march("01T21:30:00"))
+    reply = simulate(() => book(ann, "giants", wasp, time))
+
+    // A request whose connection was lost runs to its end, and may still be waiting for the disk.
+    if reply.end is not :status(_) { wait(30s) }
+    is_saved = not listed(ann, giants_bookings).is_empty()
+    if reply.end is :status(201) { expect is_saved }
+    expect book(ann, "giants", wasp, time).status() == if is_saved { 409 } else { 201 }
+    expect hours_of(ann, "giants") == (36_000, 15_000, 21_000)
+  })
+}
+
 // ## The server against the model
 // The proofs stop short of the handlers, the JSON, paging, and what's read back after a crash.
 
@@ -736,7 +775,7 @@ test "whatever fails, an acknowledged night is kept whole, and a retry doesn't c
   })
 }
 
-// A customer is a program, with an investigator, one who is about to leave, and a night of its own.
+// A customer is a program, with an investigator, one who is about to leave, a night and a booking.
 fn set_up_customer(name: Str) -> Customer {
   (admin, lead, spare) = (log_in("chair"), sign_up(name), sign_up("{name}-spare"))
   (operator, second_session) = (appoint(admin, "{name}-operator"), log_in(name))
@@ -762,7 +801,9 @@ fn set_up_customer(name: Str) -> Customer {
 
   expect operator.put("/nights/{samples.january(day)}", json.encode(log)).status() == 201
 
-  crossing_start = "{samples.at(dusk + 40_000)}"
+  // Each customer needs a time of its own.
+  number = access_test.names.find(name) else panic("it's one of the test's customers")
+  crossing_start = march("0{number + 1}T22:00:00")
   expect book(lead.client, code, wasp, crossing_start).status() == 201
 
   without_spare = json.encode(Program { ..samples.program([lead.id]), title })

@@ -66,6 +66,10 @@ pub fn book(edit state: State, tx: Tx, code: Str, id: Text, wanted: Wanted) -> B
   views.booking((code, id), booked, status: :held, funded: true)
 }
 
+pub fn cancel(edit state: State, tx: Tx, code: Str, id: Text) {
+  bookings.cancel(edit state, access.find_program_to_book(state, tx, code), id)
+}
+
 pub data BookingPage is Json { bookings: List<BookingView>, next: Text? }
 
 pub fn list_bookings(

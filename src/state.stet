@@ -185,6 +185,23 @@ pub State is saved_state.Stored {
     kept_booked_once = tx.keeps_rule("no second is booked twice", booked_once)
     proved require kept_booked_once
 
+    // So a booking can't be moved, or be erased once it's part of a night's history.
+    stay_put = bookings.all_changes(before.bookings, (_, old_booking, new_booking) => {
+      booked = old_booking else return true
+      new_booking is none and before.is_held(booked)
+    })
+
+    kept_stay_put = tx.keeps_rule("a booking only changes by being cancelled while held", stay_put)
+    proved require kept_stay_put
+
+    // A night is settled from its log and programs alone, so a booking can't reach a charge.
+    change_alone = bookings.all_changes(before.bookings, (_, _, _) => false)
+      or (programs.all_changes(before.programs, (_, _, _) => false)
+        and nights.all_changes(before.nights, (_, _, _) => false)
+        and logs.all_changes(before.logs, (_, _, _) => false))
+    kept_alone = tx.keeps_rule("a change to bookings changes nothing else", change_alone)
+    proved require kept_alone
+
     if not tx.skips_proof {
       proved require if before.is_settled() { after.is_settled() }
     }

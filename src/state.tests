@@ -86,3 +86,27 @@ test "no second is booked twice" {
 
   expect allowed == (start == -10 or start == longest_window)
 }
+
+test "a booking only changes by being cancelled while held" {
+  var before = with_one_booking()
+  key: BookingKey = ("dwarfs", "first")
+  role = access.operator_role
+  expect not is_allowed(before, role, it => it.bookings.put(key, samples.booking(0, 1)))
+  expect is_allowed(before, role, it => it.bookings.remove(key))
+  put_night(edit before, 6, between(0, 1))
+  expect not is_allowed(before, role, it => it.bookings.remove(key))
+}
+
+test "a change to bookings changes nothing else" {
+  other = each("nothing", "program", "night", "log")
+  allowed = is_allowed(with_one_booking(), access.admin_role, state => {
+    state.bookings.remove(("dwarfs", "first"))
+    if other == "program" { state.programs.put("dwarfs", samples.program(["someone"])) }
+    if other == "night" { put_night(edit state, 6, between(-10, 0)) }
+    if other == "log" {
+      state.logs.put(january(6), NightLog { night: between(-10, 0) })
+    }
+  })
+
+  expect allowed == (other == "nothing")
+}
