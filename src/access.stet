@@ -52,7 +52,12 @@ pub fn find_program(state: State, caller: http.SignedIn<Text>, code: Str) -> Vis
   error.found(view(caller, code, error.found(state.programs.get(code))))
 }
 
-// The same for a change to its bookings, by who the change is made for.
+// An operator sees every program.
+pub fn find_any_program(state: State, _: Operator, code: Str) -> Visible {
+  Visible { code, program: error.found(state.programs.get(code)) }
+}
+
+// Like `find_program`, for a change to its bookings. It goes by who the change is made for.
 pub fn find_program_to_book(state: State, tx: Tx, code: Str) -> Visible {
   program = error.found(state.programs.get(code))
   if tx.role < operator_role and not program.investigators.has(tx.user_id) {

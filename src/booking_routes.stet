@@ -2,16 +2,19 @@
 import uuid
 import server/http { Request, Response, SignedIn }
 import server/verbs { Verbs }
+import ./access { Operator }
 import ./booking { Wanted }
 import ./paging { Paging }
 import ./program { Code }
 import ./replies { BookingPage }
+import ./schedule
 import ./state { database }
 
 pub fn add_routes(edit router: http.Router<Text>) {
   router.write("POST /programs/:code/bookings", book)
   router.read("GET /programs/:code/bookings", list)
   router.write("DELETE /programs/:code/bookings/:id", cancel)
+  router.read("GET /schedule", show_schedule)
 }
 
 fn book(caller: SignedIn<Text>, request: Request, code: Code, wanted: Wanted) -> Response {
@@ -31,4 +34,8 @@ fn cancel(caller: SignedIn<Text>, request: Request, code: Code, id: Str) -> Resp
     replies.cancel(edit state, tx, code, id)
     http.empty(204)
   })
+}
+
+fn show_schedule(operator: Operator, request: Request, paging: Paging) -> BookingPage {
+  database.read(request, state => schedule.page(state, operator, paging))
 }

@@ -535,6 +535,131 @@ test "whatever fails, an acknowledged booking is kept, and a retry doesn't hold 
   })
 }
 
+test "the schedule has each program's held bookings, earliest first, funded by its own hours"
+    with scenarios {
+  with_example_programs(site => {
+    for (code, day) in [("giants", 4), ("dwarfs", 3), ("giants", 2), ("dwarfs", 1), ("dwarfs", 5)] {
+      expect book(site.olga, code, gj, march("0{day}T22:00:00")).status() == 201
+    }
+
+    _ = put_program(site.admin, "dwarfs", example_program(site.bo, hours: 3))
+    _ = site.olga.put("/nights/2027-03-01", march_night(weather: ""))
+    expect listed(site.olga, "/schedule") == [
+      "giants 02T22:00:00 held",
+      "dwarfs 03T22:00:00 held",
+      "giants 04T22:00:00 held",
+      "dwarfs 05T22:00:00 held unfunded",
+    ]
+  })
+}
+
+// "giants" watches WASP-12 b on March 1. `weather` is the items of that list.
+fn march_night(weather: Str) -> Text {
+  """
+    \{"night": \{"start": "2027-03-01T20:00:00Z", "end": "2027-03-02T06:00:00Z"},
+     "observations": [
+       \{"name": "only", "program": "giants", "planet": "WASP-12 b",
+        "crossing_start": "2027-03-01T21:35:00Z",
+        "moves": [\{"start": "2027-03-01T21:00:00Z", "end": "2027-03-01T21:05:00Z"}],
+        "exposures": [\{"start": "2027-03-01T21:05:00Z", "end": "2027-03-02T01:05:00Z"}]}],
+     "weather": [{weather}]}
+    """
+}
+
+fn window_of(booking: Reply) -> Text {
+  "{booking.text_at("window.start")} to {booking.text_at("window.end")}"
+}
+
+test "bookings follow a night that's uploaded, corrected and withdrawn, and a cut in hours"
+    with scenarios {
+  with_example_programs(site => {
+    (admin, olga, ann, bo) = (site.admin, site.olga, site.ann.client, site.bo.client)
+    night = "/nights/2027-03-01"
+
+    // 1. Ann's booking holds its hours.
+    first = book(ann, "giants", wasp, march("01T21:30:00"))
+    expect first.status() == 201 and first.int_at("seconds") == 15_000
+    expect window_of(first) == "2027-03-01T20:50:00Z to 2027-03-02T01:00:00Z"
+    expect first.text_at("status") == "held" and first.json_at("funded") == "true"
+    expect hours_of(ann, "giants") == (36_000, 15_000, 21_000) and covered(ann) == (1, 2)
+
+    // 2. Bo has to book around it, and isn't told whose it is.
+    taken = book(bo, "dwarfs", gj, march("02T01:39:59"))
+    expect refusal(taken) == "409 time_taken"
+    expect not taken.contains("giants") and not taken.contains("WASP")
+    bos = book(bo, "dwarfs", gj, march("02T01:40:00"))
+    expect bos.status() == 201 and window_of(bos) == "2027-03-02T01:00:00Z to 2027-03-02T03:10:00Z"
+    expect bo.get(giants_bookings).status() == 404
+    expect book(bo, "giants", gj, march("09T22:00:00")).status() == 404
+    expect cancel(bo, "giants", first).status() == 404
+    expect bo.get("/schedule").status() == 403
+
+    // 3. Ann runs out of hours, and is given just enough more.
+    fourth = book(ann, "giants", wasp, march("04T22:00:00"))
+    expect hours_of(ann, "giants") == (36_000, 30_000, 6000) and covered(ann) == (0, 0)
+    expect refusal(book(ann, "giants", gj, march("06T02:00:00"))) == "409 not_enough_hours"
+    _ = put_program(admin, "giants", example_program(site.ann, hours: 10.5))
+    expect book(ann, "giants", gj, march("06T02:00:00")).status() == 201
+    expect hours_of(ann, "giants") == (37_800, 37_800, 0)
+
+    // 4. The night is logged.
+    useful = olga.put(night, march_night(weather: ""))
+    expect useful.text_at("observations.0.verdict") == "useful"
+    expect useful.int_at("observations.0.charged_seconds") == 14_700
+    observed: List<Text> = [
+      "giants 06T02:00:00 held",
+      "giants 04T22:00:00 held",
+      "giants 01T21:30:00 observed",
+    ]
+    expect listed(ann, giants_bookings) == observed
+    expect hours_of(ann, "giants") == (23_100, 22_800, 300)
+    expect listed(bo, "/programs/dwarfs/bookings") == ["dwarfs 02T01:40:00 missed"]
+    expect hours_of(bo, "dwarfs") == (36_000, 0, 36_000)
+    expect refusal(cancel(ann, "giants", first)) == "409 already_logged"
+    expect refusal(cancel(bo, "dwarfs", bos)) == "409 already_logged"
+    expect refusal(book(ann, "giants", gj, march("02T04:30:00"))) == "409 already_logged"
+
+    // 5. It turns out to have been cloudy.
+    clouds = `{"start": "2027-03-01T22:00:00Z", "end": "2027-03-01T23:00:00Z"}`
+    ruined = olga.put(night, march_night(clouds))
+    expect ruined.text_at("observations.0.verdict") == "ruined_by_weather"
+    expect listed(ann, giants_bookings) == observed
+    expect hours_of(ann, "giants") == (37_800, 22_800, 15_000) and covered(ann) == (1, 1)
+    expect listed(olga, "/schedule") == ["giants 04T22:00:00 held", "giants 06T02:00:00 held"]
+
+    // 6. It's withdrawn.
+    expect olga.delete(night).status() == 204
+    for _ in 0..2 {
+      expect hours_of(ann, "giants") == (37_800, 37_800, 0)
+      expect listed(olga, "/schedule") == [
+        "giants 01T21:30:00 held",
+        "dwarfs 02T01:40:00 held",
+        "giants 04T22:00:00 held",
+        "giants 06T02:00:00 held",
+      ]
+
+      kill()
+      start([])
+    }
+
+    // 7. The hours are cut.
+    cut = Program { ..example_program(site.ann, hours: 7), overhead_seconds: 0 }
+    expect put_program(admin, "giants", cut).status() == 200
+    expect ann.get(giants_bookings).json_at("bookings.2") == first.body
+    expect hours_of(ann, "giants") == (25_200, 37_800, -12_600)
+    expect listed(ann, giants_bookings) == [
+      "giants 06T02:00:00 held unfunded",
+      "giants 04T22:00:00 held unfunded",
+      "giants 01T21:30:00 held",
+    ]
+
+    expect cancel(ann, "giants", fourth).status() == 204
+    expect cancel(ann, "giants", fourth).status() == 404
+    expect listed(ann, giants_bookings) == ["giants 06T02:00:00 held", "giants 01T21:30:00 held"]
+    expect hours_of(ann, "giants") == (25_200, 22_800, 2400)
+  })
+}
+
 // ## The server against the model
 // The proofs stop short of the handlers, the JSON, paging, and what's read back after a crash.
 
@@ -810,7 +935,7 @@ fn set_up_customer(name: Str) -> Customer {
   Customer {
     people: [lead.client],
     staff: [admin, operator],
-    staff_only: ["/nights/*", "/members/*", "PUT /programs/:code"],
+    staff_only: ["/nights/*", "/schedule", "/members/*", "PUT /programs/:code"],
     refused: [(operator, "/members/*"), (operator, "PUT /programs/:code")],
     leavers: [
       (spare.client, admin.new_request("PUT", "/programs/{code}", without_spare)),

@@ -1,0 +1,29 @@
+// What operators are told is coming: every program's held bookings.
+import ./access { Operator }
+import ./balance { Funds }
+import ./booking { Booking }
+import ./paging { Paging }
+import ./replies { BookingPage }
+import ./state { BookingKey, State }
+import ./statement
+import ./views { BookingView }
+
+// Earliest first.
+pub fn page(state: State, operator: Operator, paging: Paging) -> BookingPage {
+  by_start = state.bookings.all_by(it => it.start)
+  held = by_start.page<(BookingKey, Booking)>(paging.from, paging.limit, (key, booked) => {
+    if state.is_held(booked) { (key, booked) } else { none }
+  })
+
+  // Adding up a program's funds reads its whole history, so that's done once for a page.
+  var funds_by_code = Map<Text, Funds>(), shown = List<BookingView>()
+  for (key, booked) in held.items {
+    funds = funds_by_code.get_or_insert_by(key.0, () => {
+      statement.funds_of(state, access.find_any_program(state, operator, key.0))
+    })
+
+    shown.push(views.booking(key, booked, status: :held, funded: funds.cover(booked.window)))
+  }
+
+  BookingPage { bookings: shown, next: held.next }
+}
