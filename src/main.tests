@@ -10,7 +10,7 @@ import ./booking_model { Booked, Logged, Seen, Telescope }
 import ./coverage { Terms }
 import ./model
 import ./night_log { Calibration, NightLog, Observation }
-import ./program { Allocation, Hours, Percent, Planet, Program }
+import ./program { Allocation, Hours, Name, Percent, Planet, Program }
 import ./samples { between, two_programs }
 
 fn with_server(scenario: fn()) {
@@ -962,6 +962,79 @@ test "Ann can't tell what became of a program that she shared a calibration with
     )
 
     expect charged(ann.client, "giants") == 7601
+  })
+}
+
+test "Ann can't tell that others have bookings, if they aren't in her way" with scenarios {
+  set_time_limit(5m)
+  two_worlds.run(with_server, worlds => {
+    (admin, ann) = (log_in("chair"), sign_up("ann"))
+    expect put_program(admin, "giants", samples.program([ann.id])).status() == 201
+    expect book(ann.client, "giants", wasp, march("02T22:00:00")).status() == 201
+
+    // They come before, between and after hers.
+    _ = worlds.secretly(owner: admin, outsiders: [ann.client, anonymous()], () => {
+      expect put_program(admin, "dwarfs", samples.program()).status() == 201
+      for day in [1, 3] {
+        expect book(admin, "dwarfs", wasp, march("0{day}T22:00:00")).status() == 201
+      }
+
+      book(admin, "dwarfs", wasp, march("05T22:00:00"))
+    })
+
+    expect book(ann.client, "giants", wasp, march("04T22:00:00")).status() == 201
+    next = ann.client.get("{giants_bookings}?limit=1").text_at("next")
+    expect ann.client.get("{giants_bookings}?limit=1&from={next}").int_at("bookings.size") == 1
+  })
+}
+
+fn book_for_another(admin: TestClient, code: Str, planet: Name, times: [Str]) -> Reply {
+  program = Program {
+    ..samples.program(),
+    planets: [Planet { name: planet, crossing_seconds: 3600 }],
+  }
+
+  expect put_program(admin, code, program).status() == 201
+  for time in times {
+    expect book(admin, code, planet, march(time)).status() == 201
+  }
+
+  admin.get("/schedule")
+}
+
+test "Ann can't tell who has taken her time, for what, or with how many bookings" with scenarios {
+  set_time_limit(5m)
+  two_worlds.run(with_server, worlds => {
+    (admin, ann) = (log_in("chair"), sign_up("ann"))
+    expect put_program(admin, "giants", samples.program([ann.id])).status() == 201
+    _ = worlds.secretly_either(
+      owner: admin,
+      outsiders: [ann.client],
+      () => book_for_another(admin, "dwarfs", wasp, ["03T20:00:00"]),
+      () => book_for_another(admin, "moons", gj, ["03T20:00:00", "03T22:10:00"]),
+    )
+
+    expect refusal(book(ann.client, "giants", wasp, march("03T21:00:00"))) == "409 time_taken"
+  })
+}
+
+test "Ann can't tell who observed on a night that she missed" with scenarios {
+  set_time_limit(5m)
+  two_worlds.run(with_server, worlds => {
+    (admin, ann, time) = (log_in("chair"), sign_up("ann"), "{samples.at(400)}")
+    expect put_program(admin, "giants", samples.program([ann.id])).status() == 201
+    expect put_program(admin, "dwarfs", samples.program()).status() == 201
+    missed = book(ann.client, "giants", wasp, time)
+    _ = worlds.secretly_either(
+      owner: admin,
+      outsiders: [ann.client],
+      () => admin.put(sixth, short_night(6, ["dwarfs"])),
+      () => admin.put(sixth, short_night(6, [])),
+    )
+
+    expect ann.client.get(giants_bookings).text_at("bookings.0.status") == "missed"
+    expect refusal(book(ann.client, "giants", wasp, time)) == "409 already_logged"
+    expect refusal(cancel(ann.client, "giants", missed)) == "409 already_logged"
   })
 }
 
