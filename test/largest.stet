@@ -1,5 +1,5 @@
-// Runs the built server on the largest program and log that it takes, and on three years of nights,
-// and then checks that they're really on the disk.
+// Runs the built server on the largest program and log that it takes, on three years of nights and
+// on the most bookings, and then checks that they're really on the disk.
 import exec
 import json
 import settings
@@ -91,6 +91,34 @@ fn check_balance(api: web.Client, nights: Int) {
   if balance.at("balance").at("refunded_seconds").int() != day / 2 { panic("wrong refunds") }
 }
 
+// Each window is four days long, and they follow one another.
+fn book(api: web.Client, first_day: Int, count: Int) {
+  for number in 0..count {
+    crossing_start = at((first_day + 4 * number) * day)
+    body = "\{\"planet\":{planet(999)},\"crossing_start\":{crossing_start}}"
+    _ = call(api, "POST", "/programs/all/bookings", body)
+  }
+}
+
+fn count_bookings(api: web.Client, path: Url, status: Str) -> Int {
+  var count = 0, cursor = ""
+  loop {
+    page = json.parse(call(api, "GET", "{path}?limit=200&from={cursor}"))
+    for it in page.at("bookings").items() {
+      if it.at("status").text() == status and it.at("funded").bool() { count += 1 }
+    }
+
+    cursor = page.at("next").opt_text() else return count
+  }
+}
+
+fn check_bookings(api: web.Client) {
+  balance = json.parse(call(api, "GET", "/programs/all"))
+  if balance.at("balance").at("held_seconds").int() != 1000 * 4 * day { panic("wrong hours held") }
+  if count_bookings(api, "/schedule", "held") != 1000 { panic("wrong schedule") }
+  if count_bookings(api, "/programs/all/bookings", "observed") != 270 { panic("wrong statuses") }
+}
+
 fn main() {
   url = settings.url("URL") else panic("URL isn't set")
   var api = web.Client { site: web.site(url) }, server = start()
@@ -105,16 +133,20 @@ fn main() {
   log = call(api, "GET", "/nights/2027-01-06/log")
   _ = call(api, "PUT", "/nights/2027-01-06", log)
 
+  book(api, first_day: 4, count: 270)
   nights = 3 * 365
   for number in 1..=nights {
     date = time.date(Moment.from_seconds(dusk + number * day))
     _ = call(api, "PUT", "/nights/{date}", ordinary_log(number))
   }
 
+  book(api, first_day: 2000, count: 1000)
   check_balance(api, nights)
+  check_bookings(api)
   _ = exec.stop(server, :kill, 0s)
   server = start()
   check_balance(api, nights)
+  check_bookings(api)
   if call(api, "GET", "/nights/2027-01-06/log") != log { panic("the log is lost") }
   if exec.stop(server, :term, 10s) is not :exited(0) { panic("the server didn't stop cleanly") }
 }
