@@ -4,7 +4,7 @@ import ./balance { Balance }
 import ./booking { Booking, Window }
 import ./ledger { Judged }
 import ./program { Program }
-import ./state { State }
+import ./state { BookingKey, State }
 
 // Each of the program's observations once, earliest night first.
 pub spec fn of(state: State, code: Str) -> [Judged] {
@@ -54,11 +54,45 @@ pub spec fn is_held(state: State, booked: Booking) -> Bool {
   }
 }
 
+// No booking with another key has any of these seconds.
+pub spec fn is_free(state: State, key: BookingKey, window: Window) -> Bool {
+  every other: BookingKey {
+    other == key
+      or state.bookings.row(other) is not some(booked)
+      or not booked.window.overlaps(window)
+  }
+}
+
 // The window of each of the program's held bookings, once.
 pub spec fn held(state: State, code: Str) -> [Window] {
-  state.bookings.entries()
-    .filter(((key, booked)) => key.0 == code and is_held(state, booked))
-    .map(((_, booked)) => booked.window)
+  opaque
+  all_keys(state).flat_map(key => held_at(state, key, code))
+}
+
+pub spec fn held_at(state: State, key: BookingKey, code: Str) -> [Window] {
+  booked = state.bookings.row(key) else return []
+  if key.0 == code and is_held(state, booked) { [booked.window] } else { [] }
+}
+
+pub spec fn all_keys(state: State) -> [BookingKey] {
+  claim result.strictly_sorted((a, b) => a < b)
+  claim every key: BookingKey { result.has(key) == (state.bookings.row(key) is not none) }
+
+  state.bookings.entries().map(((key, _)) => key)
+}
+
+// It's enough to look at the program's own keys.
+pub proof fn is_held_at_these_keys(state: State, code: Str, keys: [BookingKey]) {
+  require keys.strictly_sorted((a, b) => a < b)
+  require every key: BookingKey {
+    keys.has(key) == (key.0 == code and state.bookings.row(key) is not none)
+  }
+
+  claim held(state, code) == keys.flat_map(key => held_at(state, key, code))
+
+  spec kept = all_keys(state).filter(key => keys.has(key))
+  same_members_sorted(kept, keys, (a, b) => a < b)
+  filter_flat_map(all_keys(state), key => keys.has(key), key => held_at(state, key, code))
 }
 
 // Whether this is the balance that the program's observations and bookings give it.

@@ -4,6 +4,7 @@ import server/saved_state { Tx }
 import server/store
 import ./access
 import ./booking { Booking, Status, Window, longest_window }
+import ./history
 import ./ledger { Ledger }
 import ./night_log { NightLog, NightSpan }
 import ./program { Program, seconds_per_day }
@@ -72,7 +73,19 @@ pub fn State.nights_during(self, span: Span) -> List<Date> {
     }
   }
 
-  dates.filter(date => @span_of(date).overlaps(span))
+  var during = List<Date>()
+  for done, date in dates {
+    invariant every it: Date {
+      during.has(it)
+        == (dates[..done].has(it)
+          and @nights.row(it) is some(night)
+          and night.ledger.night.overlaps(span))
+    }
+
+    if @span_of(date).overlaps(span) { during.push(date) }
+  }
+
+  during
 }
 
 fn State.span_of(self, date: Date) -> NightSpan {
@@ -89,16 +102,32 @@ pub fn State.clashing_night(self, date: Date, span: NightSpan) -> NightSpan? {
   @span_of(try dates.first_where(other => other != date))
 }
 
-pub fn State.is_held(self, booked: Booking) -> Bool { @nights_during(booked.crossing).is_empty() }
+pub fn State.is_held(self, booked: Booking) -> Bool {
+  claim result == history.is_held(self, booked)
+
+  dates = @nights_during(booked.crossing)
+  prove dates.is_empty() or dates.has(dates[0])
+  dates.is_empty()
+}
 
 pub fn State.held_windows(self, code: Str) -> List<Window> {
+  claim result == history.held(self, code)
+
   var held = List<Window>()
-  for row in @bookings.all().under(code) {
-    booked = row.value()
+  keys = @bookings.all().under(code).keys()
+  for done, key in keys {
+    invariant held == keys[..done].flat_map(it => history.held_at(self, it, code))
+
+    booked = @booking(key)
     if @is_held(booked) { held.push(booked.window) }
   }
 
+  proof history.is_held_at_these_keys(self, code, keys)
   held
+}
+
+fn State.booking(self, key: BookingKey) -> Booking {
+  @bookings.get(key) else panic("a walk has only stored bookings")
 }
 
 // `code` is the booking's program.
@@ -117,13 +146,21 @@ pub fn State.status(self, code: Str, booked: Booking) -> Status {
 
 // Whether a booking with another key has any of these seconds, whatever its program or status.
 pub fn State.is_taken(self, key: BookingKey, window: Window) -> Bool {
-  nearby = @bookings
-    .all_by(it => it.start)
-    .after(window.start.unix - longest_window)
-    .before(window.end.unix)
-  for other in nearby.keys() {
-    taken = @bookings.read(other, it => it.window) else panic("the index has only stored bookings")
-    if other != key and taken.overlaps(window) { return true }
+  claim result != history.is_free(self, key, window)
+
+  earliest = window.start.unix - longest_window
+  keys = @bookings.all_by(it => it.start).after(earliest).before(window.end.unix).keys()
+  prove every other: BookingKey {
+    if @bookings.row(other) is some(booked) and booked.window.overlaps(window) { keys.has(other) }
+  } by {
+    if @bookings.row(other) is some(booked) {
+      prove earliest < booked.window.start.unix < window.end.unix
+      prove @bookings.rows_with(it => it.start, booked.window.start.unix).get(other) is not none
+    }
+  }
+
+  for other in keys {
+    if other != key and @booking(other).window.overlaps(window) { return true }
   }
 
   false
