@@ -3,6 +3,7 @@ import error
 import server/http
 import server/saved_state { Tx }
 import server/verbs
+import ./privacy
 import ./program { Program }
 import ./state { State }
 
@@ -59,6 +60,12 @@ pub fn find_any_program(state: State, _: Operator, code: Str) -> Visible {
 
 // Like `find_program`, for a change to its bookings. It goes by who the change is made for.
 pub fn find_program_to_book(state: State, tx: Tx, code: Str) -> Visible {
+  claim succeeds == privacy.may_book(tx, state, code)
+  claim if fails { fails error.Error { status: 404, .. } }
+  claim if succeeds {
+    result.code == code and state.programs.row(code) == result.program
+  }
+
   program = error.found(state.programs.get(code))
   if tx.role < operator_role and not program.investigators.has(tx.user_id) {
     fail error.not_found()

@@ -19,6 +19,9 @@ pub data Wanted is Json { planet: Text, crossing_start: Instant }
 
 // Returns none if the window would reach outside the years that a time can have.
 pub fn plan(program: Program, planet: Planet, crossing_start: Instant) -> Booking? {
+  claim (result is not none) == fits_the_calendar(program, planet, crossing_start)
+  claim if result is some(planned) { planned.is_for(program, planet, crossing_start) }
+
   needs = program.requirements
   start = try UnixSecond.of(crossing_start.unix - needs.before_seconds - program.overhead_seconds)
   crossing_end = try UnixSecond.of(crossing_start.unix + planet.crossing_seconds)
@@ -28,6 +31,21 @@ pub fn plan(program: Program, planet: Planet, crossing_start: Instant) -> Bookin
     crossing: Span { start: crossing_start, end: Instant { unix: crossing_end } },
     window: Span { start: Instant { unix: start }, end: Instant { unix: end } },
   }
+}
+
+pub spec fn Booking.is_for(self, program: Program, planet: Planet, start: Instant) -> Bool {
+  @planet == planet.name
+    and @crossing.start == start
+    and @crossing.seconds() == planet.crossing_seconds
+    and start.unix - @window.start.unix
+      == program.overhead_seconds + program.requirements.before_seconds
+    and @window.end.unix - @crossing.end.unix == program.requirements.after_seconds
+}
+
+pub spec fn fits_the_calendar(program: Program, planet: Planet, start: Instant) -> Bool {
+  needs = program.requirements
+  start.unix - program.overhead_seconds - needs.before_seconds >= -62_167_219_200
+    and start.unix + planet.crossing_seconds + needs.after_seconds <= 253_402_300_799
 }
 
 // `code` is the booking's program. Each crossing has the length that was saved with it.

@@ -2,12 +2,41 @@
 import error
 import ./access { Visible }
 import ./booking { Booking, Wanted }
+import ./history
 import ./state { State }
 import ./statement
 
 const most_held = 1000
 
 pub fn book(edit state: State, visible: Visible, id: Text, wanted: Wanted) -> Booking {
+  spec refused = refusal(old state, visible, id, wanted)
+  claim succeeds == (refused is none)
+  claim if refused is :unknown_planet {
+    fails error.Error { status: 400, code: "unknown_planet", .. }
+  }
+
+  claim if refused is :already_logged {
+    fails error.Error { status: 409, code: "already_logged", .. }
+  }
+
+  claim if refused is :time_taken { fails error.Error { status: 409, code: "time_taken", .. } }
+  claim if refused is :not_enough_hours {
+    fails error.Error { status: 409, code: "not_enough_hours", .. }
+  }
+
+  claim if refused is :too_many_bookings {
+    fails error.Error { status: 409, code: "too_many_bookings", .. }
+  }
+
+  claim if fails { identical(state, old state) }
+  claim identical(state, State { ..old state, bookings: state.bookings })
+  claim state.bookings.differs_only_at(old state.bookings, (visible.code, id))
+  claim if succeeds { state.bookings.row((visible.code, id)) == result }
+  claim if succeeds {
+    visible.program.planets.first_where(it => it.name == wanted.planet) is some(planet)
+      and result.is_for(visible.program, planet, wanted.crossing_start)
+  }
+
   planet = visible.program.planets.first_where(it => it.name == wanted.planet)
     else fail error.bad_request("that isn't one of the program's planets", code: "unknown_planet")
   planned = booking.plan(visible.program, planet, wanted.crossing_start)
@@ -33,6 +62,13 @@ pub fn book(edit state: State, visible: Visible, id: Text, wanted: Wanted) -> Bo
 }
 
 pub fn cancel(edit state: State, visible: Visible, id: Text) {
+  claim succeeds
+    == ((old state).bookings.row((visible.code, id)) is some(booked)
+      and history.is_held(old state, booked))
+  claim if succeeds { state.bookings.row((visible.code, id)) is none }
+  claim if fails { identical(state, old state) }
+  claim state.bookings.differs_only_at(old state.bookings, (visible.code, id))
+
   booked = error.found(state.bookings.get((visible.code, id)))
   if not state.is_held(booked) { fail already_logged() }
   state.bookings.remove((visible.code, id))
@@ -40,4 +76,28 @@ pub fn cancel(edit state: State, visible: Visible, id: Text) {
 
 fn already_logged() -> error.Error {
   error.conflict("some of the crossing is in a saved night", code: "already_logged")
+}
+
+// ## Which bookings are refused, for the claims above
+
+type Refusal =
+  | unknown_planet
+  | outside_calendar
+  | already_logged
+  | time_taken
+  | not_enough_hours
+  | too_many_bookings
+
+spec fn refusal(state: State, visible: Visible, id: Text, wanted: Wanted) -> Refusal? {
+  (code, program) = (visible.code, visible.program)
+  planet = program.planets.first_where(it => it.name == wanted.planet) else return :unknown_planet
+  planned = booking.plan(program, planet, wanted.crossing_start) else return :outside_calendar
+  if not history.is_held(state, planned) { return :already_logged }
+  if not history.is_free(state, (code, id), planned.window) { return :time_taken }
+  if planned.window.seconds() > history.free_seconds(state, code, program) {
+    return :not_enough_hours
+  }
+
+  if history.held(state, code).size >= 1000 { return :too_many_bookings }
+  none
 }

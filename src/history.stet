@@ -99,3 +99,9 @@ pub proof fn is_held_at_these_keys(state: State, code: Str, keys: [BookingKey]) 
 pub spec fn gives(state: State, code: Str, program: Program, left: Balance) -> Bool {
   balance.is_balance(left, program, of(state, code), held(state, code))
 }
+
+pub spec fn free_seconds(state: State, code: Str, program: Program) -> Int {
+  program.hours.units * 36
+    - of(state, code).sum(it => balance.cost(it))
+    - held(state, code).sum(it => it.seconds())
+}

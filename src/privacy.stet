@@ -2,6 +2,7 @@
 // code, and main.stet imports it so that it's proved.
 import time { Date }
 import server/http { SignedIn }
+import server/saved_state { Tx }
 import ./access
 import ./history
 import ./paging { Paging }
@@ -18,6 +19,11 @@ pub spec fn seen_by(caller: SignedIn<Text>, state: State, code: Str) -> Program?
   } else {
     none
   }
+}
+
+pub spec fn may_book(tx: Tx, state: State, code: Str) -> Bool {
+  state.programs.row(code) is some(stored)
+    and (tx.role >= access.operator_role or stored.investigators.has(tx.user_id))
 }
 
 // The caller's own programs, and those programs' observations and held windows, are the same in
