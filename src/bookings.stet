@@ -37,6 +37,11 @@ pub fn book(edit state: State, visible: Visible, id: Text, wanted: Wanted) -> Bo
       and result.is_for(visible.program, planet, wanted.crossing_start)
   }
 
+  // It's never made from hours that are spent or held.
+  claim if succeeds {
+    history.free_seconds(state, visible.code, visible.program) >= 0
+  }
+
   planet = visible.program.planets.first_where(it => it.name == wanted.planet)
     else fail error.bad_request("that isn't one of the program's planets", code: "unknown_planet")
   planned = booking.plan(visible.program, planet, wanted.crossing_start)
@@ -58,6 +63,13 @@ pub fn book(edit state: State, visible: Visible, id: Text, wanted: Wanted) -> Bo
   }
 
   state.bookings.insert((visible.code, id), planned)
+  proof history.booking_takes_its_seconds(
+    old state,
+    state,
+    (visible.code, id),
+    planned,
+    visible.program,
+  )
   planned
 }
 

@@ -105,3 +105,42 @@ pub spec fn free_seconds(state: State, code: Str, program: Program) -> Int {
     - of(state, code).sum(it => balance.cost(it))
     - held(state, code).sum(it => it.seconds())
 }
+
+// A new booking takes its own seconds from those that are free, and no others.
+pub proof fn booking_takes_its_seconds(
+  before: State,
+  after: State,
+  key: BookingKey,
+  booked: Booking,
+  program: Program,
+) {
+  require identical(after.nights, before.nights),
+    after.bookings.differs_only_at(before.bookings, key)
+  require before.bookings.row(key) is none, after.bookings.row(key) == booked
+  require is_held(before, booked)
+  claim free_seconds(after, key.0, program)
+    == free_seconds(before, key.0, program) - booked.window.seconds()
+
+  goes_by_nights(before, after, key.0)
+  spec keys = all_keys(after)
+  if keys.find_where(it => it == key) is some(at) {
+    same_members_sorted(keys.without(at), all_keys(before), (a, b) => a < b)
+    held_adds_up(before, all_keys(before), key.0)
+    held_adds_up(after, keys, key.0)
+    sum_without(keys, at, it => seconds_at(after, it, key.0))
+    sum_same(
+      all_keys(before),
+      it => seconds_at(before, it, key.0),
+      it => seconds_at(after, it, key.0),
+    )
+  }
+}
+
+spec fn seconds_at(state: State, key: BookingKey, code: Str) -> Int {
+  held_at(state, key, code).sum(it => it.seconds())
+}
+
+proof fn held_adds_up(state: State, keys: [BookingKey], code: Str) {
+  claim keys.flat_map(key => held_at(state, key, code)).sum(it => it.seconds())
+    == keys.sum(key => seconds_at(state, key, code))
+}

@@ -241,6 +241,13 @@ pub State is saved_state.Stored {
 
     if not tx.skips_proof {
       proved require if before.is_settled() { after.is_settled() }
+
+      // No change that makes a booking leaves its program short of hours.
+      proved require every key: BookingKey {
+        if before.bookings.row(key) is none and bookings.row(key) is not none {
+          programs.row(key.0) is some(program) and history.free_seconds(after, key.0, program) >= 0
+        }
+      }
     }
   }
 }
