@@ -101,6 +101,9 @@ pub data Funds { left: Balance, held: List<Window> }
 
 // Whether the hours that remain cover this held window, after the earlier ones.
 pub fn Funds.cover(self, window: Window) -> Bool {
+  spec later = @held.sum(it => if it.start.unix > window.start.unix { it.seconds() } else { 0 })
+  claim result == (@held.sum(it => it.seconds()) - later <= @left.remaining_seconds)
+
   @held.sum(it => if it.start.unix <= window.start.unix { it.seconds() } else { 0 })
     <= @left.remaining_seconds
 }

@@ -1,7 +1,7 @@
 // A program's observations and bookings, for claims. These go through every row, and use no index.
 import time { Date }
-import ./balance { Balance }
-import ./booking { Booking, Window }
+import ./balance { Balance, Funds }
+import ./booking { Booking, Status, Window }
 import ./ledger { Judged }
 import ./program { Program }
 import ./state { BookingKey, State }
@@ -54,6 +54,23 @@ pub spec fn is_held(state: State, booked: Booking) -> Bool {
   }
 }
 
+pub spec fn status(state: State, code: Str, booked: Booking) -> Status {
+  is_observed = any date: Date { was_observed_on(state, date, code, booked) }
+  if is_held(state, booked) { :held } else if is_observed { :observed } else { :missed }
+}
+
+// That night has some of the booked crossing, and watched the planet for the program during it.
+pub spec fn was_observed_on(state: State, date: Date, code: Str, booked: Booking) -> Bool {
+  state.nights.row(date) is some(night)
+    and night.ledger.night.overlaps(booked.crossing)
+    and any it in night.ledger.observations {
+      it.program == code
+        and it.planet == booked.planet
+        and max(it.crossing_start.unix, booked.crossing.start.unix)
+          < min(it.crossing_start.unix + it.terms.crossing_seconds, booked.crossing.end.unix)
+    }
+}
+
 // No booking with another key has any of these seconds.
 pub spec fn is_free(state: State, key: BookingKey, window: Window) -> Bool {
   every other: BookingKey {
@@ -100,10 +117,23 @@ pub spec fn gives(state: State, code: Str, program: Program, left: Balance) -> B
   balance.is_balance(left, program, of(state, code), held(state, code))
 }
 
+pub spec fn has_funds(state: State, code: Str, funds: Funds) -> Bool {
+  state.programs.row(code) is some(program)
+    and gives(state, code, program, funds.left)
+    and funds.held == held(state, code)
+}
+
 pub spec fn free_seconds(state: State, code: Str, program: Program) -> Int {
   program.hours.units * 36
     - of(state, code).sum(it => balance.cost(it))
     - held(state, code).sum(it => it.seconds())
+}
+
+// It isn't held, or what's free would cover it if the program's later bookings were given up.
+pub spec fn is_funded(state: State, code: Str, program: Program, booked: Booking) -> Bool {
+  later = held(state, code)
+    .sum(it => if it.start.unix > booked.window.start.unix { it.seconds() } else { 0 })
+  not is_held(state, booked) or free_seconds(state, code, program) + later >= 0
 }
 
 // A new booking takes its own seconds from those that are free, and no others.

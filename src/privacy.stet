@@ -80,3 +80,18 @@ pub fn refusing_charges_gives_nothing_away(
   second = outcome(() => replies.charges(other, caller, code, paging))
   proof_only((first is :replied(_) and second is :replied(_)) or identical(first, second))
 }
+
+pub fn refusing_bookings_gives_nothing_away(
+  caller: SignedIn<Text>,
+  one: State,
+  other: State,
+  code: Text,
+  paging: Paging,
+) -> ProofOnly<Bool> fails nothing {
+  proved require look_alike(caller, one, other)
+  claim result
+
+  first = outcome(() => replies.list_bookings(one, caller, code, paging))
+  second = outcome(() => replies.list_bookings(other, caller, code, paging))
+  proof_only((first is :replied(_) and second is :replied(_)) or identical(first, second))
+}

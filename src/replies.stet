@@ -1,5 +1,6 @@
 // Every reply that tells an investigator about the stored data. Put a new one here, and in
 // privacy.stet.
+import error
 import json { Json }
 import server/http { SignedIn }
 import server/saved_state { Tx }
@@ -8,7 +9,7 @@ import ./booking { Wanted }
 import ./bookings
 import ./history
 import ./paging { Paging }
-import ./privacy { seen_by }
+import ./privacy { may_book, seen_by }
 import ./state { State }
 import ./statement { NightCharges, Statement, Summary }
 import ./views { BookingView }
@@ -62,11 +63,18 @@ pub fn charges(state: State, caller: SignedIn<Text>, code: Str, paging: Paging) 
 }
 
 pub fn book(edit state: State, tx: Tx, code: Str, id: Text, wanted: Wanted) -> BookingView {
+  claim if not may_book(tx, old state, code) { fails error.Error { status: 404, .. } }
+  claim if succeeds {
+    result.program == code and result.id == id and result.is_saved_in(state)
+  }
+
   booked = bookings.book(edit state, access.find_program_to_book(state, tx, code), id, wanted)
   views.booking((code, id), booked, status: :held, funded: true)
 }
 
 pub fn cancel(edit state: State, tx: Tx, code: Str, id: Text) {
+  claim if not may_book(tx, old state, code) { fails error.Error { status: 404, .. } }
+
   bookings.cancel(edit state, access.find_program_to_book(state, tx, code), id)
 }
 
@@ -78,6 +86,11 @@ pub fn list_bookings(
   code: Str,
   paging: Paging,
 ) -> BookingPage {
+  claim succeeds == (seen_by(caller, state, code) is not none)
+  claim if succeeds {
+    every it in result.bookings { it.program == code and it.is_saved_in(state) }
+  }
+
   page = statement.bookings(state, access.find_program(state, caller, code), paging)
   BookingPage { bookings: page.items, next: page.next }
 }

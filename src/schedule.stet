@@ -1,7 +1,7 @@
 // What operators are told is coming: every program's held bookings.
 import ./access { Operator }
 import ./balance { Funds }
-import ./booking { Booking }
+import ./history
 import ./paging { Paging }
 import ./replies { BookingPage }
 import ./state { BookingKey, State }
@@ -10,19 +10,26 @@ import ./views { BookingView }
 
 // Earliest first.
 pub fn page(state: State, operator: Operator, paging: Paging) -> BookingPage {
+  claim if succeeds {
+    every it in result.bookings { it.is_saved_in(state) }
+  }
+
   by_start = state.bookings.all_by(it => it.start)
-  held = by_start.page<(BookingKey, Booking)>(paging.from, paging.limit, (key, booked) => {
-    if state.is_held(booked) { (key, booked) } else { none }
+  held = by_start.page<BookingKey>(paging.from, paging.limit, (key, booked) => {
+    if state.is_held(booked) { key } else { none }
   })
 
   // Adding up a program's funds reads its whole history, so that's done once for a page.
   var funds_by_code = Map<Text, Funds>(), shown = List<BookingView>()
-  for (key, booked) in held.items {
+  for key in held.items {
+    invariant every it in shown { it.is_saved_in(state) }
+    invariant every code, known in funds_by_code { history.has_funds(state, code, known) }
+
     funds = funds_by_code.get_or_insert_by(key.0, () => {
       statement.funds_of(state, access.find_any_program(state, operator, key.0))
     })
 
-    shown.push(views.booking(key, booked, status: :held, funded: funds.cover(booked.window)))
+    shown.push(statement.show_booking(state, key, funds))
   }
 
   BookingPage { bookings: shown, next: held.next }

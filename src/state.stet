@@ -126,19 +126,27 @@ pub fn State.held_windows(self, code: Str) -> List<Window> {
   held
 }
 
-fn State.booking(self, key: BookingKey) -> Booking {
+pub fn State.booking(self, key: BookingKey) -> Booking {
   @bookings.get(key) else panic("a walk has only stored bookings")
 }
 
 // `code` is the booking's program.
 pub fn State.status(self, code: Str, booked: Booking) -> Status {
+  claim result == history.status(self, code, booked)
+
   dates = @nights_during(booked.crossing)
-  for date in dates {
+  prove dates.is_empty() or dates.has(dates[0])
+  for done, date in dates {
+    invariant every it in dates[..done] { not history.was_observed_on(self, it, code, booked) }
+
     is_observed = @nights.read(date, night => {
       night.ledger.observations.any(it => booked.is_observed_by(code, it))
     })
 
-    if is_observed else panic("the index has only stored nights") { return :observed }
+    if is_observed else panic("the index has only stored nights") {
+      prove history.was_observed_on(self, date, code, booked)
+      return :observed
+    }
   }
 
   if dates.is_empty() { :held } else { :missed }

@@ -8,7 +8,7 @@ import ./history
 import ./ledger { Judged }
 import ./paging { Paging }
 import ./program { Program }
-import ./state { Night, State }
+import ./state { BookingKey, Night, State }
 import ./views { BookingView, ObservationView }
 
 pub data Statement is Json {
@@ -86,12 +86,31 @@ pub fn charges(state: State, visible: Visible, paging: Paging) -> store.Page<Nig
 
 // Latest first.
 pub fn bookings(state: State, visible: Visible, paging: Paging) -> store.Page<BookingView> {
+  proved require state.programs.row(visible.code) == visible.program
+  claim every it in result.items { it.program == visible.code and it.is_saved_in(state) }
+
   funds = funds_of(state, visible)
   own = state.bookings.all_by(it => it.program_and_start).under(visible.code).reversed()
-  own.page(paging.from, paging.limit, (key, booked) => {
-    status = state.status(visible.code, booked)
-    views.booking(key, booked, status, funded: status != :held or funds.cover(booked.window))
-  })
+  page = own.page<BookingKey>(paging.from, paging.limit, (key, _) => key)
+  var items = List<BookingView>()
+  for key in page.items {
+    invariant every it in items { it.program == visible.code and it.is_saved_in(state) }
+
+    // A proof doesn't know which rows are under a part of an index's key.
+    if key.0 != visible.code { panic("the walk has only this program's bookings") }
+    items.push(show_booking(state, key, funds))
+  }
+
+  store.Page { items, next: page.next }
+}
+
+pub fn show_booking(state: State, key: BookingKey, funds: Funds) -> BookingView {
+  proved require history.has_funds(state, key.0, funds)
+  claim (result.program, result.id) == key and result.is_saved_in(state)
+
+  booked = state.booking(key)
+  status = state.status(key.0, booked)
+  views.booking(key, booked, status, funded: status != :held or funds.cover(booked.window))
 }
 
 pub fn funds_of(state: State, visible: Visible) -> Funds {

@@ -3,9 +3,10 @@ import json { Json }
 import time { Date }
 import ./balance
 import ./booking { Booking, Status }
+import ./history
 import ./ledger { Judged, Totals }
 import ./span { Instant, Span }
-import ./state { BookingKey, Night }
+import ./state { BookingKey, Night, State }
 import ./verdict { Phases, Verdict }
 
 pub data ObservationView is Json {
@@ -100,4 +101,14 @@ pub fn booking(key: BookingKey, booked: Booking, status: Status, funded: Bool) -
     status,
     funded,
   }
+}
+
+// It's the booking that's saved under its program and id, as things stand.
+pub spec fn BookingView.is_saved_in(self, state: State) -> Bool {
+  state.bookings.row((@program, @id)) is some(booked)
+    and state.programs.row(@program) is some(program)
+    and (@planet, @crossing_start, @window) == (booked.planet, booked.crossing.start, booked.window)
+    and @seconds == booked.window.seconds()
+    and @status == history.status(state, @program, booked)
+    and @funded == history.is_funded(state, @program, program, booked)
 }
