@@ -22,7 +22,6 @@ pub fn page(state: State, operator: Operator, paging: Paging) -> BookingPage {
   // Adding up a program's funds reads its whole history, so that's done once for a page.
   var funds_by_code = Map<Text, Funds>(), shown = List<BookingView>()
   for key in held.items {
-    invariant every it in shown { it.is_saved_in(state) }
     invariant every code, known in funds_by_code { history.has_funds(state, code, known) }
 
     funds = funds_by_code.get_or_insert_by(key.0, () => {

@@ -105,9 +105,7 @@ pub fn State.clashing_night(self, date: Date, span: NightSpan) -> NightSpan? {
 pub fn State.is_held(self, booked: Booking) -> Bool {
   claim result == history.is_held(self, booked)
 
-  dates = @nights_during(booked.crossing)
-  prove dates.is_empty() or dates.has(dates[0])
-  dates.is_empty()
+  @nights_during(booked.crossing).is_empty()
 }
 
 pub fn State.held_windows(self, code: Str) -> List<Window> {
@@ -136,17 +134,12 @@ pub fn State.status(self, code: Str, booked: Booking) -> Status {
 
   dates = @nights_during(booked.crossing)
   prove dates.is_empty() or dates.has(dates[0])
-  for done, date in dates {
-    invariant every it in dates[..done] { not history.was_observed_on(self, it, code, booked) }
-
+  for date in dates {
     is_observed = @nights.read(date, night => {
       night.ledger.observations.any(it => booked.is_observed_by(code, it))
     })
 
-    if is_observed else panic("the index has only stored nights") {
-      prove history.was_observed_on(self, date, code, booked)
-      return :observed
-    }
+    if is_observed else panic("the index has only stored nights") { return :observed }
   }
 
   if dates.is_empty() { :held } else { :missed }

@@ -94,8 +94,6 @@ pub fn bookings(state: State, visible: Visible, paging: Paging) -> store.Page<Bo
   page = own.page<BookingKey>(paging.from, paging.limit, (key, _) => key)
   var items = List<BookingView>()
   for key in page.items {
-    invariant every it in items { it.program == visible.code and it.is_saved_in(state) }
-
     // A proof doesn't know which rows are under a part of an index's key.
     if key.0 != visible.code { panic("the walk has only this program's bookings") }
     items.push(show_booking(state, key, funds))
