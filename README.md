@@ -3,7 +3,8 @@
 An HTTP service that charges exoplanet programs for one telescope's time. An operator uploads each
 night's log. The service judges every observation against its program's requirements, divides shared
 calibrations, refunds what weather or a fault ruined, and tells investigators whether their hours
-cover another crossing. NOTES.md has the finer rules.
+cover another crossing. They can book coming crossings, which holds the telescope and their hours.
+NOTES.md has the finer rules.
 
 ## Running it
 
@@ -59,6 +60,25 @@ The other verdicts are `ruined_by_fault`, which is refunded, and `incomplete`, w
 crossing, and the refund rule speaks of that. If a crossing is in two nights' logs, each part is
 judged alone, so a clear part is charged even if clouds ruined the other.
 
+## A first booking
+
+The first night left too little for a crossing, so send the program again with `"hours": 10`. Then
+book one.
+
+```sh
+curl 127.0.0.1:8080/programs/giants/bookings -H "Authorization: Bearer $TOKEN" --json '{
+  "planet": "WASP-12 b", "crossing_start": "2027-03-01T21:30:00Z"}'
+```
+
+The reply has those two fields, and `id`, `program`, `window`, `seconds`, `status` and `funded`. Its
+window is from 20:50 to 01:00, which is the overhead and all three phases, and nobody else can book
+any of it. The balance now has 15,000 `held_seconds`, which leaves 5,700 `free_seconds`, and the
+outlook goes by those.
+
+A booking is `held` until a saved night has some of its crossing. It's then `observed` or `missed`,
+and holds no hours. Either way, the program pays only for what the log says. A held booking stops
+being `funded` if the hours that remain no longer cover it and the program's earlier held ones.
+
 ## Routes
 
 | Route | Who | What |
@@ -71,6 +91,10 @@ judged alone, so a clear part is charged even if clouds ruined the other.
 | `GET /programs` | members | The balance of each program that the caller may see |
 | `GET /programs/:code` | its investigators, operators | Its balance, its outlook for each planet, and its settings |
 | `GET /programs/:code/charges` | its investigators, operators | Its observations by night, with their coverage and cost |
+| `POST /programs/:code/bookings` | its investigators, operators | Books a crossing |
+| `GET /programs/:code/bookings` | its investigators, operators | All of its bookings, latest first |
+| `DELETE /programs/:code/bookings/:id` | its investigators, operators | Cancels a held booking |
+| `GET /schedule` | operators | Every program's held bookings, earliest first |
 | `PUT /nights/:date` | operators | Uploads or corrects a log, and gives the night's charges |
 | `GET /nights`, `GET /nights/:date` | operators | Where each night's seconds went |
 | `GET /nights/:date/log` | operators | The log, in the form that `PUT` takes |
@@ -98,36 +122,56 @@ The proofs cover the calls that finish, and take the store and the other librari
 - A night's totals add up to its length. Weather's is the bad weather that was logged, and the time
   of the observations that it ruined. The same goes for faults, in the seconds that weather left.
 
+**Proved of bookings** (src/bookings.stet and src/history.stet)
+- A booking is made exactly when none of NOTES.md's refusals applies, with the window that NOTES.md
+  gives. Otherwise nothing changes, and the error is the first that applies. The code
+  `outside_calendar` is only tested.
+- A booking is cancelled exactly when it's the program's own, and held. No other is touched.
+- Each booking in a reply is one that's saved, with the status that the saved nights give it, and is
+  `funded` exactly when NOTES.md says.
+
 **Proved of every route, including any that's added** (`State.rules`)
 - Each saved night has the charges that follow from the log and the requirements that are saved with
   it, and neither a night nor a log is saved alone. The proof starts from an empty store, so it leaves
   out nights that an earlier version judged.
 - No second is in two nights. This is also checked at every change.
 - Only admins change programs, and only operators change nights and logs. This too is also checked.
+- No second is booked twice. Only a program's investigators and operators change its bookings, and a
+  booking only changes by being cancelled while it's held. These are also checked.
+- A change that makes a booking never leaves its program's free hours negative.
+- A change to bookings changes no program, night or log, and so no verdict or charge. This is also
+  checked.
 
 **Proved of what an investigator is told** (src/replies.stet and src/privacy.stet)
 - A balance is the allocation less the cost of the program's useful and incomplete observations,
-  each counted once, over all of the saved nights.
-- The crossings that an outlook promises fit in the seconds that remain, and one more wouldn't.
-- A program's balance, outlook and charges are given to its investigators and to operators, and to
-  nobody else. Another's program is refused just as one that doesn't exist is.
-- `GET /programs/:code` depends only on the caller's programs and their saved observations. Each row
-  of `GET /programs` and of `GET /programs/:code/charges` is made from those alone too, and the
-  charges never list a night on which the program didn't observe.
+  each counted once, over all of the saved nights. What's free is that, less each held window once.
+- The crossings that an outlook promises fit in the seconds that are free, and one more wouldn't.
+- A program's balance, outlook, charges and list of bookings are given to its investigators and to
+  operators, and to nobody else. Another's program is refused just as one that doesn't exist is.
+  Booking or cancelling for it gets 404. That a list has only its program's bookings is checked on
+  every call.
+- `GET /programs/:code` depends only on the caller's programs, their saved observations and their held
+  windows. Each row of `GET /programs` and of `GET /programs/:code/charges` is made from those alone
+  too, and the charges never list a night on which the program didn't observe.
 - Every route in src/night_routes.stet asks for a member of staff. That this means an operator is
   only tested.
 
 These start from the saved observations, and a share of a calibration does depend on who else used
-it (NOTES.md). They trust each handler to pass the real caller, and say nothing of timing.
+it (NOTES.md). Which windows are held does depend on when there were nights. They trust each handler
+to pass the real caller, and say nothing of timing.
 
 **Only tested**
 - Reading and writing JSON, the limits on what's sent, and that each handler passes on what it was
   sent and replies with what was worked out. The server is compared with a plain model, through
-  random uploads, corrections, withdrawals and crashes.
+  random uploads, corrections, withdrawals and crashes, and with another through random bookings,
+  cancellations and changes to nights and programs.
 - Which rows are on which page of a list, that none is left out, and that a page and its `next` give
   nothing away. The server is run with and without other programs, and an investigator has to get the
   same bytes from every route.
+- The order of bookings in a list, and that the schedule has just the held ones, and is for operators.
+- That a booking's id and the words of a refusal tell nothing of other programs. Ids are 122 random
+  bits, so it's by chance alone that none comes twice.
 - Accounts, who may give out roles, and that no other route shows a night or a log.
 - That more bad weather never raises a program's bill.
-- Races between operators, crashes and disk failures, the largest log, and that a long history
-  doesn't use up a request's memory.
+- Races between operators and between bookings, crashes and disk failures, the largest log, the most
+  held bookings, and that a long history of nights doesn't use up a request's memory.

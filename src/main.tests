@@ -325,6 +325,11 @@ test "the first night goes as README.md says" with scenarios {
     for at in 0..2 {
       expect told.json_at("outlook.{at}.covers_another_crossing") == "false"
     }
+
+    _ = admin.put("/programs/giants", readme_program.replace(`"hours": 5`, `"hours": 10`))
+    wanted = `{"planet": "WASP-12 b", "crossing_start": "2027-03-01T21:30:00Z"}`
+    expect admin.post("/programs/giants/bookings", wanted).status() == 201
+    expect hours_of(admin, "giants") == (20_700, 15_000, 5700)
   })
 }
 
