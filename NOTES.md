@@ -1,7 +1,11 @@
 # Notes
 
 ## Open questions
-None.
+1. Who gets a second of a readout's gap that something else has too? The ticket counts the whole gap
+   and refuses no log for it, but rule 1 gives a second out only once. For now a logged entry keeps
+   its seconds, and of two gaps, the one that began last has the rest (Readout, below).
+2. Should a log's 16 MiB leave out the bytes of `readout_seconds`? For now they count like any others,
+   so a log within about 2 KB of the limit can be too large once they're written in.
 
 ## Rules that must always hold
 1. Every second of a night is assigned exactly once: to a program, weather, a fault or idle time.
@@ -16,6 +20,8 @@ None.
 8. No second of the telescope is booked twice, even when two people ask at once.
 9. Nobody can book, or is promised, a crossing from hours that are spent or held.
 10. A booking never changes a verdict or a charge.
+11. A log with no `readout_seconds` is judged and charged by its entries alone: no gap counts.
+12. Giving an observation a readout from 0 to 300 never gets a good log refused.
 
 ## Other rules
 Coverage
@@ -25,6 +31,19 @@ Coverage
 - The seconds that a phase needs are rounded up. Any part of it that's outside the night is uncovered.
 - The log says when a crossing starts, and the program says how long it lasts. The service predicts
   nothing, so an outlook is about hours alone, and not about when the next crossing comes.
+
+Readout
+- An observation's `readout_seconds` is a whole number from 0 to 300, and 0 when it's left out, or the
+  night was saved without it. Anything else refuses the log with 400. A correction is judged by its own.
+- A gap from the end of one of an observation's exposures to the start of its next, by time, counts as
+  exposure if it's `readout_seconds` or less. None of a longer gap counts, and nothing before the first
+  exposure or after the last.
+- A gap is measured between the exposures as they're logged, whatever is in it, and even if they were
+  cloudy. Its seconds of bad weather or of a fault go to those, as an exposure's do.
+- A move, a calibration or another observation's exposure in a gap keeps its seconds, even if the move
+  is the observation's own or nobody used the calibration. The rest of the gap still counts.
+- A second in gaps of several observations, each short enough to count, goes to the one whose exposure
+  ended last, in whatever order the log lists them.
 
 Verdicts
 - Weather is to blame for a useless observation when some phase (before, during or after the crossing)
@@ -42,8 +61,7 @@ Verdicts
 
 Charges
 - No program pays for a second of bad weather or of a fault. A second that has both goes to weather.
-- Gaps between entries are idle, so log readout as part of an exposure if it should be charged and
-  count as coverage. A calibration that nobody used is idle too.
+- Gaps between entries are idle, unless they're readout. A calibration that nobody used is idle too.
 - A program pays one share of a calibration, however many of its observations used it. The share is
   refunded only if all of those are. Odd seconds go to the programs that `used_by` lists first, even
   if the observation that's listed was refunded.
@@ -101,7 +119,7 @@ Logs
 People and limits
 - Anyone may join, and sees nothing until an admin puts them on a program. Another's program gets 404.
 - An investigator's share of a calibration may show how many programs used it, but not which, or what
-  became of them.
+  became of them. Their exposure may show that some of a readout's gap went elsewhere, but not where.
 - Refusals, statuses and held hours may tell an investigator that some time is taken or logged.
   Nothing, not even an id, tells them by which program, for what, or how many bookings others have.
 - Admins come only from `ADMIN_NAME` and `ADMIN_PASSWORD`, and a name that no member has adds another.
@@ -110,5 +128,6 @@ People and limits
 - Programs and accounts aren't deleted. An address may add 600 accounts an hour, with no limit in all.
 - A log may have 16 MiB, 100 observations and 1,000 calibrations. A program may have 1 MiB, 100,000
   hours in hundredths, 1,000 planets and 200 investigators. Each phase is 1 second to 24 hours.
-- A log is read back with its empty lists written out, so one that nearly filled the 16 MiB may have
-  to be trimmed before it's uploaded again.
+- A log is read back with its exposures as they were sent, and with its empty lists and every
+  `readout_seconds` written out. So one that nearly filled the 16 MiB may have to be trimmed before
+  it's uploaded again.
