@@ -5,6 +5,9 @@ import ./span { Instant, Span }
 
 pub type NightSpan = Span where it.seconds() <= seconds_per_day, "must be 24 hours or less"
 
+// The longest pause between two of an observation's exposures that counts as exposure too.
+pub type Readout = Int where 0 <= it <= 300
+
 // One program's attempt at one crossing. `name` is how the night's calibrations refer to it.
 pub data Observation is Json {
   name: Name,
@@ -13,6 +16,7 @@ pub data Observation is Json {
   crossing_start: Instant,
   exposures: List<Span> = [],
   moves: List<Span> = [],
+  readout_seconds: Readout = 0,
 }
 
 pub type Observations = List<Observation>

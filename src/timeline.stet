@@ -4,6 +4,7 @@ import ./night_log { Calibration, NightLog, NightSpan, Observation }
 import ./span { Span }
 
 // What happened in one second. The numbers are positions in the log's observations or calibrations.
+// A camera's readout counts as `exposure`.
 pub type Second = idle | weather | fault | exposure(Size) | move(Size) | calibration(Size)
 
 // Returns each second of the night in order. Bad weather comes before a fault, and both come before
@@ -27,7 +28,7 @@ pub fn lay_out(log: NightLog) -> List<Second> {
   // No clear second of logged work comes out as idle, or as other work.
   claim if succeeds { is_layout(result, log) }
 
-  work = work_by_second(log)
+  work = with_readouts(work_by_second(log), log)
   is_bad_weather = mark(log.night, log.weather)
   is_fault = mark(log.night, log.faults)
   List.filled_by(work.size, at => {
@@ -265,6 +266,31 @@ fn occupy(edit seconds: List<Second>, night: NightSpan, span: Span, work: Second
     }
 
     seconds[at] = work
+  }
+}
+
+// Gives each observation the idle seconds of the gaps that are short enough to be its readout.
+fn with_readouts(work: [Second], log: NightLog) -> List<Second> {
+  var seconds = copy work
+  var next_exposed: List<Int?> = List.filled(log.observations.size, none)
+
+  // Going backward means that where gaps overlap, the one that began last is filled first.
+  for at in reverse 0..work.size {
+    :exposure(index) = work[at] else continue
+    if next_exposed[index] is some(end)
+        and end - (at + 1) <= log.observations[index].readout_seconds {
+      fill_idle(edit seconds, at + 1, end, :exposure(index))
+    }
+
+    next_exposed[index] = at
+  }
+
+  seconds
+}
+
+fn fill_idle(edit seconds: List<Second>, first: Int, end: Int, work: Second) {
+  for at in first..end {
+    if seconds[at] is :idle { seconds[at] = work }
   }
 }
 

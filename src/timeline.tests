@@ -1,4 +1,4 @@
-import ./night_log { Calibration }
+import ./night_log { Calibration, Readout }
 import ./samples { between, observation }
 
 fn short_night() -> NightLog {
@@ -47,4 +47,74 @@ test "every entry has to be within the night" {
   }
 
   expect lay_out(log) fails error.Error { status: 400, code: "outside_night", .. }
+}
+
+// ## Readout
+
+// A night with a letter for each second: a and b for two observations' exposures, m for a move of
+// the first, and c for a calibration.
+fn drawn(letters: Str, a: Readout, b: Readout = 0) -> NightLog {
+  var log = NightLog {
+    night: between(0, letters.size),
+    observations: [
+      Observation { ..observation("a", "giants", 0), readout_seconds: a },
+      Observation { ..observation("b", "dwarfs", 0), readout_seconds: b },
+    ],
+  }
+
+  for at, letter in letters.bytes {
+    time = between(at, at + 1)
+    match letter {
+      'a' => log.observations[0].exposures.push(time)
+      'b' => log.observations[1].exposures.push(time)
+      'm' => log.observations[0].moves.push(time)
+      'c' => log.calibrations.push(Calibration { time, used_by: [] })
+      else => {}
+    }
+  }
+
+  log
+}
+
+fn letters_of(log: NightLog) -> Text {
+  lay_out(log)
+    .map(second => match second {
+      :exposure(index) => log.observations[index].name[..]
+      :move(_) => "m"
+      :calibration(_) => "c"
+      :weather => "w"
+      :fault => "f"
+      :idle => "."
+    })
+    .join("")
+}
+
+test "all of a gap up to the readout counts, and none of a longer one, in any order" {
+  var log = drawn(".aa.a..a...a.", a: 2)
+  if each(true, false) { log.observations[0].exposures.swap(0, 3) }
+  expect letters_of(log) == ".aaaaaaa...a."
+}
+
+test "a readout is only between an observation's own exposures" {
+  expect letters_of(drawn(".a.b.", a: 300, b: 300)) == ".a.b."
+  expect letters_of(drawn("a.a.b.b", a: 300)) == "aaa.b.b"
+  expect letters_of(drawn("m.a.m", a: 300)) == "m.a.m"
+}
+
+test "an entry in a gap keeps its seconds, and makes the gap no shorter" {
+  expect letters_of(drawn("a.m.c.b.a", a: 7)) == "aamacabaa"
+  expect letters_of(drawn("a.m.c.b.a", a: 6)) == "a.m.c.b.a"
+}
+
+test "a second in two gaps goes to the exposure that ended last, however they're listed" {
+  (logged, wanted) =
+    each(("a.b.a.b", "aabbabb"), ("a.b.b.a", "aabbbaa"), ("a.b.a....b", "aabaa....b"))
+  var log = drawn(logged, a: 5, b: 5)
+  if each(true, false) { log.observations.reverse() }
+  expect letters_of(log) == wanted
+}
+
+test "weather and faults take their seconds of a readout, and a cloudy exposure still has one" {
+  log = NightLog { ..drawn("a....a", a: 4), weather: [between(0, 2)], faults: [between(4, 6)] }
+  expect letters_of(log) == "wwaaff"
 }
