@@ -9,9 +9,10 @@ import server/two_worlds
 import ./booking_model { Booked, Logged, Seen, Telescope }
 import ./coverage { Terms }
 import ./model
-import ./night_log { Calibration, NightLog, Observation }
+import ./night_log { Calibration, NightLog, Observation, Observations }
 import ./program { Allocation, Hours, Name, Percent, Planet, Program }
 import ./samples { between, two_programs }
+import ./span { Instant, Span }
 
 fn with_server(scenario: fn()) {
   scenarios.run(main, settings: ["ADMIN_NAME=chair", "ADMIN_PASSWORD=chair password"], scenario)
@@ -663,6 +664,144 @@ test "bookings follow a night that's uploaded, corrected and withdrawn, and a cu
     expect cancel(ann, "giants", fourth).status() == 404
     expect listed(ann, giants_bookings) == ["giants 06T02:00:00 held", "giants 01T21:30:00 held"]
     expect hours_of(ann, "giants") == (25_200, 22_800, 2400)
+  })
+}
+
+// ## Readout
+
+// `clock` is such as "21:30:00". The morning's are on the day after the night's date.
+fn on_night(day: Int, clock: Str) -> Instant {
+  date = samples.january(if clock < "12" { day + 1 } else { day })
+  Instant.read("{date}T{clock}Z") else panic("it's a time")
+}
+
+fn night_span(day: Int, from: Str, until: Str) -> Span {
+  Span { start: on_night(day, from), end: on_night(day, until) }
+}
+
+fn watch(day: Int, planet: Name, crossing_start: Str, exposures: [(Str, Str)] = []) -> Observation {
+  Observation {
+    name: planet,
+    program: "giants",
+    planet,
+    crossing_start: on_night(day, crossing_start),
+    exposures: exposures.map(((from, until)) => night_span(day, from, until)),
+  }
+}
+
+fn january_night(day: Int, observations: Observations) -> NightLog {
+  NightLog { night: night_span(day, "20:00:00", "06:00:00"), observations }
+}
+
+// An observation's verdict, its coverage before, during and after the crossing, and its cost.
+fn outcome(night: Reply, index: Int = 0) -> Text {
+  path = "observations.{index}"
+  phases = ["before", "during", "after"].map(
+    phase => "{night.int_at("{path}.coverage.{phase}.covered_seconds")}"
+  )
+  "{night.text_at("{path}.verdict")} {phases.join(" ")} costs {night.int_at("{path}.charged_seconds")}"
+}
+
+fn idle(night: Reply) -> Int { night.int_at("totals.idle_seconds") }
+
+// A whole crossing of WASP-12 b, in exposures of 30 seconds that start 40 seconds apart.
+fn short_exposures() -> NightLog {
+  first = on_night(5, "21:00:00").unix
+  exposures = List.filled_by(360, i => Span {
+    start: Instant { unix: first + 40 * i },
+    end: Instant { unix: first + 40 * i + 30 },
+  })
+
+  january_night(5, [Observation { ..watch(5, wasp, "21:30:00"), exposures }])
+}
+
+// `number` is written as it's given, so it needn't be a readout.
+fn with_readout(log: NightLog, number: Str) -> Text {
+  json.encode(log).replace(`"readout_seconds":0`, "\"readout_seconds\":{number}")
+}
+
+test "a night is judged by the readout of its latest correction" with scenarios {
+  with_example_programs(site => {
+    (olga, fifth) = (site.olga, "/nights/2027-01-05")
+    var log = short_exposures()
+
+    // 1. With no readout, the pauses are idle.
+    plain = json.encode(log).replace(`,"readout_seconds":0`, "")
+    expect not plain.contains("readout")
+    first = olga.put(fifth, plain)
+    expect outcome(first) == "incomplete 1350 8100 1350 costs 10800" and idle(first) == 25_200
+    expect olga.get("{fifth}/log").int_at("observations.0.readout_seconds") == 0
+
+    // 2. They still are if it's a second too short.
+    short = olga.put(fifth, with_readout(log, "9"))
+    expect outcome(short) == outcome(first) and idle(short) == 25_200
+
+    // 3. They count once it's long enough, in whatever order the exposures come.
+    log.observations[0].exposures.reverse()
+    useful = olga.put(fifth, with_readout(log, "10"))
+    expect outcome(useful) == "useful 1800 10800 1790 costs 14390" and idle(useful) == 21_610
+    expect useful.int_at("observations.0.exposure_seconds") == 14_390
+    for _ in 0..2 {
+      expect olga.get(fifth).body == useful.body and hours_of(olga, "giants").0 == 21_610
+      expect olga.get("{fifth}/log").body == with_readout(log, "10")
+      kill()
+      start([])
+    }
+
+    for path in [fifth, "/nights", "/programs", "/programs/giants", "/programs/giants/charges"] {
+      expect not olga.get(path).contains("readout")
+    }
+
+    // 4. It's a whole number from 0 to 300.
+    for number in ["301", "-1", "2.5", "18446744073709551626"] {
+      expect olga.put(fifth, with_readout(log, number)).status() == 400
+      expect olga.get("{fifth}/log").body == with_readout(log, "10")
+      expect olga.get(fifth).body == useful.body
+    }
+
+    longest = olga.put(fifth, with_readout(log, "300"))
+    expect longest.status() == 200 and outcome(longest) == outcome(useful)
+  })
+}
+
+test "a readout covers the phases that it falls in, and is refunded with its observation"
+    with scenarios {
+  with_example_programs(site => {
+    watched = watch(6, gj, "22:00:00", [
+      ("21:30:00", "21:59:30"),
+      ("22:00:30", "22:30:00"),
+      ("22:31:01", "23:30:00"),
+    ])
+
+    var log = january_night(6, [Observation { ..watched, readout_seconds: 60 }])
+    clear = site.olga.put(sixth, json.encode(log))
+    expect outcome(clear) == "useful 1800 3539 1800 costs 7139" and idle(clear) == 28_861
+
+    log.weather.push(night_span(6, "22:35:00", "22:55:00"))
+    cloudy = site.olga.put(sixth, json.encode(log))
+    expect outcome(cloudy) == "ruined_by_weather 1800 2339 1800 costs 0"
+    expect cloudy.int_at("observations.0.refunded_seconds") == 5939
+    expect cloudy.int_at("totals.weather_seconds") == 7139 and idle(cloudy) == 28_861
+  })
+}
+
+test "each observation has its own readout, between its own exposures" with scenarios {
+  with_example_programs(site => {
+    first = Observation {
+      ..watch(7, gj, "21:00:00", [("20:30:00", "21:30:00"), ("21:30:20", "22:30:00")]),
+      moves: [night_span(7, "20:25:00", "20:29:50")],
+      readout_seconds: 30,
+    }
+
+    second = Observation {
+      ..watch(7, wasp, "23:00:00", [("22:30:20", "00:00:00"), ("00:00:20", "02:30:00")]),
+      readout_seconds: 10,
+    }
+
+    night = site.olga.put("/nights/2027-01-07", json.encode(january_night(7, [first, second])))
+    expect outcome(night, 0) == "useful 1800 3600 1800 costs 7490"
+    expect night.int_at("observations.0.exposure_seconds") == 7200
+    expect outcome(night, 1) == "useful 1780 10780 1800 costs 14360" and idle(night) == 14_150
   })
 }
 
