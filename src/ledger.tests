@@ -113,14 +113,24 @@ fn bill(log: NightLog, judged_by: Terms) -> Map<Text, Int> {
 
 test "the charges agree with the model" (seed: u64) {
   var rng = random.new(seed)
-  log = model.random_log(edit rng)
+  var log = model.random_log(edit rng)
   judged_by = model.random_terms(edit rng)
   expect bill(log, judged_by) == model.bill(log, judged_by)
+  model.add_readouts(edit log, edit rng)
+  expect bill(log, judged_by) == model.bill(log, judged_by)
+}
+
+test "a readout gives the ledger that stretching the exposures by hand would" (seed: u64) {
+  var rng = random.new(seed), log = model.random_log(edit rng)
+  model.add_readouts(edit log, edit rng)
+  judged_by = List.filled(4, model.random_terms(edit rng))
+  expect settle(log, judged_by) == settle(model.stretched(log), judged_by)
 }
 
 test "more bad weather never raises a program's bill" (seed: u64) {
   var rng = random.new(seed)
-  log = model.random_log(edit rng)
+  var log = model.random_log(edit rng)
+  if each(false, true) { model.add_readouts(edit log, edit rng) }
   judged_by = model.random_terms(edit rng)
   cloudier = NightLog { ..log, weather: log.weather + [model.random_span(edit rng)] }
   (before, after) = (bill(log, judged_by), bill(cloudier, judged_by))

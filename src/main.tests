@@ -860,6 +860,7 @@ test "every program's charges agree with the model, through corrections and cras
         :upload(day) => {
           date = samples.january(day)
           var log = model.random_log(edit rng)
+          if rng.below(2) == 0 { model.add_readouts(edit log, edit rng) }
 
           // Now and then two crossings are at once, which is refused if they're one program's.
           if rng.below(3) == 0 {

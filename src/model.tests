@@ -5,10 +5,11 @@ import ./coverage { Terms }
 import ./night_log { Calibration, NightLog, Observation }
 import ./program { Code, Requirements }
 import ./samples { between }
-import ./span { Span }
+import ./span { Instant, Span }
 
 // Returns the seconds that go to each program's code, and to "weather", "fault" and "idle".
-pub fn bill(log: NightLog, terms: Terms) -> Map<Text, Int> {
+pub fn bill(sent: NightLog, terms: Terms) -> Map<Text, Int> {
+  log = stretched(sent)
   var owed = Map<Text, Int>()
   payers = log.observations.map(it => payer(log, it, terms))
   for second in log.night.start.unix..log.night.end.unix {
@@ -44,6 +45,36 @@ pub fn bill(log: NightLog, terms: Terms) -> Map<Text, Int> {
   }
 
   owed
+}
+
+// The log that an operator would have to write without `readout_seconds`, in which each second of
+// readout is an exposure of its own.
+pub fn stretched(sent: NightLog) -> NightLog {
+  var log = copy sent
+  for second in sent.night.start.unix..sent.night.end.unix {
+    if sent.observations.any(it => is_during(it.exposures + it.moves, second)) { continue }
+    if sent.calibrations.any(it => is_during([it.time], second)) { continue }
+    starts = sent.observations.map(it => readout_start(it, second))
+    latest = starts.filter_map(start => start).max() else continue
+    for at, start in starts {
+      if start == latest {
+        log.observations[at].exposures.push(Span {
+          start: Instant { unix: second },
+          end: Instant { unix: second + 1 },
+        })
+      }
+    }
+  }
+
+  for edit observation in log.observations { observation.readout_seconds = 0 }
+  log
+}
+
+// When the gap that has this second began, if it's short enough to count.
+fn readout_start(observation: Observation, second: Int) -> Int? {
+  start = try observation.exposures.map(it => it.end.unix).filter(it => it <= second).max()
+  end = try observation.exposures.map(it => it.start.unix).filter(it => it > second).min()
+  if end - start <= observation.readout_seconds { start } else { none }
 }
 
 fn is_during(spans: [Span], second: Int) -> Bool {
@@ -154,4 +185,11 @@ pub fn random_log(edit rng: random.Rng) -> NightLog {
   for _ in 0..rng.below(3) { log.faults.push(random_span(edit rng)) }
   for edit observation in log.observations { rng.shuffle(edit observation.exposures) }
   log
+}
+
+// Most are about as long as the gaps in a random log, and some span the night.
+pub fn add_readouts(edit log: NightLog, edit rng: random.Rng) {
+  for edit observation in log.observations {
+    observation.readout_seconds = if rng.below(3) == 0 { 300 } else { rng.below(10) }
+  }
 }
