@@ -1,6 +1,7 @@
 // Lays a log out second by second, which settles what happened wherever its entries overlap.
 import error
 import ./night_log { Calibration, NightLog, NightSpan, Observation }
+import ./readout { filled, shows_gaps }
 import ./span { Span }
 
 // What happened in one second. The numbers are positions in the log's observations or calibrations.
@@ -22,7 +23,10 @@ pub fn lay_out(log: NightLog) -> List<Second> {
   }
 
   claim if succeeds {
-    every at, second in result { is_logged(log, second, dusk + at) }
+    every at, second in result {
+      is_logged(log, second, dusk + at)
+        or (second is :exposure(index) and is_readout(log, index, dusk + at))
+    }
   }
 
   // No clear second of logged work comes out as idle, or as other work.
@@ -51,7 +55,7 @@ spec fn is_work_consistent(log: NightLog) -> Bool {
     and every at in 0..log.night.seconds() { entries_at(log, log.night.start.unix + at) <= 1 }
 }
 
-spec fn are_within(night: Span, spans: [Span]) -> Bool {
+pub spec fn are_within(night: Span, spans: [Span]) -> Bool {
   every span in spans { is_within(night, span) }
 }
 
@@ -73,6 +77,11 @@ pub spec fn is_logged(log: NightLog, work: Second, time: Int) -> Bool {
   }
 }
 
+// No entry has this second, and of the short gaps that do, this observation's began last.
+pub spec fn is_readout(log: NightLog, index: Int, time: Int) -> Bool {
+  entries_at(log, time) == 0 and readout.has_latest_gap(log, index, log.night.start.unix, time)
+}
+
 pub spec fn is_clear(log: NightLog, time: Int) -> Bool {
   not is_in(log.weather, time) and not is_in(log.faults, time)
 }
@@ -82,8 +91,12 @@ pub spec fn is_spent_on(log: NightLog, kind: Second, time: Int) -> Bool {
   match kind {
     :weather => is_in(log.weather, time)
     :fault => is_in(log.faults, time) and not is_in(log.weather, time)
-    :idle => is_clear(log, time) and entries_at(log, time) == 0
-    :exposure(_) | :move(_) | :calibration(_) => is_clear(log, time) and is_logged(log, kind, time)
+    :idle => is_clear(log, time)
+      and entries_at(log, time) == 0
+      and not readout.is_in_a_gap(log, log.night.start.unix, time)
+    :exposure(index) =>
+      is_clear(log, time) and (is_logged(log, kind, time) or is_readout(log, index, time))
+    :move(_) | :calibration(_) => is_clear(log, time) and is_logged(log, kind, time)
   }
 }
 
@@ -271,11 +284,39 @@ fn occupy(edit seconds: List<Second>, night: NightSpan, span: Span, work: Second
 
 // Gives each observation the idle seconds of the gaps that are short enough to be its readout.
 fn with_readouts(work: [Second], log: NightLog) -> List<Second> {
+  proved require readout.shows_exposures(work, log)
+  spec dusk = log.night.start.unix
+  claim result.size == work.size
+  claim every at, second in result {
+    if work[at] is :idle { shows_gaps(second, log, dusk, dusk + at) } else { second == work[at] }
+  }
+
   var seconds = copy work
   var next_exposed: List<Int?> = List.filled(log.observations.size, none)
 
   // Going backward means that where gaps overlap, the one that began last is filled first.
   for at in reverse 0..work.size {
+    invariant seconds.size == work.size and next_exposed.size == log.observations.size
+    invariant every index, next in next_exposed {
+      readout.is_next(work, :exposure(index), at, next)
+    }
+
+    invariant every later, second in seconds {
+      if work[later] is :idle {
+        shows_gaps(second, log, dusk + at, dusk + later)
+      } else {
+        second == work[later]
+      }
+    }
+
+    prove every later, second in seconds {
+      if work[later] is :idle {
+        shows_gaps(filled(work, log, next_exposed, at, later, second), log, dusk + at, dusk + later)
+      }
+    } by {
+      readout.fills_its_gap(work, log, next_exposed, at, later, second)
+    }
+
     :exposure(index) = work[at] else continue
     if next_exposed[index] is some(end)
         and end - (at + 1) <= log.observations[index].readout_seconds {
@@ -289,6 +330,11 @@ fn with_readouts(work: [Second], log: NightLog) -> List<Second> {
 }
 
 fn fill_idle(edit seconds: List<Second>, first: Int, end: Int, work: Second) {
+  claim seconds.size == (old seconds).size
+  claim every at, second in old seconds {
+    seconds[at] == if first <= at < end and second is :idle { work } else { second }
+  }
+
   for at in first..end {
     if seconds[at] is :idle { seconds[at] = work }
   }

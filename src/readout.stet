@@ -1,0 +1,127 @@
+// Which gaps between exposures are a camera's readout. `timeline.lay_out` is proved to follow this,
+// and nothing here runs.
+import ./night_log { NightLog }
+import ./timeline { Second, are_within, is_in }
+
+// The observation was exposing at `last`, and again after `time`, with no more than its readout
+// between those two seconds.
+pub spec fn is_short_gap(log: NightLog, index: Int, last: Int, time: Int) -> Bool {
+  it = log.observations.get(index) else return false
+  last < time
+    and is_in(it.exposures, last)
+    and any next in (time + 1)..=(last + 1 + it.readout_seconds) { is_in(it.exposures, next) }
+}
+
+// Whether `time` is in anyone's short gap whose last exposed second is `since` or later.
+pub spec fn is_in_a_gap(log: NightLog, since: Int, time: Int) -> Bool {
+  opaque
+  any last in since..time {
+    any index in 0..log.observations.size { is_short_gap(log, index, last, time) }
+  }
+}
+
+// Whether this observation has the one of those gaps that began last.
+pub spec fn has_latest_gap(log: NightLog, index: Int, since: Int, time: Int) -> Bool {
+  opaque
+  any last in since..time {
+    is_short_gap(log, index, last, time) and not is_in_a_gap(log, last + 1, time)
+  }
+}
+
+// ## The proof of `timeline.with_readouts`
+
+proof fn look_back_a_second(log: NightLog, since: Int, time: Int) {
+  claim is_in_a_gap(log, since, time)
+    == (is_in_a_gap(log, since + 1, time)
+      or any index in 0..log.observations.size { is_short_gap(log, index, since, time) })
+  claim every index: Int {
+    has_latest_gap(log, index, since, time)
+      == (has_latest_gap(log, index, since + 1, time)
+        or (is_short_gap(log, index, since, time) and not is_in_a_gap(log, since + 1, time)))
+  }
+}
+
+// Whether `work` has each observation's exposures just where the log does.
+pub spec fn shows_exposures(work: [Second], log: NightLog) -> Bool {
+  work.size == log.night.seconds() and every index, it in log.observations {
+    are_within(log.night, it.exposures) and every at, second in work {
+      (second == :exposure(index)) == is_in(it.exposures, log.night.start.unix + at)
+    }
+  }
+}
+
+// Whether a second with no entry is as the gaps from `since` on would have it.
+pub spec fn shows_gaps(second: Second, log: NightLog, since: Int, time: Int) -> Bool {
+  opaque
+  second is :idle | :exposure(_)
+    and (second is :idle) != is_in_a_gap(log, since, time)
+    and every index: Size {
+      (second == :exposure(index)) == has_latest_gap(log, index, since, time)
+    }
+}
+
+// Whether `next` is the first position of this kind from `at` on.
+pub spec fn is_next(work: [Second], kind: Second, at: Int, next: Int?) -> Bool {
+  (next is not some(found) or (at <= found and work.get(found) == kind))
+    and every between, second in work {
+      not (at <= between < (next else work.size)) or second != kind
+    }
+}
+
+// Whether `later` is in a short gap that starts right after `at`.
+spec fn reaches(work: [Second], log: NightLog, next_exposed: [Int?], at: Int, later: Int) -> Bool {
+  work.get(at) is some(:exposure(index))
+    and log.observations.get(index) is some(it)
+    and next_exposed.get(index) is some(some(end))
+    and at < later < end <= at + 1 + it.readout_seconds
+}
+
+// What `second`, which is at `later`, becomes once that gap is filled.
+pub spec fn filled(
+  work: [Second],
+  log: NightLog,
+  next_exposed: [Int?],
+  at: Int,
+  later: Int,
+  second: Second,
+) -> Second {
+  if second is :idle and reaches(work, log, next_exposed, at, later) { work[at] } else { second }
+}
+
+pub proof fn fills_its_gap(
+  work: [Second],
+  log: NightLog,
+  next_exposed: [Int?],
+  at: Int,
+  later: Int,
+  second: Second,
+) {
+  require shows_exposures(work, log),
+    0 <= at < work.size,
+    0 <= later < work.size,
+    work[later] is :idle
+  require next_exposed.size == log.observations.size
+  require every index, next in next_exposed { is_next(work, :exposure(index), at + 1, next) }
+  require shows_gaps(second, log, log.night.start.unix + at + 1, log.night.start.unix + later)
+
+  spec dusk = log.night.start.unix
+  claim shows_gaps(filled(work, log, next_exposed, at, later, second), log, dusk + at, dusk + later)
+
+  look_back_a_second(log, dusk + at, dusk + later)
+  if second is :idle {
+    prove every index in 0..log.observations.size {
+      is_short_gap(log, index, dusk + at, dusk + later)
+        == (work[at] == :exposure(index) and reaches(work, log, next_exposed, at, later))
+    } by {
+      prove every time: Int {
+        is_in(log.observations[index].exposures, time)
+          == (work.get(time - dusk) == Second.exposure(index))
+      }
+
+      if next_exposed[index] is some(end) {
+        prove is_in(log.observations[index].exposures, dusk + end)
+        prove not is_short_gap(log, index, dusk + end, dusk + later)
+      }
+    }
+  }
+}
