@@ -174,3 +174,14 @@ spec fn is_a_new_crossing(log: NightLog, at: Int, seconds: Int) -> Bool {
         or not (start - seconds < other.crossing_start.unix < start + seconds)
     }
 }
+
+// No readout gets a good log refused, or a bad one taken.
+pub proof fn readouts_refuse_nothing(state: State, date: Date, log: NightLog, other: NightLog) {
+  require other == NightLog { ..log, observations: other.observations }
+  require other.observations.size == log.observations.size
+  require every at, it in other.observations {
+    it == Observation { ..log.observations[at], readout_seconds: it.readout_seconds }
+  }
+
+  claim is_acceptable(state, date, other) == is_acceptable(state, date, log)
+}

@@ -1,7 +1,8 @@
 // Which gaps between exposures are a camera's readout. `timeline.lay_out` is proved to follow this,
 // and nothing here runs.
 import ./night_log { NightLog }
-import ./timeline { Second, are_within, is_in }
+import ./span { Span }
+import ./timeline { Second, are_within, entries_at, is_clear, is_in, is_spent_on }
 
 // The observation was exposing at `last`, and again after `time`, with no more than its readout
 // between those two seconds.
@@ -26,6 +27,64 @@ pub spec fn has_latest_gap(log: NightLog, index: Int, since: Int, time: Int) -> 
   any last in since..time {
     is_short_gap(log, index, last, time) and not is_in_a_gap(log, last + 1, time)
   }
+}
+
+// ## What a program can count on
+// These go from the log's entries to who has a second, and don't mention the rule above.
+
+// The gap is from `earlier` to `later`.
+pub proof fn a_short_gap_counts(log: NightLog, index: Size, earlier: Span, later: Span, time: Int) {
+  require timeline.is_consistent(log), index < log.observations.size
+  require log.observations[index].exposures.has(earlier),
+    log.observations[index].exposures.has(later)
+  require later.start.unix - earlier.end.unix <= log.observations[index].readout_seconds
+  require earlier.end.unix <= time < later.start.unix
+
+  // Whatever else is in it, none of it is left idle.
+  claim not is_spent_on(log, :idle, time)
+
+  // Until some entry interrupts it, it's the observation's own, whatever readouts the others have.
+  spec is_uninterrupted = every second in earlier.end.unix..=time { entries_at(log, second) == 0 }
+  claim if is_uninterrupted and is_clear(log, time) { is_spent_on(log, :exposure(index), time) }
+
+  prove is_in(log.observations[index].exposures, later.start.unix)
+  prove is_short_gap(log, index, earlier.end.unix - 1, time)
+  prove every second: Int {
+    every it in log.observations {
+      entries_at(log, second) > 0 or not is_in(it.exposures, second)
+    }
+  }
+
+  prove if is_uninterrupted { not is_in_a_gap(log, earlier.end.unix, time) }
+}
+
+// The observation has no exposure from `start` up to `end`.
+pub proof fn none_of_a_longer_gap_counts(
+  log: NightLog,
+  index: Size,
+  start: Int,
+  end: Int,
+  time: Int,
+) {
+  require index < log.observations.size, end - start > log.observations[index].readout_seconds
+  require every it in log.observations[index].exposures {
+    it.end.unix <= start or end <= it.start.unix
+  }
+
+  require start <= time < end
+  claim not is_spent_on(log, :exposure(index), time)
+}
+
+pub proof fn nothing_is_added_at_either_end(log: NightLog, index: Size, time: Int) {
+  require index < log.observations.size, is_spent_on(log, :exposure(index), time)
+  claim any it in log.observations[index].exposures { it.start.unix <= time }
+  claim any it in log.observations[index].exposures { time < it.end.unix }
+}
+
+pub proof fn without_a_readout_only_exposures_count(log: NightLog, index: Size, time: Int) {
+  require index < log.observations.size, log.observations[index].readout_seconds == 0
+  claim is_spent_on(log, :exposure(index), time)
+    == (is_clear(log, time) and is_in(log.observations[index].exposures, time))
 }
 
 // ## The proof of `timeline.with_readouts`

@@ -137,7 +137,7 @@ pub proof fn counts_as_logged(
 }
 
 // How many exposures, moves and calibrations the log has at this time.
-spec fn entries_at(log: NightLog, time: Int) -> Int {
+pub spec fn entries_at(log: NightLog, time: Int) -> Int {
   observing_at(log.observations, time) + calibrating_at(log.calibrations, time)
 }
 
