@@ -47,7 +47,6 @@ pub proof fn a_short_gap_counts(log: NightLog, index: Size, earlier: Span, later
   spec is_uninterrupted = every second in earlier.end.unix..=time { entries_at(log, second) == 0 }
   claim if is_uninterrupted and is_clear(log, time) { is_spent_on(log, :exposure(index), time) }
 
-  prove is_in(log.observations[index].exposures, later.start.unix)
   prove is_short_gap(log, index, earlier.end.unix - 1, time)
   prove every second: Int {
     every it in log.observations {
@@ -88,17 +87,6 @@ pub proof fn without_a_readout_only_exposures_count(log: NightLog, index: Size, 
 }
 
 // ## The proof of `timeline.with_readouts`
-
-proof fn look_back_a_second(log: NightLog, since: Int, time: Int) {
-  claim is_in_a_gap(log, since, time)
-    == (is_in_a_gap(log, since + 1, time)
-      or any index in 0..log.observations.size { is_short_gap(log, index, since, time) })
-  claim every index: Int {
-    has_latest_gap(log, index, since, time)
-      == (has_latest_gap(log, index, since + 1, time)
-        or (is_short_gap(log, index, since, time) and not is_in_a_gap(log, since + 1, time)))
-  }
-}
 
 // Whether `work` has each observation's exposures just where the log does.
 pub spec fn shows_exposures(work: [Second], log: NightLog) -> Bool {
@@ -166,21 +154,10 @@ pub proof fn fills_its_gap(
   spec dusk = log.night.start.unix
   claim shows_gaps(filled(work, log, next_exposed, at, later, second), log, dusk + at, dusk + later)
 
-  look_back_a_second(log, dusk + at, dusk + later)
   if second is :idle {
     prove every index in 0..log.observations.size {
       is_short_gap(log, index, dusk + at, dusk + later)
         == (work[at] == :exposure(index) and reaches(work, log, next_exposed, at, later))
-    } by {
-      prove every time: Int {
-        is_in(log.observations[index].exposures, time)
-          == (work.get(time - dusk) == Second.exposure(index))
-      }
-
-      if next_exposed[index] is some(end) {
-        prove is_in(log.observations[index].exposures, dusk + end)
-        prove not is_short_gap(log, index, dusk + end, dusk + later)
-      }
     }
   }
 }

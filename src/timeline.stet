@@ -296,7 +296,7 @@ fn with_readouts(work: [Second], log: NightLog) -> List<Second> {
 
   // Going backward means that where gaps overlap, the one that began last is filled first.
   for at in reverse 0..work.size {
-    invariant seconds.size == work.size and next_exposed.size == log.observations.size
+    // Each observation's `next_exposed` is its first exposed second in the part that's done.
     invariant every index, next in next_exposed {
       readout.is_next(work, :exposure(index), at, next)
     }
