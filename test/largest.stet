@@ -56,18 +56,24 @@ fn largest_program(investigator: Str) -> Text {
     """
 }
 
-fn observation(number: Int, crossing_start: Int, exposures: Str) -> Text {
+fn observation(number: Int, crossing_start: Int, exposures: Str, readout: Int = 0) -> Text {
+  more = if readout == 0 { "" } else { ",\"readout_seconds\":{readout}" }
   """
     \{"name":"{number}","program":"all","planet":{planet(999 - number)},
-    "crossing_start":{at(crossing_start)},"exposures":{exposures}}
+    "crossing_start":{at(crossing_start)},"exposures":{exposures}{more}}
     """
 }
 
 // Every second has its own entry: 85,400 exposures and 1,000 calibrations. The rest of the body is
 // overlapping reports of a fault that took the second half of the day.
-fn largest_log() -> Text {
+fn largest_log(readout: Int = 0) -> Text {
   observations = list_of(100, i => {
-    observation(i, day / 2, list_of(854, k => span(1000 + k * 100 + i, 1001 + k * 100 + i)))
+    observation(
+      i,
+      day / 2,
+      list_of(854, k => span(1000 + k * 100 + i, 1001 + k * 100 + i)),
+      readout,
+    )
   })
 
   everyone = list_of(100, i => "\"{i}\"")
@@ -76,6 +82,19 @@ fn largest_log() -> Text {
     "\{\"night\":{span(0, day)},\"observations\":{observations},\"calibrations\":{calibrations},"
   room = (max_log_bytes - head.size - 20) / (span(0, 1).size + 1)
   "{head}\"faults\":{list_of(room, i => span(day / 2 + i % 1000, day))}}"
+}
+
+// A hundred observations take turns to expose every other second, so that nearly every second
+// between is in all of their gaps.
+fn check_overlapping_readouts(api: web.Client) {
+  observations = list_of(100, i => {
+    exposures = list_of(432, k => span(k * 200 + i * 2, k * 200 + i * 2 + 1))
+    observation(i, day / 2, exposures, readout: 300)
+  })
+
+  log = "\{\"night\":{span(0, day)},\"observations\":{observations}}"
+  night = json.parse(call(api, "PUT", "/nights/2027-01-06", log))
+  if night.at("totals").at("program_seconds").int() != day - 1 { panic("wrong readouts") }
 }
 
 // One observation of a hundred one-minute exposures, which is incomplete and so is charged.
@@ -127,11 +146,16 @@ fn main() {
   api.auth = web.bearer_from_secret(login.at("token").text(), url)
   _ = call(api, "PUT", "/programs/all", largest_program(login.at("id").text()))
 
+  check_overlapping_readouts(api)
+
   // The fault ruins every observation, so it takes the whole day.
-  night = json.parse(call(api, "PUT", "/nights/2027-01-06", largest_log()))
-  if night.at("totals").at("fault_seconds").int() != day { panic("wrong totals") }
-  log = call(api, "GET", "/nights/2027-01-06/log")
-  _ = call(api, "PUT", "/nights/2027-01-06", log)
+  var log = ""
+  for readout in [0, 300] {
+    night = json.parse(call(api, "PUT", "/nights/2027-01-06", largest_log(readout)))
+    if night.at("totals").at("fault_seconds").int() != day { panic("wrong totals") }
+    log = call(api, "GET", "/nights/2027-01-06/log")
+    _ = call(api, "PUT", "/nights/2027-01-06", log)
+  }
 
   book(api, first_day: 4, count: 270)
   nights = 3 * 365
