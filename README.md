@@ -79,6 +79,30 @@ A booking is `held` until a saved night has some of its crossing. It's then `obs
 and holds no hours. Either way, the program pays only for what the log says. A held booking stops
 being `funded` if the hours that remain no longer cover it and the program's earlier held ones.
 
+## A camera's readout
+
+A camera pauses after each exposure to read it out. Log just the times when the shutter was open, and
+give the observation `readout_seconds`, a whole number from 0 to 300. It's 0 if it's left out. A gap of
+that long or less, from one of its exposures to its next, then counts as exposure.
+
+```sh
+curl -X PUT 127.0.0.1:8080/nights/2027-01-06 -H "Authorization: Bearer $TOKEN" --json '{
+  "night": {"start": "2027-01-06T20:00:00Z", "end": "2027-01-07T06:00:00Z"},
+  "observations": [
+    {"name": "only", "program": "giants", "planet": "GJ 1214 b",
+     "crossing_start": "2027-01-06T22:00:00Z", "readout_seconds": 60,
+     "exposures": [{"start": "2027-01-06T21:30:00Z", "end": "2027-01-06T21:59:30Z"},
+                   {"start": "2027-01-06T22:00:30Z", "end": "2027-01-06T22:30:00Z"},
+                   {"start": "2027-01-06T22:31:01Z", "end": "2027-01-06T23:30:00Z"}]}]}'
+```
+
+The first gap is 60 seconds, so it's charged, and covers the phases that it falls in. The second is 61,
+so all of it is idle. The observation has 7,139 `exposure_seconds`, and costs that. Anything else that's
+logged in a gap, such as a move or bad weather, keeps its own seconds.
+
+To count the readout of a night that's already saved, get its log, set `readout_seconds`, and upload it
+again.
+
 ## Routes
 
 | Route | Who | What |
@@ -108,11 +132,16 @@ of the page before. A refusal looks like `{"error": "overlapping_entries", "mess
 
 The proofs cover the calls that finish, and take the store and the other libraries on trust.
 
-**Proved, from a log to its charges** (src/settlement.stet)
+**Proved, from a log to its charges** (src/settlement.stet and src/readout.stet)
 - A log is recorded exactly when it meets the rules in NOTES.md, and changes only its own date. One
   that's refused changes nothing. Each observation is judged by the requirements that its night
   already had for that program's planet, or else by the program's.
 - An observation's time, and its coverage of each phase, are the clear seconds that the log gives it.
+  Those include its readout, exactly as NOTES.md gives it.
+- A gap within an observation's readout, with nothing else logged in it, is all that observation's
+  exposure. None of a longer gap is, and nothing before its first exposure or after its last. With a
+  readout of 0, no gap is.
+- Once a log has been read, its readouts make no difference to whether it's recorded.
 - It's useful exactly when all three phases have the seconds that they need, and it's ruined by
   weather or a fault exactly when NOTES.md blames them. A ruined observation is charged nothing, and
   a night with no bad weather and no fault refunds nothing.
@@ -165,6 +194,7 @@ to pass the real caller, and say nothing of timing.
   sent and replies with what was worked out. The server is compared with a plain model, through
   random uploads, corrections, withdrawals and crashes, and with another through random bookings,
   cancellations and changes to nights and programs.
+- That a readout is 0 when it's left out, and that one outside 0 to 300 is refused.
 - Which rows are on which page of a list, that none is left out, and that a page and its `next` give
   nothing away. The server is run with and without other programs, and an investigator has to get the
   same bytes from every route.

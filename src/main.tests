@@ -805,6 +805,25 @@ test "each observation has its own readout, between its own exposures" with scen
   })
 }
 
+const readme_readout = """
+  \{
+    "night": \{"start": "2027-01-06T20:00:00Z", "end": "2027-01-07T06:00:00Z"},
+    "observations": [
+      \{"name": "only", "program": "giants", "planet": "GJ 1214 b",
+       "crossing_start": "2027-01-06T22:00:00Z", "readout_seconds": 60,
+       "exposures": [\{"start": "2027-01-06T21:30:00Z", "end": "2027-01-06T21:59:30Z"},
+                     \{"start": "2027-01-06T22:00:30Z", "end": "2027-01-06T22:30:00Z"},
+                     \{"start": "2027-01-06T22:31:01Z", "end": "2027-01-06T23:30:00Z"}]}]}
+  """
+
+test "a readout goes as README.md says" with scenarios {
+  with_example_programs(site => {
+    night = site.olga.put(sixth, readme_readout)
+    expect night.int_at("observations.0.exposure_seconds") == 7139
+    expect charged(site.olga, "giants") == 7139
+  })
+}
+
 // ## The server against the model
 // The proofs stop short of the handlers, the JSON, paging, and what's read back after a crash.
 
