@@ -130,7 +130,8 @@ of the page before. A refusal looks like `{"error": "overlapping_entries", "mess
 
 ## What's proved and what's tested
 
-The proofs cover the calls that finish, and take the store and the other libraries on trust.
+The proofs cover the calls that finish, and take the store and the other libraries on trust. They start
+once a request has been read, and trust each handler to pass on the real caller and what was sent.
 
 **Proved, from a log to its charges** (src/settlement.stet and src/readout.stet)
 - A log is recorded exactly when it meets the rules in NOTES.md, and changes only its own date. One
@@ -138,13 +139,13 @@ The proofs cover the calls that finish, and take the store and the other librari
   already had for that program's planet, or else by the program's.
 - An observation's time, and its coverage of each phase, are the clear seconds that the log gives it.
   Those include its readout, exactly as NOTES.md gives it.
-- A gap within an observation's readout, with nothing else logged in it, is all that observation's
-  exposure. None of a longer gap is, and nothing before its first exposure or after its last. With a
-  readout of 0, no gap is.
-- Once a log has been read, its readouts make no difference to whether it's recorded.
-- It's useful exactly when all three phases have the seconds that they need, and it's ruined by
-  weather or a fault exactly when NOTES.md blames them. A ruined observation is charged nothing, and
-  a night with no bad weather and no fault refunds nothing.
+- A gap between an observation's exposures counts in full as its exposure, if it's `readout_seconds`
+  or less and nothing else is logged in it. None of a longer gap counts, and nothing before the first
+  exposure or after the last. With a readout of 0, no gap counts.
+- Readouts make no difference to whether a log is recorded, as long as it still fits in 16 MiB.
+- An observation is useful exactly when all three phases have the seconds that they need, and it's
+  ruined by weather or a fault exactly when NOTES.md blames them. A ruined observation is charged
+  nothing, and a night with no bad weather and no fault refunds nothing.
 - A calibration's clear seconds are divided into one share for each program that used it. The shares
   add up to those seconds, and differ by a second at most. Each goes on that program's first listed
   observation that's charged, or else on its first, and never on one that didn't use the calibration.
@@ -155,7 +156,7 @@ The proofs cover the calls that finish, and take the store and the other librari
 - A booking is made exactly when none of NOTES.md's refusals applies, with the window that NOTES.md
   gives. Otherwise nothing changes, and the error is the first that applies. The code
   `outside_calendar` is only tested.
-- A booking is cancelled exactly when it's the program's own, and held. No other is touched.
+- Cancelling succeeds exactly when the booking is the program's own, and held. No other is touched.
 - Each booking in a reply is one that's saved, with the status that the saved nights give it, and is
   `funded` exactly when NOTES.md says.
 
@@ -163,31 +164,34 @@ The proofs cover the calls that finish, and take the store and the other librari
 - Each saved night has the charges that follow from the log and the requirements that are saved with
   it, and neither a night nor a log is saved alone. The proof starts from an empty store, so it leaves
   out nights that an earlier version judged.
-- No second is in two nights. This is also checked at every change.
-- Only admins change programs, and only operators change nights and logs. This too is also checked.
-- No second is booked twice. Only a program's investigators and operators change its bookings, and a
-  booking only changes by being cancelled while it's held. These are also checked.
 - A change that makes a booking never leaves its program's free hours negative.
-- A change to bookings changes no program, night or log, and so no verdict or charge. This is also
-  checked.
+
+These are proved of every route too, and the running server also checks them at every change:
+- No second is in two nights, and none is booked twice.
+- Only admins change programs, and only operators change nights and logs.
+- Only operators and a program's investigators change its bookings, and a booking only changes by
+  being cancelled while it's held.
+- A change to bookings changes no program, night or log, and so no verdict or charge.
 
 **Proved of what an investigator is told** (src/replies.stet and src/privacy.stet)
 - A balance is the allocation less the cost of the program's useful and incomplete observations,
   each counted once, over all of the saved nights. What's free is that, less each held window once.
-- The crossings that an outlook promises fit in the seconds that are free, and one more wouldn't.
-- A program's balance, outlook, charges and list of bookings are given to its investigators and to
-  operators, and to nobody else. Another's program is refused just as one that doesn't exist is.
-  Booking or cancelling for it gets 404. That a list has only its program's bookings is checked on
-  every call.
+- The crossings that an outlook promises of a planet fit in the seconds that are free, and one more
+  wouldn't. That's for each planet alone: the hours may not cover two planets' crossings together.
+- Today's routes under `/programs` give a program's balance, outlook, charges and bookings to its
+  investigators and to operators, and to nobody else. Reading another's program is refused just as if
+  it didn't exist, and booking or cancelling for it gets 404. That a list has only its program's
+  bookings is checked on every call.
 - `GET /programs/:code` depends only on the caller's programs, their saved observations and their held
   windows. Each row of `GET /programs` and of `GET /programs/:code/charges` is made from those alone
   too, and the charges never list a night on which the program didn't observe.
-- Every route in src/night_routes.stet asks for a member of staff. That this means an operator is
+- Every route under `/nights` asks for the server's staff role. That this is the operator's role is
   only tested.
 
-These start from the saved observations, and a share of a calibration does depend on who else used
-it (NOTES.md). Which windows are held does depend on when there were nights. They trust each handler
-to pass the real caller, and say nothing of timing.
+An investigator's own figures can still show that others used the telescope (NOTES.md). A share of a
+calibration depends on how many programs used it, and another program's work or readout can take
+seconds from a readout's gap. Held hours, a booking's status and a refusal to book can show that some
+time is logged or taken. The proofs say nothing of how long a reply takes.
 
 **Only tested**
 - Reading and writing JSON, the limits on what's sent, and that each handler passes on what it was
@@ -201,7 +205,7 @@ to pass the real caller, and say nothing of timing.
 - The order of bookings in a list, and that the schedule has just the held ones, and is for operators.
 - That a booking's id and the words of a refusal tell nothing of other programs. Ids are 122 random
   bits, so it's by chance alone that none comes twice.
-- Accounts, who may give out roles, and that no other route shows a night or a log.
+- Accounts, who may give out roles, and that no other route shows a program, a night or a log.
 - That more bad weather never raises a program's bill.
 - Races between operators and between bookings, crashes and disk failures, the largest log, the most
   held bookings, and that a long history of nights doesn't use up a request's memory.
