@@ -45,3 +45,51 @@ These follow from rules that the owner has already accepted, but could still hur
   they were raised, the same log went from `useful` to `incomplete`.
 - A saved night with one second of a booked crossing makes it `missed`. It leaves the schedule and can't
   be cancelled, but the rest of its window still gives others `time_taken`.
+
+## 2027-01-08, at 478c768, a second review: no bug found
+
+### What was tried, on the built server, that the first review hadn't
+- Rules that meet: readout with passing clouds, and a change to a program between a booking and its night.
+- Uploads that are cut off, chunked, two logs in one or not UTF-8, and a night's reply sent as its log.
+  Odd dates and ids in paths. Idempotency keys used by another member, on another request, after a
+  dismissal, and eight at once. No password or token that was looked for was in the server's log.
+- 150 races among a cancellation, a booking and their night's upload. 40,000 readings of a balance while
+  a booked night came and went, each of which had it held or charged, and never both or neither. Paging
+  with a restart, and the last row removed, after each page.
+- Data from 8d780da and 4c73a69 opens unchanged, and those versions refuse data that has a readout.
+  Uploads are refused, and no acknowledged night is lost, at a limit on file size or on memory. They're
+  refused too once the data folder is removed or swapped, or a file is renamed over the journal.
+- A 13 MB log with 100-character names took 0.14 s, and 48 uploads and readings of it, 24 at once, all
+  worked. Logs of millions of bad entries were refused in 0.25 s at most. With 27,000 past bookings in
+  one program, another took 0.03 s.
+
+### Gaps for the owner to decide
+Each was seen, and none breaks NOTES.md's detailed rules. `giants` has the settings in README.md's example
+and 10 hours. The night is from 20:00 to 06:00, and GJ 1214 b crosses at 22:00.
+
+1. **Passing clouds can spoil an observation that has a readout, and the program still pays.** With a
+   readout of 60, 80 exposures of 30 seconds, one every 90 from 21:30, are `useful`. Log seven clouds of
+   30 seconds, one every 270 from 22:01:30, and leave out the seven exposures that they prevented. It's
+   now `incomplete`, covers 2,550 of the 2,880 needed during the crossing, and costs 6,090. Each cloud
+   took 150 seconds of coverage, with the readouts on both sides, but weather is blamed for only 30.
+   That follows from the ticket's "none of a longer gap counts" and the accepted test for blaming
+   weather, but sits badly with SPEC.md's promise of a refund. With the cloudy exposures left in, it's
+   `useful` and costs 6,930. With the weather logged over each whole gap, it's refunded.
+2. **A booking doesn't keep the requirements that it was made under.** Book the crossing, and then raise
+   `after_seconds` to 4,000. The booking is still `held` and funded, with a window that ends at 23:30, in
+   which no observation can be useful any more. A clear exposure from 21:30 to 23:30 is `incomplete`,
+   and costs 7,200.
+3. **Mending a planet's name strands its bookings.** Book the crossing, and rename the planet `GJ 1214b`.
+   A log with the booking's name is refused whole, with `unknown_planet`. One with the new name is
+   `useful` and costs 7,200, but the booking is `missed`.
+4. **A journal that's cut short after a kill can open with nights missing.** With five nights saved, a
+   kill, and the last 2,000 of its 8,325 written bytes cut off, as by a bad copy, the server started with
+   one night. Its log spoke only of 130 incomplete bytes. After a clean stop, a cut is refused. Copying
+   an older backup over a running server's files went unnoticed: four more uploads got 201, and the next
+   start refused the data as damaged. This is the store's way, but README.md says nothing of backups.
+
+These follow from rules that the owner has already accepted, but could still hurt a user:
+- Restarting with a new `ADMIN_PASSWORD` changes nothing, with no warning about that setting. The old
+  password, which may have leaked, still works, and the new one gets 401.
+- `If-None-Match: *` and `If-Match` are ignored, so a client that relies on them still replaces a night.
+- A booking for noon stays `held`, and holds 7,800 seconds, after the nights on both sides are saved.
