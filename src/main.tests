@@ -805,6 +805,44 @@ test "each observation has its own readout, between its own exposures" with scen
   })
 }
 
+// The first observation's seconds of exposure and of moves.
+fn work_of(night: Reply) -> (Int, Int) {
+  (night.int_at("observations.0.exposure_seconds"), night.int_at("observations.0.move_seconds"))
+}
+
+// Each is in seconds from 22:00 on January 8.
+fn after_ten(times: [(Int, Int)]) -> List<Span> {
+  ten = on_night(8, "22:00:00").unix - samples.at(0).unix
+  times.map(((from, until)) => between(ten + from, ten + until))
+}
+
+test "a program doesn't pay for a gap in which the telescope was on another's star" with scenarios {
+  with_example_programs(site => {
+    giants = Observation {
+      ..watch(8, gj, "22:00:00"),
+      exposures: after_ten([(0, 60), (360, 420)]),
+      moves: after_ten([(340, 360)]),
+      readout_seconds: 300,
+    }
+
+    dwarfs = Observation {
+      ..watch(8, wasp, "22:00:00"),
+      program: "dwarfs",
+      exposures: after_ten([(80, 110), (310, 340)]),
+      moves: after_ten([(60, 80)]),
+    }
+
+    var log = january_night(8, [giants, dwarfs])
+    night = site.olga.put("/nights/2027-01-08", json.encode(log))
+    expect outcome(night, 0) == "incomplete 0 120 0 costs 140" and work_of(night) == (120, 20)
+    expect outcome(night, 1) == "incomplete 0 60 0 costs 80" and idle(night) == 35_780
+
+    log.observations[1].readout_seconds = 300
+    expect site.olga.put("/nights/2027-01-08", json.encode(log)).status() == 200
+    expect charged(site.olga, "giants") == 140 and charged(site.olga, "dwarfs") == 280
+  })
+}
+
 const readme_readout = """
   \{
     "night": \{"start": "2027-01-06T20:00:00Z", "end": "2027-01-07T06:00:00Z"},
