@@ -54,10 +54,8 @@ pub fn stretched(sent: NightLog) -> NightLog {
   for second in sent.night.start.unix..sent.night.end.unix {
     if sent.observations.any(it => is_during(it.exposures + it.moves, second)) { continue }
     if sent.calibrations.any(it => is_during([it.time], second)) { continue }
-    starts = sent.observations.map(it => readout_start(it, second))
-    latest = starts.filter_map(start => start).max() else continue
-    for at, start in starts {
-      if start == latest {
+    for at, observation in sent.observations {
+      if is_in_readout(sent, observation, second) {
         log.observations[at].exposures.push(Span {
           start: Instant { unix: second },
           end: Instant { unix: second + 1 },
@@ -70,11 +68,16 @@ pub fn stretched(sent: NightLog) -> NightLog {
   log
 }
 
-// When the gap that has this second began, if it's short enough to count.
-fn readout_start(observation: Observation, second: Int) -> Int? {
-  start = try observation.exposures.map(it => it.end.unix).filter(it => it <= second).max()
-  end = try observation.exposures.map(it => it.start.unix).filter(it => it > second).min()
-  if end - start <= observation.readout_seconds { start } else { none }
+// Whether this second is in a gap that's short enough, and that no other observation worked in.
+fn is_in_readout(log: NightLog, observation: Observation, second: Int) -> Bool {
+  exposures = observation.exposures
+  if is_during(exposures, second) { return false }
+  start = exposures.map(it => it.end.unix).filter(it => it <= second).max() else return false
+  end = exposures.map(it => it.start.unix).filter(it => it > second).min() else return false
+  others = log.observations.filter(it => it.name != observation.name)
+  visits = others.flat_map(it => it.exposures + it.moves)
+  end - start <= observation.readout_seconds
+    and visits.all(it => it.end.unix <= start or end <= it.start.unix)
 }
 
 fn is_during(spans: [Span], second: Int) -> Bool {

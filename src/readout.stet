@@ -74,6 +74,26 @@ pub proof fn none_of_a_longer_gap_counts(
   claim not is_spent_on(log, :exposure(index), time)
 }
 
+// The observation has no exposure from `start` up to `end`, and `visit` takes the telescope to
+// another's star in that time. That's so whatever the sky was like, and whoever the other is for.
+pub proof fn none_of_a_shared_gap_counts(
+  log: NightLog,
+  index: Size,
+  other: Size,
+  visit: Span,
+  start: Int,
+  end: Int,
+) {
+  require index < log.observations.size, other < log.observations.size, other != index
+  require every it in log.observations[index].exposures {
+    it.end.unix <= start or end <= it.start.unix
+  }
+
+  require log.observations[other].exposures.has(visit) or log.observations[other].moves.has(visit)
+  require start <= visit.start.unix < end
+  claim every time in start..end { not is_spent_on(log, :exposure(index), time) }
+}
+
 pub proof fn nothing_is_added_at_either_end(log: NightLog, index: Size, time: Int) {
   require index < log.observations.size, is_spent_on(log, :exposure(index), time)
   claim any it in log.observations[index].exposures { it.start.unix <= time }
