@@ -1,9 +1,7 @@
 # Notes
 
 ## Open questions
-1. Who gets a second of a readout's gap that something else has too? The ticket counts the whole gap
-   and refuses no log for it, but rule 1 gives a second out only once. For now a logged entry keeps
-   its seconds, and of two gaps, the one that began last has the rest (Readout, below).
+1. Who gets the seconds of an observation's own move in its readout? For now the move keeps them.
 2. Should a log's 16 MiB leave out the bytes of `readout_seconds`? For now they count like any others,
    so a log within about 2 KB of the limit can be too large once they're written in.
 
@@ -38,12 +36,12 @@ Readout
 - A gap from the end of one of an observation's exposures to the start of its next, by time, counts as
   exposure if it's `readout_seconds` or less. None of a longer gap counts, and nothing before the first
   exposure or after the last.
+- None of a gap counts if another observation has any exposure or move in it, even a cloudy one, or one
+  of the same program.
 - A gap is measured between the exposures as they're logged, whatever is in it, and even if they were
   cloudy. Its seconds of bad weather or of a fault go to those, as an exposure's do.
-- A move, a calibration or another observation's exposure in a gap keeps its seconds, even if the move
-  is the observation's own or nobody used the calibration. The rest of the gap still counts.
-- A second in gaps of several observations, each short enough to count, goes to the one whose exposure
-  ended last, in whatever order the log lists them.
+- The observation's own move or a calibration in a gap keeps its seconds, even if nobody used the
+  calibration. The rest of the gap still counts.
 
 Verdicts
 - Weather is to blame for a useless observation when some phase (before, during or after the crossing)
@@ -119,7 +117,7 @@ Logs
 People and limits
 - Anyone may join, and sees nothing until an admin puts them on a program. Another's program gets 404.
 - An investigator's share of a calibration may show how many programs used it, but not which, or what
-  became of them. Their exposure may show that some of a readout's gap went elsewhere, but not where.
+  became of them. Their exposure may show that something else was logged in a gap, but not whose it was.
 - Refusals, statuses and held hours may tell an investigator that some time is taken or logged.
   Nothing, not even an id, tells them by which program, for what, or how many bookings others have.
 - Admins come only from `ADMIN_NAME` and `ADMIN_PASSWORD`, and a name that no member has adds another.

@@ -1,7 +1,7 @@
 // Lays a log out second by second, which settles what happened wherever its entries overlap.
 import error
 import ./night_log { Calibration, NightLog, NightSpan, Observation }
-import ./readout { filled, shows_gaps }
+import ./readout
 import ./span { Span }
 
 // What happened in one second. The numbers are positions in the log's observations or calibrations.
@@ -77,9 +77,9 @@ pub spec fn is_logged(log: NightLog, work: Second, time: Int) -> Bool {
   }
 }
 
-// No entry has this second, and of the short gaps that do, this observation's began last.
+// No entry has this second, and it's in a gap that counts for this observation.
 pub spec fn is_readout(log: NightLog, index: Int, time: Int) -> Bool {
-  entries_at(log, time) == 0 and readout.has_latest_gap(log, index, log.night.start.unix, time)
+  entries_at(log, time) == 0 and readout.is_in_gap(log, index, time)
 }
 
 pub spec fn is_clear(log: NightLog, time: Int) -> Bool {
@@ -93,7 +93,7 @@ pub spec fn is_spent_on(log: NightLog, kind: Second, time: Int) -> Bool {
     :fault => is_in(log.faults, time) and not is_in(log.weather, time)
     :idle => is_clear(log, time)
       and entries_at(log, time) == 0
-      and not readout.is_in_a_gap(log, log.night.start.unix, time)
+      and every index in 0..log.observations.size { not is_readout(log, index, time) }
     :exposure(index) =>
       is_clear(log, time) and (is_logged(log, kind, time) or is_readout(log, index, time))
     :move(_) | :calibration(_) => is_clear(log, time) and is_logged(log, kind, time)
@@ -214,7 +214,7 @@ fn work_by_second(log: NightLog) -> List<Second> {
 }
 
 // If one of the log's first `count` observations was at work at this time, `second` says so.
-spec fn shows_observations(second: Second, log: NightLog, count: Int, time: Int) -> Bool {
+pub spec fn shows_observations(second: Second, log: NightLog, count: Int, time: Int) -> Bool {
   every index, it in log.observations {
     index >= count
       or ((second == :exposure(index) or not is_in(it.exposures, time))
@@ -282,62 +282,73 @@ fn occupy(edit seconds: List<Second>, night: NightSpan, span: Span, work: Second
   }
 }
 
-// Gives each observation the idle seconds of the gaps that are short enough to be its readout.
+// Gives each observation the idle seconds of the gaps that count as its readout.
 fn with_readouts(work: [Second], log: NightLog) -> List<Second> {
-  proved require readout.shows_exposures(work, log)
+  proved require readout.shows_work(work, log)
   spec dusk = log.night.start.unix
   claim result.size == work.size
-  claim every at, second in result {
-    if work[at] is :idle { shows_gaps(second, log, dusk, dusk + at) } else { second == work[at] }
-  }
+  claim every at, second in result { shows_readout(second, work[at], log, dusk + at) }
 
-  var seconds = copy work
-  var next_exposed: List<Int?> = List.filled(log.observations.size, none)
-
-  // Going backward means that where gaps overlap, the one that began last is filled first.
-  for at in reverse 0..work.size {
-    // Each observation's `next_exposed` is its first exposed second in the part that's done.
-    invariant every index, next in next_exposed {
-      readout.is_next(work, :exposure(index), at, next)
+  var seconds = List<Second>(), reading_out: Size? = none
+  for at, second in work {
+    invariant every index: Size {
+      (reading_out == index) == readout.is_in_gap(log, index, dusk + at)
     }
 
-    invariant every later, second in seconds {
-      if work[later] is :idle {
-        shows_gaps(second, log, dusk + at, dusk + later)
-      } else {
-        second == work[later]
-      }
+    invariant seconds.size == at
+    invariant every done, it in seconds { shows_readout(it, work[done], log, dusk + done) }
+
+    seconds.push(
+      if reading_out is some(index) and second is :idle { :exposure(index) } else { second }
+    )
+    if second is :exposure(index) {
+      reading_out = if readout_follows(work, log, index, at) { index } else { none }
     }
 
-    prove every later, second in seconds {
-      if work[later] is :idle {
-        shows_gaps(filled(work, log, next_exposed, at, later, second), log, dusk + at, dusk + later)
-      }
+    prove every index: Size {
+      (reading_out == index) == readout.is_in_gap(log, index, dusk + at + 1)
     } by {
-      readout.fills_its_gap(work, log, next_exposed, at, later, second)
+      readout.gap_after_one_more(work, log, index, at)
     }
-
-    :exposure(index) = work[at] else continue
-    if next_exposed[index] is some(end)
-        and end - (at + 1) <= log.observations[index].readout_seconds {
-      fill_idle(edit seconds, at + 1, end, :exposure(index))
-    }
-
-    next_exposed[index] = at
   }
 
   seconds
 }
 
-fn fill_idle(edit seconds: List<Second>, first: Int, end: Int, work: Second) {
-  claim seconds.size == (old seconds).size
-  claim every at, second in old seconds {
-    seconds[at] == if first <= at < end and second is :idle { work } else { second }
+// Whether `second` is what readout makes of the work that's logged at this time.
+spec fn shows_readout(second: Second, work: Second, log: NightLog, time: Int) -> Bool {
+  if work is not :idle { return second == work }
+  (second == work or second is :exposure(_)) and every index: Size {
+    (second == :exposure(index)) == readout.is_in_gap(log, index, time)
+  }
+}
+
+// Whether a gap that counts begins after `at`, which is a second of this observation's exposure.
+fn readout_follows(work: [Second], log: NightLog, index: Size, at: Size) -> Bool {
+  proved require readout.shows_work(work, log) and work.get(at) == Second.exposure(index)
+  spec time = log.night.start.unix + at
+  claim result
+    == any next in (time + 1)..log.night.end.unix { readout.gap_counts(log, index, time, next) }
+
+  for next in (at + 1)..work.size {
+    invariant every between in (time + 1)..(log.night.start.unix + next) {
+      not readout.breaks_gap(log, index, between)
+    }
+
+    prove readout.breaks_gap(log, index, log.night.start.unix + next)
+      == (work[next] is :exposure(_) or (work[next] is :move(other) and other != index))
+    prove readout.gap_counts(log, index, time, log.night.start.unix + next)
+      == (work[next] == :exposure(index)
+        and next - (at + 1) <= log.observations[index].readout_seconds)
+    match work[next] {
+      :exposure(other) =>
+        return other == index and next - (at + 1) <= log.observations[index].readout_seconds
+      :move(other) => if other != index { return false }
+      :idle | :weather | :fault | :calibration(_) => {}
+    }
   }
 
-  for at in first..end {
-    if seconds[at] is :idle { seconds[at] = work }
-  }
+  false
 }
 
 // Says of each second of the night whether it's in any of the spans, which may overlap.

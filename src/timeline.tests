@@ -51,8 +51,8 @@ test "every entry has to be within the night" {
 
 // ## Readout
 
-// A night with a letter for each second: a and b for two observations' exposures, m for a move of
-// the first, and c for a calibration.
+// A night with a letter for each second: a and b for two observations' exposures, m and n for their
+// moves, and c for a calibration.
 fn drawn(letters: Str, a: Readout, b: Readout = 0) -> NightLog {
   var log = NightLog {
     night: between(0, letters.size),
@@ -68,6 +68,7 @@ fn drawn(letters: Str, a: Readout, b: Readout = 0) -> NightLog {
       'a' => log.observations[0].exposures.push(time)
       'b' => log.observations[1].exposures.push(time)
       'm' => log.observations[0].moves.push(time)
+      'n' => log.observations[1].moves.push(time)
       'c' => log.calibrations.push(Calibration { time, used_by: [] })
       else => {}
     }
@@ -80,7 +81,7 @@ fn letters_of(log: NightLog) -> Text {
   lay_out(log)
     .map(second => match second {
       :exposure(index) => log.observations[index].name[..]
-      :move(_) => "m"
+      :move(index) => if index == 0 { "m" } else { "n" }
       :calibration(_) => "c"
       :weather => "w"
       :fault => "f"
@@ -101,17 +102,26 @@ test "a readout is only between an observation's own exposures" {
   expect letters_of(drawn("m.a.m", a: 300)) == "m.a.m"
 }
 
-test "an entry in a gap keeps its seconds, and makes the gap no shorter" {
-  expect letters_of(drawn("a.m.c.b.a", a: 7)) == "aamacabaa"
-  expect letters_of(drawn("a.m.c.b.a", a: 6)) == "a.m.c.b.a"
+test "its own move or a calibration in a gap keeps its seconds, and makes the gap no shorter" {
+  expect letters_of(drawn("a.m.c.a", a: 5)) == "aamacaa"
+  expect letters_of(drawn("a.m.c.a", a: 4)) == "a.m.c.a"
 }
 
-test "a second in two gaps goes to the exposure that ended last, however they're listed" {
+test "none of a gap counts if another observation exposed in it, however they're listed" {
   (logged, wanted) =
-    each(("a.b.a.b", "aabbabb"), ("a.b.b.a", "aabbbaa"), ("a.b.a....b", "aabaa....b"))
+    each(("a.b.a.b", "a.b.a.b"), ("a.b.b.a", "a.bbb.a"), ("a.b.a....b", "a.b.a....b"))
   var log = drawn(logged, a: 5, b: 5)
   if each(true, false) { log.observations.reverse() }
   expect letters_of(log) == wanted
+}
+
+test "nor if it only moved, or was under clouds, or is of the same program" {
+  var log = drawn(each("a.n.a.a", "a.b.a.a"), a: 5)
+  log.observations[1].program = each("giants", "dwarfs")
+  log.weather.push(between(2, 3))
+  expect letters_of(log) == "a.w.aaa"
+  expect letters_of(drawn("an.a.na.an", a: 5)) == "an.a.naaan"
+  expect letters_of(drawn("a.m.c.b.a", a: 7)) == "a.m.c.b.a"
 }
 
 test "weather and faults take their seconds of a readout, and a cloudy exposure still has one" {

@@ -84,8 +84,8 @@ fn largest_log(readout: Int = 0) -> Text {
   "{head}\"faults\":{list_of(room, i => span(day / 2 + i % 1000, day))}}"
 }
 
-// A hundred observations take turns to expose every other second, so that nearly every second
-// between is in all of their gaps.
+// A hundred observations take turns to expose every other second, so that every gap is short enough
+// but is shared with all of the others.
 fn check_overlapping_readouts(api: web.Client) {
   observations = list_of(100, i => {
     exposures = list_of(432, k => span(k * 200 + i * 2, k * 200 + i * 2 + 1))
@@ -94,7 +94,7 @@ fn check_overlapping_readouts(api: web.Client) {
 
   log = "\{\"night\":{span(0, day)},\"observations\":{observations}}"
   night = json.parse(call(api, "PUT", "/nights/2027-01-06", log))
-  if night.at("totals").at("program_seconds").int() != day - 1 { panic("wrong readouts") }
+  if night.at("totals").at("program_seconds").int() != day / 2 { panic("wrong readouts") }
 }
 
 // One observation of a hundred one-minute exposures, which is incomplete and so is charged.
