@@ -704,15 +704,18 @@ fn outcome(night: Reply, index: Int = 0) -> Text {
 
 fn idle(night: Reply) -> Int { night.int_at("totals.idle_seconds") }
 
-// A whole crossing of WASP-12 b, in exposures of 30 seconds that start 40 seconds apart.
-fn short_exposures() -> NightLog {
-  first = on_night(5, "21:00:00").unix
-  exposures = List.filled_by(360, i => Span {
-    start: Instant { unix: first + 40 * i },
-    end: Instant { unix: first + 40 * i + 30 },
+// Spans of `length` seconds that start `period` seconds apart.
+fn series(first: Instant, count: Size, length: Int, period: Int) -> List<Span> {
+  List.filled_by(count, i => Span {
+    start: Instant { unix: first.unix + period * i },
+    end: Instant { unix: first.unix + period * i + length },
   })
+}
 
-  january_night(5, [Observation { ..watch(5, wasp, "21:30:00"), exposures }])
+// A whole crossing of WASP-12 b.
+fn short_exposures(day: Int) -> NightLog {
+  exposures = series(on_night(day, "21:00:00"), count: 360, length: 30, period: 40)
+  january_night(day, [Observation { ..watch(day, wasp, "21:30:00"), exposures }])
 }
 
 // `number` is written as it's given, so it needn't be a readout.
@@ -723,7 +726,7 @@ fn with_readout(log: NightLog, number: Str) -> Text {
 test "a night is judged by the readout of its latest correction" with scenarios {
   with_example_programs(site => {
     (olga, fifth) = (site.olga, "/nights/2027-01-05")
-    var log = short_exposures()
+    var log = short_exposures(5)
 
     // 1. With no readout, the pauses are idle.
     plain = json.encode(log).replace(`,"readout_seconds":0`, "")
@@ -808,6 +811,24 @@ test "each observation has its own readout, between its own exposures" with scen
 // The first observation's seconds of exposure and of moves.
 fn work_of(night: Reply) -> (Int, Int) {
   (night.int_at("observations.0.exposure_seconds"), night.int_at("observations.0.move_seconds"))
+}
+
+test "a crossing is useful though the telescope was nudged during each readout" with scenarios {
+  with_example_programs(site => {
+    seventh = "/nights/2027-01-07"
+    var log = short_exposures(7)
+    log.observations[0].moves = [night_span(7, "20:55:00", "21:00:00")]
+    log.observations[0].moves += series(on_night(7, "21:00:30"), count: 359, length: 10, period: 40)
+
+    useful = site.olga.put(seventh, with_readout(log, "10"))
+    expect outcome(useful) == "useful 1800 10800 1790 costs 14690"
+    expect work_of(useful) == (14_390, 300)
+    expect site.olga.get("{seventh}/log").body == with_readout(log, "10")
+
+    short = site.olga.put(seventh, with_readout(log, "9"))
+    expect outcome(short) == "incomplete 1350 8100 1350 costs 14690"
+    expect work_of(short) == (10_800, 3890)
+  })
 }
 
 // Each is in seconds from 22:00 on January 8.
