@@ -127,6 +127,22 @@ test "a readout gives the ledger that stretching the exposures by hand would" (s
   expect settle(log, judged_by) == settle(model.stretched(log), judged_by)
 }
 
+test "moves during an observation's own readout change nothing in the ledger" (seed: u64) {
+  var rng = random.new(seed), log = model.random_log(edit rng)
+  model.add_readouts(edit log, edit rng)
+  var dithered = copy log
+  for at, second in timeline.lay_out(NightLog { ..log, weather: [], faults: [] }) {
+    :exposure(index) = second else continue
+    (logged, move) = (log.observations[index], between(at, at + 1))
+    if not (logged.exposures + logged.moves).any(it => it.overlaps(move)) and rng.below(3) > 0 {
+      dithered.observations[index].moves.push(move)
+    }
+  }
+
+  judged_by = List.filled(4, model.random_terms(edit rng))
+  expect settle(dithered, judged_by) == settle(log, judged_by)
+}
+
 test "more bad weather never raises a program's bill" (seed: u64) {
   var rng = random.new(seed)
   var log = model.random_log(edit rng)

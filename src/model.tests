@@ -48,15 +48,17 @@ pub fn bill(sent: NightLog, terms: Terms) -> Map<Text, Int> {
 }
 
 // The log that an operator would have to write without `readout_seconds`, in which each second of
-// readout is an exposure of its own.
+// readout is an exposure of its own, and the moves during a readout are left out.
 pub fn stretched(sent: NightLog) -> NightLog {
   var log = copy sent
-  for second in sent.night.start.unix..sent.night.end.unix {
-    if sent.observations.any(it => is_during(it.exposures + it.moves, second)) { continue }
-    if sent.calibrations.any(it => is_during([it.time], second)) { continue }
-    for at, observation in sent.observations {
+  for at, observation in sent.observations {
+    edit written = log.observations[at]
+    written.readout_seconds = 0
+    written.moves.retain(it => not is_in_readout(sent, observation, it.start.unix))
+    for second in sent.night.start.unix..sent.night.end.unix {
+      if sent.calibrations.any(it => is_during([it.time], second)) { continue }
       if is_in_readout(sent, observation, second) {
-        log.observations[at].exposures.push(Span {
+        written.exposures.push(Span {
           start: Instant { unix: second },
           end: Instant { unix: second + 1 },
         })
@@ -64,7 +66,6 @@ pub fn stretched(sent: NightLog) -> NightLog {
     }
   }
 
-  for edit observation in log.observations { observation.readout_seconds = 0 }
   log
 }
 

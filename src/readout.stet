@@ -1,8 +1,8 @@
 // Which gaps between exposures are a camera's readout. `timeline.lay_out` is proved to follow this,
 // and nothing here runs.
-import ./night_log { NightLog }
+import ./night_log { NightLog, Observation }
 import ./span { Span }
-import ./timeline { Second, entries_at, is_clear, is_in, is_spent_on }
+import ./timeline { Second, is_clear, is_in, is_spent_on }
 
 // The observation was exposing at `last` and next at `next`. There's no more than its readout
 // between those two seconds, and no other observation has an exposure or a move there.
@@ -38,9 +38,11 @@ pub proof fn a_short_gap_counts(log: NightLog, index: Size, earlier: Span, later
 
   // Whatever else is in it, none of it is left idle.
   claim not is_spent_on(log, :idle, time)
-  claim if entries_at(log, time) == 0 and is_clear(log, time) {
-    is_spent_on(log, :exposure(index), time)
-  }
+
+  // Only a calibration, weather or a fault keeps a second from being exposure, and none is a move.
+  spec is_calibrating = any it in log.calibrations { it.time.has(time) }
+  claim is_spent_on(log, :exposure(index), time) == (is_clear(log, time) and not is_calibrating)
+  claim not is_spent_on(log, :move(index), time)
 
   prove gap_counts(log, index, earlier.end.unix - 1, later.start.unix)
 }
@@ -59,6 +61,25 @@ spec fn is_own_short_gap(log: NightLog, index: Int, earlier: Span, later: Span) 
 
 spec fn are_outside(spans: [Span], start: Int, end: Int) -> Bool {
   every it in spans { it.end.unix <= start or end <= it.start.unix }
+}
+
+// Whether `dithered` is `log` with one more move of this observation, within such a gap.
+pub spec fn adds_dither(log: NightLog, dithered: NightLog, index: Int, move: Span) -> Bool {
+  own = log.observations.get(index) else return false
+  is_in_readout = any earlier in own.exposures {
+    any later in own.exposures {
+      is_own_short_gap(log, index, earlier, later) and earlier.end.unix <= move.start.unix and move.end.unix <= later.start.unix
+    }
+  }
+
+  is_in_readout
+    and dithered == NightLog { ..log, observations: dithered.observations }
+    and dithered.observations.size == log.observations.size
+    and every at, it in dithered.observations {
+      it == Observation { ..log.observations[at], moves: it.moves } and every time: Int {
+        is_in(it.moves, time) == (is_in(log.observations[at].moves, time) or (at == index and move.has(time)))
+      }
+    }
 }
 
 // The observation has no exposure from `start` up to `end`.

@@ -4,7 +4,9 @@ import ./coverage { Terms }
 import ./ledger { Judged, Ledger }
 import ./night_log { Calibration, NightLog, Observation }
 import ./program { Name }
+import ./readout
 import ./sharing { User }
+import ./span { Span }
 import ./timeline { Second }
 import ./verdict
 
@@ -166,6 +168,25 @@ proof fn nothing_is_lost(log: NightLog, start: Int, end: Int) {
   require log.weather.is_empty(), log.faults.is_empty()
   claim timeline.seconds_spent(log, :weather, start, end) == 0
   claim timeline.seconds_spent(log, :fault, start, end) == 0
+}
+
+// This is so for every observation of the night, and not just the one that moved.
+pub proof fn a_dither_changes_no_verdict_or_charge(
+  before: Ledger,
+  after: Ledger,
+  log: NightLog,
+  dithered: NightLog,
+  index: Size,
+  move: Span,
+) {
+  require makes_sense(log), makes_sense(dithered), readout.adds_dither(log, dithered, index, move)
+  require is_settlement(before, log), is_settlement(after, dithered), have_same_terms(before, after)
+  claim every at, judged in after.observations { judged == before.observations[at] }
+}
+
+spec fn have_same_terms(one: Ledger, other: Ledger) -> Bool {
+  one.observations.size == other.observations.size
+    and every at, judged in one.observations { judged.terms == other.observations[at].terms }
 }
 
 pub proof fn nobody_pays_for_a_calibration_they_didnt_use(
