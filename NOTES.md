@@ -1,9 +1,7 @@
 # Notes
 
 ## Open questions
-1. Who gets the seconds of an observation's own move in its readout? For now the move keeps them.
-2. Should a log's 16 MiB leave out the bytes of `readout_seconds`? For now they count like any others,
-   so a log within about 2 KB of the limit can be too large once they're written in.
+None.
 
 ## Rules that must always hold
 1. Every second of a night is assigned exactly once: to a program, weather, a fault or idle time.
@@ -19,7 +17,10 @@
 9. Nobody can book, or is promised, a crossing from hours that are spent or held.
 10. A booking never changes a verdict or a charge.
 11. A log with no `readout_seconds` is judged and charged by its entries alone: no gap counts.
-12. Giving an observation a readout from 0 to 300 never gets a good log refused.
+12. Giving an observation a readout from 0 to 300 never gets a good log refused, if it still fits in
+    16 MiB. The bytes of `readout_seconds` count like any others.
+13. Logging an observation's own move within a gap that counts as its readout changes no verdict and
+    no charge.
 
 ## Other rules
 Coverage
@@ -40,8 +41,8 @@ Readout
   of the same program.
 - A gap is measured between the exposures as they're logged, whatever is in it, and even if they were
   cloudy. Its seconds of bad weather or of a fault go to those, as an exposure's do.
-- The observation's own move or a calibration in a gap keeps its seconds, even if nobody used the
-  calibration. The rest of the gap still counts.
+- In a gap that counts, the observation's own move counts as exposure, covers its phases, and isn't in
+  `move_seconds`. A calibration there keeps its seconds, even if nobody used it, and the rest still counts.
 
 Verdicts
 - Weather is to blame for a useless observation when some phase (before, during or after the crossing)

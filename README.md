@@ -97,8 +97,10 @@ curl -X PUT 127.0.0.1:8080/nights/2027-01-06 -H "Authorization: Bearer $TOKEN" -
 ```
 
 The first gap is 60 seconds, so it's charged, and covers the phases that it falls in. The second is 61,
-so all of it is idle. The observation has 7,139 `exposure_seconds`, and costs that. Anything else that's
-logged in a gap, such as a move or bad weather, keeps its own seconds. None of a gap counts if another
+so all of it is idle. The observation has 7,139 `exposure_seconds`, and costs that.
+
+In a gap that counts, the observation's own move counts as exposure too, so dithering loses nothing.
+Calibrations, bad weather and faults keep their own seconds. None of a gap counts if another
 observation has any exposure or move in it.
 
 To count the readout of a night that's already saved, get its log, set `readout_seconds`, and upload it
@@ -141,9 +143,10 @@ once a request has been read, and trust each handler to pass on the real caller 
 - An observation's time, and its coverage of each phase, are the clear seconds that the log gives it.
   Those include its readout, exactly as NOTES.md gives it.
 - A gap between an observation's exposures counts in full as its exposure, if it's `readout_seconds`
-  or less and nothing else is logged in it. None of a longer gap counts, nor of one in which another
-  observation exposed or moved, and nothing before the first exposure or after the last. With a
-  readout of 0, no gap counts.
+  or less and nothing but its own moves is logged in it. None of a longer gap counts, nor of one in
+  which another observation exposed or moved, and nothing before the first exposure or after the last.
+  With a readout of 0, no gap counts.
+- Adding an observation's own move to a gap that counts changes nobody's coverage, verdict or charge.
 - Readouts make no difference to whether a log is recorded, as long as it still fits in 16 MiB.
 - An observation is useful exactly when all three phases have the seconds that they need, and it's
   ruined by weather or a fault exactly when NOTES.md blames them. A ruined observation is charged

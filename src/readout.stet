@@ -68,7 +68,9 @@ pub spec fn adds_dither(log: NightLog, dithered: NightLog, index: Int, move: Spa
   own = log.observations.get(index) else return false
   is_in_readout = any earlier in own.exposures {
     any later in own.exposures {
-      is_own_short_gap(log, index, earlier, later) and earlier.end.unix <= move.start.unix and move.end.unix <= later.start.unix
+      is_own_short_gap(log, index, earlier, later)
+        and earlier.end.unix <= move.start.unix
+        and move.end.unix <= later.start.unix
     }
   }
 
@@ -77,9 +79,59 @@ pub spec fn adds_dither(log: NightLog, dithered: NightLog, index: Int, move: Spa
     and dithered.observations.size == log.observations.size
     and every at, it in dithered.observations {
       it == Observation { ..log.observations[at], moves: it.moves } and every time: Int {
-        is_in(it.moves, time) == (is_in(log.observations[at].moves, time) or (at == index and move.has(time)))
+        is_in(it.moves, time)
+          == (is_in(log.observations[at].moves, time) or (at == index and move.has(time)))
       }
     }
+}
+
+pub proof fn a_dither_changes_no_second(
+  log: NightLog,
+  dithered: NightLog,
+  index: Size,
+  move: Span,
+  kind: Second,
+  time: Int,
+) {
+  require timeline.is_consistent(dithered),
+    adds_dither(log, dithered, index, move),
+    log.night.has(time)
+  claim is_spent_on(dithered, kind, time) == is_spent_on(log, kind, time)
+
+  prove every second in move.start.unix..move.end.unix { is_in_gap(log, index, second) } by {
+    prove every earlier in log.observations[index].exposures {
+      every later in log.observations[index].exposures {
+        if is_own_short_gap(log, index, earlier, later) {
+          gap_counts(log, index, earlier.end.unix - 1, later.start.unix)
+        }
+      }
+    }
+  }
+
+  prove every other in 0..log.observations.size {
+    is_in_gap(dithered, other, time) == is_in_gap(log, other, time)
+  } by {
+    prove every last in log.night.start.unix..time {
+      every next in time..log.night.end.unix {
+        gap_counts(dithered, other, last, next) == gap_counts(log, other, last, next)
+      }
+    } by {
+      prove every second in (last + 1)..next {
+        breaks_gap(dithered, other, second)
+          == (breaks_gap(log, other, second) or (other != index and move.has(second)))
+      }
+
+      if other != index and gap_counts(log, other, last, next) {
+        prove every second in (last + 1)..next { not is_in_gap(log, index, second) } by {
+          timeline.one_thing_at_a_time(dithered, :exposure(index), last)
+        }
+      }
+    }
+  }
+
+  timeline.one_thing_at_a_time(dithered, :move(index), time)
+  timeline.has_no_entries(log, time)
+  timeline.has_no_entries(dithered, time)
 }
 
 // The observation has no exposure from `start` up to `end`.

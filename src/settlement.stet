@@ -182,6 +182,35 @@ pub proof fn a_dither_changes_no_verdict_or_charge(
   require makes_sense(log), makes_sense(dithered), readout.adds_dither(log, dithered, index, move)
   require is_settlement(before, log), is_settlement(after, dithered), have_same_terms(before, after)
   claim every at, judged in after.observations { judged == before.observations[at] }
+
+  prove every kind: Second {
+    every start: Int {
+      every end: Int {
+        timeline.seconds_spent(dithered, kind, start, end)
+          == timeline.seconds_spent(log, kind, start, end)
+      }
+    }
+  } by {
+    prove every time in start..end {
+      if log.night.has(time) {
+        timeline.is_spent_on(dithered, kind, time) == timeline.is_spent_on(log, kind, time)
+      }
+    } by {
+      readout.a_dither_changes_no_second(log, dithered, index, move, kind, time)
+    }
+  }
+
+  prove differ_only_in_shares(after.observations, before.observations)
+
+  shares_ignore_shares(log, log.calibrations.size, after.observations, before.observations)
+  prove every at in 0..after.observations.size {
+    shares(dithered, log.calibrations.size, after.observations, at)
+      == shares(log, log.calibrations.size, after.observations, at)
+  } by {
+    prove every it in 0..log.calibrations.size {
+      share(dithered, it, after.observations, at) == share(log, it, after.observations, at)
+    }
+  }
 }
 
 spec fn have_same_terms(one: Ledger, other: Ledger) -> Bool {

@@ -5,7 +5,7 @@ import ./readout
 import ./span { Span }
 
 // What happened in one second. The numbers are positions in the log's observations or calibrations.
-// A camera's readout counts as `exposure`.
+// A camera's readout counts as `exposure`, even if its observation moved the telescope meanwhile.
 pub type Second = idle | weather | fault | exposure(Size) | move(Size) | calibration(Size)
 
 // Returns each second of the night in order. Bad weather comes before a fault, and both come before
@@ -77,9 +77,10 @@ pub spec fn is_logged(log: NightLog, work: Second, time: Int) -> Bool {
   }
 }
 
-// No entry has this second, and it's in a gap that counts for this observation.
+// This second is in a gap that counts for the observation, and has no entry but its own move.
 pub spec fn is_readout(log: NightLog, index: Int, time: Int) -> Bool {
-  entries_at(log, time) == 0 and readout.is_in_gap(log, index, time)
+  it = log.observations.get(index) else return false
+  readout.is_in_gap(log, index, time) and (entries_at(log, time) == 0 or is_in(it.moves, time))
 }
 
 pub spec fn is_clear(log: NightLog, time: Int) -> Bool {
@@ -96,7 +97,9 @@ pub spec fn is_spent_on(log: NightLog, kind: Second, time: Int) -> Bool {
       and every index in 0..log.observations.size { not is_readout(log, index, time) }
     :exposure(index) =>
       is_clear(log, time) and (is_logged(log, kind, time) or is_readout(log, index, time))
-    :move(_) | :calibration(_) => is_clear(log, time) and is_logged(log, kind, time)
+    :move(index) =>
+      is_clear(log, time) and is_logged(log, kind, time) and not is_readout(log, index, time)
+    :calibration(_) => is_clear(log, time) and is_logged(log, kind, time)
   }
 }
 
@@ -139,6 +142,36 @@ pub proof fn counts_as_logged(
 // How many exposures, moves and calibrations the log has at this time.
 pub spec fn entries_at(log: NightLog, time: Int) -> Int {
   observing_at(log.observations, time) + calibrating_at(log.calibrations, time)
+}
+
+pub proof fn has_no_entries(log: NightLog, time: Int) {
+  claim (entries_at(log, time) == 0)
+    == (shows_observations(:idle, log, log.observations.size, time)
+      and shows_calibrations(:idle, log, log.calibrations.size, time))
+}
+
+pub proof fn one_thing_at_a_time(log: NightLog, work: Second, time: Int) {
+  require is_consistent(log), log.night.has(time), work is :exposure(_) | :move(_)
+  claim if is_logged(log, work, time) {
+    shows_observations(work, log, log.observations.size, time)
+      and shows_calibrations(work, log, log.calibrations.size, time)
+  }
+
+  prove entries_at(log, log.night.start.unix + (time - log.night.start.unix)) <= 1
+
+  if work is :exposure(index) | :move(index) and is_logged(log, work, time) {
+    sum_without(
+      log.observations,
+      index,
+      it => spans_at(it.exposures, time) + spans_at(it.moves, time),
+    )
+    prove observing_at(log.observations.without(index), time) == 0
+    prove every other, it in log.observations {
+      other == index or spans_at(it.exposures, time) + spans_at(it.moves, time) == 0
+    }
+
+    prove calibrating_at(log.calibrations, time) == 0
+  }
 }
 
 spec fn observing_at(observations: [Observation], time: Int) -> Int {
@@ -282,7 +315,7 @@ fn occupy(edit seconds: List<Second>, night: NightSpan, span: Span, work: Second
   }
 }
 
-// Gives each observation the idle seconds of the gaps that count as its readout.
+// Where a gap counts as an observation's readout, turns its idle seconds and moves into exposure.
 fn with_readouts(work: [Second], log: NightLog) -> List<Second> {
   proved require readout.shows_work(work, log)
   spec dusk = log.night.start.unix
@@ -299,7 +332,11 @@ fn with_readouts(work: [Second], log: NightLog) -> List<Second> {
     invariant every done, it in seconds { shows_readout(it, work[done], log, dusk + done) }
 
     seconds.push(
-      if reading_out is some(index) and second is :idle { :exposure(index) } else { second }
+      if reading_out is some(index) and (second is :idle or second == :move(index)) {
+        :exposure(index)
+      } else {
+        second
+      }
     )
     if second is :exposure(index) {
       reading_out = if readout_follows(work, log, index, at) { index } else { none }
@@ -317,9 +354,10 @@ fn with_readouts(work: [Second], log: NightLog) -> List<Second> {
 
 // Whether `second` is what readout makes of the work that's logged at this time.
 spec fn shows_readout(second: Second, work: Second, log: NightLog, time: Int) -> Bool {
-  if work is not :idle { return second == work }
   (second == work or second is :exposure(_)) and every index: Size {
-    (second == :exposure(index)) == readout.is_in_gap(log, index, time)
+    (second == :exposure(index))
+      == (work == :exposure(index)
+        or (readout.is_in_gap(log, index, time) and (work is :idle or work == :move(index))))
   }
 }
 

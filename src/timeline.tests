@@ -102,8 +102,8 @@ test "a readout is only between an observation's own exposures" {
   expect letters_of(drawn("m.a.m", a: 300)) == "m.a.m"
 }
 
-test "its own move or a calibration in a gap keeps its seconds, and makes the gap no shorter" {
-  expect letters_of(drawn("a.m.c.a", a: 5)) == "aamacaa"
+test "its own move in a gap counts and a calibration doesn't, and neither makes the gap shorter" {
+  expect letters_of(drawn("a.m.c.a", a: 5)) == "aaaacaa"
   expect letters_of(drawn("a.m.c.a", a: 4)) == "a.m.c.a"
 }
 
@@ -125,6 +125,7 @@ test "nor if it only moved, or was under clouds, or is of the same program" {
 }
 
 test "weather and faults take their seconds of a readout, and a cloudy exposure still has one" {
-  log = NightLog { ..drawn("a....a", a: 4), weather: [between(0, 2)], faults: [between(4, 6)] }
+  gap = drawn(each("a....a", "ammmma"), a: 4)
+  log = NightLog { ..gap, weather: [between(0, 2)], faults: [between(4, 6)] }
   expect letters_of(log) == "wwaaff"
 }

@@ -56,8 +56,16 @@ fn largest_program(investigator: Str) -> Text {
     """
 }
 
-fn observation(number: Int, crossing_start: Int, exposures: Str, readout: Int = 0) -> Text {
-  more = if readout == 0 { "" } else { ",\"readout_seconds\":{readout}" }
+fn observation(
+  number: Int,
+  crossing_start: Int,
+  exposures: Str,
+  readout: Int = 0,
+  moves: Str = "",
+) -> Text {
+  var more = ""
+  if readout > 0 { more += ",\"readout_seconds\":{readout}" }
+  if not moves.is_empty() { more += ",\"moves\":{moves}" }
   """
     \{"name":"{number}","program":"all","planet":{planet(999 - number)},
     "crossing_start":{at(crossing_start)},"exposures":{exposures}{more}}
@@ -95,6 +103,16 @@ fn check_overlapping_readouts(api: web.Client) {
   log = "\{\"night\":{span(0, day)},\"observations\":{observations}}"
   night = json.parse(call(api, "PUT", "/nights/2027-01-06", log))
   if night.at("totals").at("program_seconds").int() != day / 2 { panic("wrong readouts") }
+}
+
+// One observation exposes every other second, and moves in between.
+fn check_dithering(api: web.Client) {
+  exposures = list_of(day / 2, i => span(2 * i, 2 * i + 1))
+  moves = list_of(day / 2, i => span(2 * i + 1, 2 * i + 2))
+  dithered = observation(0, day / 2, exposures, readout: 1, moves: moves)
+  log = "\{\"night\":{span(0, day)},\"observations\":[{dithered}]}"
+  night = json.parse(call(api, "PUT", "/nights/2027-01-06", log))
+  if night.at("observations").item(0).at("move_seconds").int() != 1 { panic("wrong moves") }
 }
 
 // One observation of a hundred one-minute exposures, which is incomplete and so is charged.
@@ -147,6 +165,7 @@ fn main() {
   _ = call(api, "PUT", "/programs/all", largest_program(login.at("id").text()))
 
   check_overlapping_readouts(api)
+  check_dithering(api)
 
   // The fault ruins every observation, so it takes the whole day.
   var log = ""
