@@ -864,6 +864,45 @@ test "a program doesn't pay for a gap in which the telescope was on another's st
   })
 }
 
+test "an observation is refunded if passing clouds or faults cost it its readouts" with scenarios {
+  with_example_programs(site => {
+    fifth = "/nights/2027-01-05"
+    clouds = series(on_night(5, "22:01:30"), count: 7, length: 30, period: 270)
+    planned = series(on_night(5, "21:30:00"), count: 80, length: 30, period: 90)
+    exposures = planned.filter(it => not clouds.has(it))
+    watched = Observation { ..watch(5, gj, "22:00:00"), exposures, readout_seconds: 60 }
+    log = january_night(5, [watched])
+
+    cloudy = site.olga.put(fifth, json.encode(NightLog { ..log, weather: clouds }))
+    expect outcome(cloudy) == "ruined_by_weather 1800 2550 1740 costs 0"
+    expect cloudy.json_at("observations.0.coverage.during")
+      == `{"phase_seconds":3600,"needed_seconds":2880,"covered_seconds":2550,"weather_seconds":210,"fault_seconds":0}`
+    expect cloudy.int_at("observations.0.refunded_seconds") == 6090
+    expect cloudy.int_at("totals.weather_seconds") == 6300 and idle(cloudy) == 29_700
+
+    faulty = site.olga.put(fifth, json.encode(NightLog { ..log, faults: clouds }))
+    expect outcome(faulty) == "ruined_by_fault 1800 2550 1740 costs 0"
+    expect faulty.int_at("totals.fault_seconds") == 6300 and idle(faulty) == 29_700
+  })
+}
+
+test "a cloud is blamed for a readout's idle seconds on each side, and no more" with scenarios {
+  with_example_programs(site => {
+    watched = watch(6, gj, "22:00:00", [("21:30:00", "22:10:00"), ("22:25:00", "23:30:00")])
+    var log = january_night(6, [Observation { ..watched, readout_seconds: 60 }])
+    log.weather = [night_span(6, "22:15:00", "22:16:00")]
+    ruined = site.olga.put(sixth, json.encode(log))
+    expect outcome(ruined) == "ruined_by_weather 1800 2700 1800 costs 0"
+    expect ruined.int_at("totals.weather_seconds") == 6360
+
+    for (from, until) in [("22:15:00", "22:15:59"), ("22:10:00", "22:11:00")] {
+      log.weather = [night_span(6, from, until)]
+      expect outcome(site.olga.put(sixth, json.encode(log)))
+        == "incomplete 1800 2700 1800 costs 6300"
+    }
+  })
+}
+
 const readme_readout = """
   \{
     "night": \{"start": "2027-01-06T20:00:00Z", "end": "2027-01-07T06:00:00Z"},
