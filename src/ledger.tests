@@ -118,6 +118,8 @@ test "the charges agree with the model" (seed: u64) {
   expect bill(log, judged_by) == model.bill(log, judged_by)
   model.add_readouts(edit log, edit rng)
   expect bill(log, judged_by) == model.bill(log, judged_by)
+  model.interrupt(edit log, edit rng)
+  expect bill(log, judged_by) == model.bill(log, judged_by)
 }
 
 test "a readout gives the ledger that stretching the exposures by hand would" (seed: u64) {
@@ -147,11 +149,42 @@ test "more bad weather never raises a program's bill" (seed: u64) {
   var rng = random.new(seed)
   var log = model.random_log(edit rng)
   if each(false, true) { model.add_readouts(edit log, edit rng) }
+  if each(false, true) { model.interrupt(edit log, edit rng) }
   judged_by = model.random_terms(edit rng)
   cloudier = NightLog { ..log, weather: log.weather + [model.random_span(edit rng)] }
   (before, after) = (bill(log, judged_by), bill(cloudier, judged_by))
   for it in log.observations {
     expect (after.get(it.program) else 0) <= (before.get(it.program) else 0)
+  }
+}
+
+// The camera works all night, and only its first and last exposures are sure to be taken.
+test "nobody pays for a useless observation that only lacks exposures that were prevented" (
+  seed: u64,
+) {
+  var rng = random.new(seed), planned = List<Span>(), now = 0
+  readout = 1 + rng.below(4)
+  while now < 30 {
+    end = now + 1 + rng.below(3)
+    planned.push(between(now, end))
+    now = end + rng.below(readout + 1)
+  }
+
+  watched = samples.observation("a", "giants", 4 + rng.below(12), planned)
+  var log = NightLog {
+    night: between(0, now),
+    observations: [Observation { ..watched, readout_seconds: readout }],
+  }
+
+  judged_by = [model.random_terms(edit rng)]
+  expect settle(log, judged_by).observations[0].verdict == :useful
+
+  for exposure in planned[1..planned.size - 1] {
+    if rng.below(2) == 0 { continue }
+    if rng.below(3) == 0 { log.faults.push(exposure) } else { log.weather.push(exposure) }
+    log.observations[0].exposures.retain(it => it != exposure)
+    judged = settle(log, judged_by).observations[0]
+    expect judged.verdict == :useful or judged.charged_seconds() == 0
   }
 }
 

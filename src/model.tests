@@ -11,7 +11,10 @@ import ./span { Instant, Span }
 pub fn bill(sent: NightLog, terms: Terms) -> Map<Text, Int> {
   log = stretched(sent)
   var owed = Map<Text, Int>()
-  payers = log.observations.map(it => payer(log, it, terms))
+  payers = List.filled_by(log.observations.size, at => {
+    payer(log, log.observations[at], sent.observations[at].readout_seconds, terms)
+  })
+
   for second in log.night.start.unix..log.night.end.unix {
     if is_during(log.weather, second) {
       owed.increment("weather")
@@ -57,12 +60,7 @@ pub fn stretched(sent: NightLog) -> NightLog {
     written.moves.retain(it => not is_in_readout(sent, observation, it.start.unix))
     for second in sent.night.start.unix..sent.night.end.unix {
       if sent.calibrations.any(it => is_during([it.time], second)) { continue }
-      if is_in_readout(sent, observation, second) {
-        written.exposures.push(Span {
-          start: Instant { unix: second },
-          end: Instant { unix: second + 1 },
-        })
-      }
+      if is_in_readout(sent, observation, second) { written.exposures.push(one_second(second)) }
     }
   }
 
@@ -81,14 +79,38 @@ fn is_in_readout(log: NightLog, observation: Observation, second: Int) -> Bool {
     and visits.all(it => it.end.unix <= start or end <= it.start.unix)
 }
 
+fn one_second(second: Int) -> Span {
+  Span { start: Instant { unix: second }, end: Instant { unix: second + 1 } }
+}
+
 fn is_during(spans: [Span], second: Int) -> Bool {
   spans.any(span => span.start.unix <= second and second < span.end.unix)
 }
 
-fn payer(log: NightLog, observation: Observation, terms: Terms) -> Text {
-  if is_ruined(log, observation, terms, log.weather) { return "weather" }
-  if is_ruined(log, observation, terms, log.weather + log.faults) { return "fault" }
+fn payer(log: NightLog, observation: Observation, readout: Int, terms: Terms) -> Text {
+  by_weather = with_idle_seconds(log, observation, readout, log.weather)
+  by_both = with_idle_seconds(log, observation, readout, log.weather + log.faults)
+  if is_ruined(log, observation, terms, by_weather) { return "weather" }
+  if is_ruined(log, observation, terms, by_both) { return "fault" }
   observation.program
+}
+
+// Adds each idle second that's between two of the exposures, and within a readout of what was lost.
+fn with_idle_seconds(log: NightLog, observation: Observation, readout: Int, lost: [Span]) -> List<Span> {
+  work = log.observations.flat_map(it => it.exposures + it.moves)
+  not_idle = work + log.calibrations.map(it => it.time) + log.weather + log.faults
+  var more = copy lost
+  for second in log.night.start.unix..log.night.end.unix {
+    is_between = observation.exposures.any(it => it.start.unix < second)
+      and observation.exposures.any(it => it.start.unix > second)
+    is_just_before = lost.any(it => it.start.unix - readout <= second < it.start.unix)
+    is_just_after = lost.any(it => it.end.unix <= second < it.end.unix + readout)
+    if is_between and (is_just_before or is_just_after) and not is_during(not_idle, second) {
+      more.push(one_second(second))
+    }
+  }
+
+  more
 }
 
 // Imagines the night with the lost seconds exposed, and with all the others exposed.
@@ -195,5 +217,21 @@ pub fn random_log(edit rng: random.Rng) -> NightLog {
 pub fn add_readouts(edit log: NightLog, edit rng: random.Rng) {
   for edit observation in log.observations {
     observation.readout_seconds = if rng.below(3) == 0 { 300 } else { rng.below(10) }
+  }
+}
+
+// Leaves out about half of the exposures. A cloud, a fault or a move takes the start of most.
+pub fn interrupt(edit log: NightLog, edit rng: random.Rng) {
+  for edit observation in log.observations {
+    for planned in replace(edit observation.exposures, []) {
+      start = one_second(planned.start.unix)
+      match rng.below(8) {
+        0 => {}
+        1 => log.weather.push(start)
+        2 => log.faults.push(start)
+        3 => observation.moves.push(start)
+        else => observation.exposures.push(planned)
+      }
+    }
   }
 }
