@@ -21,6 +21,7 @@ None.
     16 MiB. The bytes of `readout_seconds` count like any others.
 13. Logging an observation's own move within a gap that counts as its readout changes no verdict and
     no charge.
+14. More bad weather never raises a program's bill.
 
 ## Other rules
 Coverage
@@ -53,6 +54,12 @@ Verdicts
   were too few to begin with, weather is blamed only if it would have left too few of the whole phase.
 - An observation that a fault ruined is refunded by the same test, with the seconds of weather and
   faults taken together. Its time goes to faults.
+- When weather's blame is tested, a phase has also lost each idle second that's between two of the
+  observation's exposures, outside any calibration, and in the `readout_seconds` just before or just
+  after bad weather. The code calls these stalls. Faults are treated likewise, and no second counts
+  twice in a test. They stay idle, and aren't in the coverage that replies show.
+- For that rule, the exposures may be cloudy, and the weather may be in another phase or over an
+  exposure. One idle second may be lost to two observations that take turns, as a cloudy one is.
 - A program pays for an observation that fell short under a clear sky. If that was the observatory's
   doing, log the time as a fault.
 - Weather isn't to blame for the time that it takes to get back on the star. To refund an observation

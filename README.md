@@ -103,8 +103,19 @@ In a gap that counts, the observation's own move counts as exposure too, so dith
 Calibrations, bad weather and faults keep their own seconds. None of a gap counts if another
 observation has any exposure or move in it.
 
-To count the readout of a night that's already saved, get its log, set `readout_seconds`, and upload it
-again.
+**Leave cloudy exposures in the log.** Their cloudy seconds are never charged, and the readouts on both
+sides still count. Leaving one out usually makes a gap that's too long to count. Weather is then also
+blamed for the idle seconds in the `readout_seconds` just before and just after it, if they're between
+two of the observation's exposures and outside any calibration. So is a fault. Those seconds stay idle
+and cover nothing, so they can get an observation refunded, but can't make it useful.
+
+That rule has a limit, since a log can't say just what a cloud cost. Blame reaches no further than one
+readout from the weather that's logged, and not to a move, nor before the first exposure or after the
+last. If a short cloud spoils a long exposure and that's left out, the observation can still be
+`incomplete`, and charged. So can one that dithered on each side of the exposures that were left out.
+
+A saved night keeps its charges until it's uploaded again. To count its readout, or to judge it by
+today's rules, get its log, set `readout_seconds` if need be, and upload that.
 
 ## Routes
 
@@ -149,8 +160,8 @@ once a request has been read, and trust each handler to pass on the real caller 
 - Adding an observation's own move to a gap that counts changes nobody's coverage, verdict or charge.
 - Readouts make no difference to whether a log is recorded, as long as it still fits in 16 MiB.
 - An observation is useful exactly when all three phases have the seconds that they need, and it's
-  ruined by weather or a fault exactly when NOTES.md blames them. A ruined observation is charged
-  nothing, and a night with no bad weather and no fault refunds nothing.
+  ruined by weather or a fault exactly when NOTES.md blames them, counting the idle seconds near them.
+  A ruined observation is charged nothing, and a night with no bad weather and no fault refunds nothing.
 - A calibration's clear seconds are divided into one share for each program that used it. The shares
   add up to those seconds, and differ by a second at most. Each goes on that program's first listed
   observation that's charged, or else on its first, and never on one that didn't use the calibration.

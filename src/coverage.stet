@@ -2,6 +2,7 @@
 import json { Json }
 import ./night_log { NightLog }
 import ./program { Length, Percent, Requirements }
+import ./stall { Stalls }
 import ./timeline { Second }
 import ./verdict { Coverage, Phases }
 
@@ -10,9 +11,15 @@ pub data Terms is Json { crossing_seconds: Length, requirements: Requirements }
 
 // `crossing_start` is in seconds from the start of the night, and `observation` is a position in
 // the log.
-pub fn measure(night: [Second], observation: Size, crossing_start: Int, terms: Terms) -> Phases {
+pub fn measure(
+  night: [Second],
+  observation: Size,
+  stalls: Stalls,
+  crossing_start: Int,
+  terms: Terms,
+) -> Phases {
   claim every log: NightLog {
-    if timeline.is_layout(night, log) {
+    if timeline.is_layout(night, log) and stalls.are_as_logged(log, observation) {
       are_as_logged(result, log, observation, log.night.start.unix + crossing_start, terms)
     }
   }
@@ -22,29 +29,31 @@ pub fn measure(night: [Second], observation: Size, crossing_start: Int, terms: T
   before_start = crossing_start - before_seconds
   after_start = crossing_start + terms.crossing_seconds
   Phases {
-    before: measure_phase(night, observation, before_start, before_seconds, before_percent),
+    before: measure_phase(night, observation, stalls, before_start, before_seconds, before_percent),
     during: measure_phase(
-      night, observation, crossing_start, terms.crossing_seconds, during_percent,
+      night, observation, stalls, crossing_start, terms.crossing_seconds, during_percent,
     ),
-    after: measure_phase(night, observation, after_start, after_seconds, after_percent),
+    after: measure_phase(night, observation, stalls, after_start, after_seconds, after_percent),
   }
 }
 
 fn measure_phase(
   night: [Second],
   observation: Size,
+  stalls: Stalls,
   start: Int,
   length: Length,
   percent: Percent,
 ) -> Coverage {
   claim every log: NightLog {
-    if timeline.is_layout(night, log) {
+    if timeline.is_layout(night, log) and stalls.are_as_logged(log, observation) {
       is_as_logged(result, log, observation, log.night.start.unix + start, length, percent)
     }
   } by {
     timeline.counts_as_logged(night, log, :exposure(observation), start, start + length)
     timeline.counts_as_logged(night, log, :weather, start, start + length)
     timeline.counts_as_logged(night, log, :fault, start, start + length)
+    stall.counts_as_logged(stalls, log, observation, start, start + length)
   }
 
   // A phase may reach into daylight, which is neither covered nor lost.
@@ -56,6 +65,8 @@ fn measure_phase(
     weather_seconds: in_the_night.count(second => second is :weather),
     fault_seconds: in_the_night.count(second => second is :fault),
     daylight_seconds: length - in_the_night.size,
+    weather_stalls: stalls.by_weather.count(at => start <= at < start + length),
+    fault_stalls: stalls.by_fault.count(at => start <= at < start + length),
   }
 }
 
@@ -102,6 +113,8 @@ spec fn is_as_logged(
     and phase.weather_seconds == timeline.seconds_spent(log, :weather, start, end)
     and phase.fault_seconds == timeline.seconds_spent(log, :fault, start, end)
     and phase.daylight_seconds == length - dark_seconds(log, start, end)
+    and phase.weather_stalls == stall.seconds_stalled(log, observation, :weather, start, end)
+    and phase.fault_stalls == stall.seconds_stalled(log, observation, :fault, start, end)
 }
 
 // How many seconds from `start` up to `end` are in the night.

@@ -24,14 +24,14 @@ fn night_of(letters: Str) -> List<Second> {
 
 // Each phase's seconds that were covered, lost to weather and lost to faults.
 fn counts(letters: Str, crossing_start: Int) -> Text {
-  phases = measure(night_of(letters), 0, crossing_start, terms)
+  phases = measure(night_of(letters), 0, Stalls {}, crossing_start, terms)
   [phases.before, phases.during, phases.after][..]
     .map(it => "{it.covered_seconds}{it.weather_seconds}{it.fault_seconds}")
     .join(" ")
 }
 
 test "each phase has its own requirement" {
-  phases = measure(night_of("."), 0, 0, terms)
+  phases = measure(night_of("."), 0, Stalls {}, 0, terms)
   expect phases.before.needed_seconds == 1
   expect phases.during.needed_seconds == 2
   expect phases.after.needed_seconds == 2
@@ -49,4 +49,11 @@ test "a move or another observation's exposure covers nothing" {
 test "a phase may reach into daylight" {
   expect counts("xxx", 1) == "100 200 000"
   expect counts("xxx", -2) == "000 100 200"
+}
+
+test "a stall is lost to the phase that it's in" {
+  stalls = Stalls { by_weather: [0, 1, 2, 3], by_fault: [5, 6, 7, 8] }
+  Phases { before, during, after } = measure(night_of("........."), 0, stalls, 3, terms)
+  expect [before, during, after].map(it => "{it.weather_stalls}{it.fault_stalls}").join(" ")
+    == "20 11 02"
 }

@@ -8,6 +8,7 @@ import ./program { Code, Name, Seconds }
 import ./settlement { all_night, is_judged_as_logged, is_settlement }
 import ./sharing { User }
 import ./span { Instant, Span }
+import ./stall
 import ./timeline { Second }
 import ./verdict { Phases, Verdict }
 
@@ -116,6 +117,7 @@ pub fn settle(log: NightLog, terms: [Terms]) -> Ledger {
     timeline.counts_as_logged(seconds, log, kind, 0, seconds.size)
   }
 
+  outages = stall.outages_of(seconds)
   var observations = List<Judged>()
   for index, observation in log.observations {
     invariant used(observations) == counts.exposures[..index].sum() + counts.moves[..index].sum()
@@ -126,7 +128,8 @@ pub fn settle(log: NightLog, terms: [Terms]) -> Ledger {
     }
 
     crossing_start = observation.crossing_start.unix - log.night.start.unix
-    phases = coverage.measure(seconds, index, crossing_start, terms[index])
+    stalls = stall.find(seconds, outages, log, index)
+    phases = coverage.measure(seconds, index, stalls, crossing_start, terms[index])
     observations.push(Judged {
       name: observation.name,
       program: observation.program,

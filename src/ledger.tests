@@ -122,11 +122,24 @@ test "the charges agree with the model" (seed: u64) {
   expect bill(log, judged_by) == model.bill(log, judged_by)
 }
 
+// Each observation's coverage as it's shown, and its seconds of exposure and of moves.
+fn Ledger.measures(self) -> List<Text> {
+  @observations.map(it => "{json.encode(it.coverage)} {it.exposure_seconds} {it.move_seconds}")
+}
+
 test "a readout gives the ledger that stretching the exposures by hand would" (seed: u64) {
   var rng = random.new(seed), log = model.random_log(edit rng)
   model.add_readouts(edit log, edit rng)
   judged_by = List.filled(4, model.random_terms(edit rng))
-  expect settle(log, judged_by) == settle(model.stretched(log), judged_by)
+  var stretched = model.stretched(log)
+  expect settle(log, judged_by).measures() == settle(stretched, judged_by).measures()
+
+  // The verdicts are the same too once it has the readouts, which say how far blame reaches.
+  for at, it in log.observations {
+    stretched.observations[at].readout_seconds = it.readout_seconds
+  }
+
+  expect settle(log, judged_by) == settle(stretched, judged_by)
 }
 
 test "moves during an observation's own readout change nothing in the ledger" (seed: u64) {

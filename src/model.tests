@@ -96,7 +96,12 @@ fn payer(log: NightLog, observation: Observation, readout: Int, terms: Terms) ->
 }
 
 // Adds each idle second that's between two of the exposures, and within a readout of what was lost.
-fn with_idle_seconds(log: NightLog, observation: Observation, readout: Int, lost: [Span]) -> List<Span> {
+fn with_idle_seconds(
+  log: NightLog,
+  observation: Observation,
+  readout: Int,
+  lost: [Span],
+) -> List<Span> {
   work = log.observations.flat_map(it => it.exposures + it.moves)
   not_idle = work + log.calibrations.map(it => it.time) + log.weather + log.faults
   var more = copy lost

@@ -7,6 +7,7 @@ import ./program { Name }
 import ./readout
 import ./sharing { User }
 import ./span { Span }
+import ./stall
 import ./timeline { Second }
 import ./verdict
 
@@ -132,6 +133,7 @@ pub proof fn a_clouded_out_phase_costs_nothing(
 
   spec seen = timeline.seconds_spent(log, :exposure(index), start, end)
   spec clouded = timeline.seconds_spent(log, :weather, start, end)
+    + stall.seconds_stalled(log, index, :weather, start, end)
   spec dark = coverage.dark_seconds(log, start, end)
   spec bar = (end - start) * percent
   spec cost = ledger.observations[index].charged_seconds()
@@ -168,6 +170,9 @@ proof fn nothing_is_lost(log: NightLog, start: Int, end: Int) {
   require log.weather.is_empty(), log.faults.is_empty()
   claim timeline.seconds_spent(log, :weather, start, end) == 0
   claim timeline.seconds_spent(log, :fault, start, end) == 0
+  claim every index in 0..log.observations.size {
+    every cause: Second { stall.seconds_stalled(log, index, cause, start, end) == 0 }
+  }
 }
 
 // This is so for every observation of the night, and not just the one that moved.
@@ -197,6 +202,25 @@ pub proof fn a_dither_changes_no_verdict_or_charge(
       }
     } by {
       readout.a_dither_changes_no_second(log, dithered, index, move, kind, time)
+    }
+  }
+
+  prove every at in 0..log.observations.size {
+    every cause: Second {
+      every start: Int {
+        every end: Int {
+          stall.seconds_stalled(dithered, at, cause, start, end)
+            == stall.seconds_stalled(log, at, cause, start, end)
+        }
+      }
+    }
+  } by {
+    prove every time in start..end {
+      stall.cause_of(dithered, at, time) == stall.cause_of(log, at, time)
+    } by {
+      if log.night.has(time) {
+        readout.a_dither_changes_no_second(log, dithered, index, move, :idle, time)
+      }
     }
   }
 

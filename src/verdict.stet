@@ -4,7 +4,8 @@ import server/store
 import ./program { Length, Percent, Seconds }
 
 // What became of one phase: before, during or after the crossing. No second is in more than one of
-// the last four counts.
+// the last six counts. A stall is an idle second that weather or a fault is blamed for
+// (stall.stet).
 pub data Coverage {
   phase_seconds: Length,
   needed_seconds: Length,
@@ -12,10 +13,18 @@ pub data Coverage {
   weather_seconds: Seconds,
   fault_seconds: Seconds,
   daylight_seconds: Seconds = 0,
+  weather_stalls: Seconds = 0,
+  fault_stalls: Seconds = 0,
 } where needed_seconds <= phase_seconds
 
-// Nights that were saved before daylight was counted have 0 for it, so it isn't shown.
-pub Coverage is Json { skip daylight_seconds }
+// Nights that were saved before daylight or stalls were counted have 0 for them, so they aren't
+// shown.
+pub Coverage is Json {
+  skip daylight_seconds
+  skip weather_stalls
+  skip fault_stalls
+}
+
 pub Coverage is store.Row
 
 pub data Phases is Json { before: Coverage, during: Coverage, after: Coverage }
@@ -40,6 +49,9 @@ pub fn needed_seconds(phase_seconds: Length, percent: Percent) -> Length {
 }
 
 fn Coverage.is_enough(self) -> Bool { @covered_seconds >= @needed_seconds }
+
+fn Coverage.lost_to_weather(self) -> Int { @weather_seconds + @weather_stalls }
+fn Coverage.lost_to_faults(self) -> Int { @fault_seconds + @fault_stalls }
 
 // Whether losing this many seconds is why the phase fell short. Either they'd have made up the
 // shortfall, or they left too few, and then an operator was right to give up on the rest.
@@ -67,29 +79,31 @@ pub fn judge(phases: Phases) -> Verdict {
     }
   }
 
-  // Nobody gets time back unless weather or a fault struck a phase that fell short.
+  // Nobody gets time back unless weather or a fault struck or stalled a phase that fell short.
   claim if result.is_refunded() {
-    any it in each_phase {
-      it.covered_seconds < it.needed_seconds and it.weather_seconds + it.fault_seconds > 0
-    }
+    any it in each_phase { it.covered_seconds < it.needed_seconds and all_lost(it) > 0 }
   }
 
   // Nor for a few lost seconds that changed nothing. A fault is blamed only where weather isn't.
-  spec by_weather = any it in each_phase { is_spoiled(it, it.weather_seconds) }
-  spec by_both = any it in each_phase { is_spoiled(it, it.weather_seconds + it.fault_seconds) }
+  spec by_weather = any it in each_phase { is_spoiled(it, it.weather_seconds + it.weather_stalls) }
+  spec by_both = any it in each_phase { is_spoiled(it, all_lost(it)) }
   claim (result is :ruined_by_weather) == by_weather
   claim (result is :ruined_by_fault) == (by_both and not by_weather)
 
   three = [phases.before, phases.during, phases.after]
   if three.all(it => it.is_enough()) {
     :useful
-  } else if three.any(it => it.is_ruined_by(it.weather_seconds)) {
+  } else if three.any(it => it.is_ruined_by(it.lost_to_weather())) {
     :ruined_by_weather
-  } else if three.any(it => it.is_ruined_by(it.weather_seconds + it.fault_seconds)) {
+  } else if three.any(it => it.is_ruined_by(it.lost_to_weather() + it.lost_to_faults())) {
     :ruined_by_fault
   } else {
     :incomplete
   }
+}
+
+spec fn all_lost(phase: Coverage) -> Int {
+  phase.weather_seconds + phase.weather_stalls + phase.fault_seconds + phase.fault_stalls
 }
 
 // The phase fell short, and either by no more than was lost, or with more lost than it could spare.

@@ -115,6 +115,19 @@ fn check_dithering(api: web.Client) {
   if night.at("observations").item(0).at("move_seconds").int() != 1 { panic("wrong moves") }
 }
 
+// A hundred observations expose at dusk and at dawn. Every second between is near a cloud, and so
+// is lost to all of them. The clouds alone would be too few to blame.
+fn check_passing_clouds(api: web.Client) {
+  observations = list_of(100, i => {
+    observation(i, 0, "[{span(i, i + 1)},{span(day - i - 1, day - i)}]", readout: 300)
+  })
+
+  clouds = list_of(day / 600, i => span(600 * i + 300, 600 * i + 301))
+  log = "\{\"night\":{span(0, day)},\"observations\":{observations},\"weather\":{clouds}}"
+  night = json.parse(call(api, "PUT", "/nights/2027-01-06", log))
+  if night.at("totals").at("weather_seconds").int() != day / 600 + 200 { panic("wrong blame") }
+}
+
 // One observation of a hundred one-minute exposures, which is incomplete and so is charged.
 fn ordinary_log(night: Int) -> Text {
   from = night * day
@@ -166,6 +179,7 @@ fn main() {
 
   check_overlapping_readouts(api)
   check_dithering(api)
+  check_passing_clouds(api)
 
   // The fault ruins every observation, so it takes the whole day.
   var log = ""
