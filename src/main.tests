@@ -667,6 +667,63 @@ test "bookings follow a night that's uploaded, corrected and withdrawn, and a cu
   })
 }
 
+// What the list of "giants" says of its one booking. The schedule has to say the same, if it's
+// held.
+fn is_outdated(site: Observatory) -> Bool {
+  own = site.ann.client.get(giants_bookings)
+  if own.text_at("bookings.0.status") == "held" {
+    expect site.olga.get("/schedule").body == own.body
+  }
+
+  json.decode<Bool>(own.json_at("bookings.0.outdated"))
+}
+
+test "a held booking is outdated while its window is too small or its planet is gone"
+    with scenarios {
+  with_example_programs(site => {
+    (admin, ann, time) = (site.admin, site.ann.client, march("01T22:00:00"))
+    var program = example_program(site.ann, hours: 20)
+    first = book(ann, "giants", gj, time)
+    expect window_of(first) == "2027-03-01T21:20:00Z to 2027-03-01T23:30:00Z"
+
+    // The program asks for more than the window has, and nothing else about the booking changes.
+    program.requirements.after_seconds = 4000
+    _ = put_program(admin, "giants", program)
+    for _ in 0..2 {
+      expect is_outdated(site) and hours_of(ann, "giants") == (72_000, 7800, 64_200)
+      expect ann.get(giants_bookings)
+          .json_at("bookings.0")
+          .replace(`"outdated":true`, `"outdated":false`)
+        == first.body
+      kill()
+      start([])
+    }
+
+    program.requirements.after_seconds = 1800
+    for overhead in [600, 601, 0] {
+      program.overhead_seconds = overhead
+      _ = put_program(admin, "giants", program)
+      expect is_outdated(site) == (overhead == 601)
+    }
+
+    // The planet is renamed, and the night comes and goes.
+    program.planets[1].name = "GJ 1214b"
+    _ = put_program(admin, "giants", program)
+    expect is_outdated(site)
+    empty = `{"night": {"start": "2027-03-01T20:00:00Z", "end": "2027-03-02T06:00:00Z"}}`
+    expect site.olga.put("/nights/2027-03-01", empty).status() == 201
+    expect ann.get(giants_bookings).text_at("bookings.0.status") == "missed"
+      and not is_outdated(site)
+    expect site.olga.delete("/nights/2027-03-01").status() == 204
+    expect ann.get(giants_bookings).text_at("bookings.0.status") == "held" and is_outdated(site)
+
+    expect cancel(ann, "giants", first).status() == 204
+    second = book(ann, "giants", "GJ 1214b", time)
+    expect window_of(second) == "2027-03-01T21:30:00Z to 2027-03-01T23:30:00Z"
+    expect second.json_at("outdated") == "false" and not is_outdated(site)
+  })
+}
+
 // ## Readout
 
 // `clock` is such as "21:30:00". The morning's are on the day after the night's date.
