@@ -42,6 +42,15 @@ pub spec fn Booking.is_for(self, program: Program, planet: Planet, start: Instan
     and @window.end.unix - @crossing.end.unix == program.requirements.after_seconds
 }
 
+// Its planet is one of the program's, and its window has the overhead and all three phases that the
+// program gives that planet.
+pub spec fn Booking.has_room_for(self, program: Program) -> Bool {
+  needs = program.requirements
+  program.planets.first_where(it => it.name == @planet) is some(planet)
+    and @crossing.start.unix - @window.start.unix >= program.overhead_seconds + needs.before_seconds
+    and @window.end.unix - @crossing.start.unix >= planet.crossing_seconds + needs.after_seconds
+}
+
 pub spec fn fits_the_calendar(program: Program, planet: Planet, start: Instant) -> Bool {
   needs = program.requirements
   start.unix - program.overhead_seconds - needs.before_seconds >= -62_167_219_200

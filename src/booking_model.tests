@@ -56,6 +56,15 @@ pub fn Telescope.is_funded(self, booked: Booked) -> Bool {
   true
 }
 
+// Books the same crossing again, on an empty telescope, and sees whether that needs another second.
+pub fn Telescope.is_outdated(self, booked: Booked) -> Bool {
+  if @status(booked) != "held" { return false }
+  var empty = Telescope { programs: @programs }
+  for _, edit program in empty.programs { program.hours = 100_000 }
+  if empty.book("", booked.code, booked.planet, booked.crossing[0]) != "201" { return true }
+  empty.bookings[0].window.any(it => not booked.window.has(it))
+}
+
 // Returns the refusal, or "201". `id` is the one that the server gave, if it did.
 pub fn Telescope.book(edit self, id: Str, code: Str, planet: Str, start: Int) -> Text {
   program = @programs.get(code) else panic("it's saved")

@@ -478,7 +478,8 @@ fn listed(client: TestClient, path: Str) -> List<Text> {
     for it in page.at("bookings").items() {
       time = it.at("crossing_start").text().replace("2027-03-", "").replace("Z", "")
       funding = if it.at("funded").bool() { "" } else { " unfunded" }
-      lines.push("{it.at("program").text()} {time} {it.at("status").text()}{funding}")
+      age = if it.at("outdated").bool() { " outdated" } else { "" }
+      lines.push("{it.at("program").text()} {time} {it.at("status").text()}{funding}{age}")
     }
 
     cursor = page.at("next").opt_text() else return lines
@@ -1125,7 +1126,8 @@ fn upload_a_night(admin: TestClient, edit telescope: Telescope, edit rng: random
 fn line_for(telescope: Telescope, booked: Booked) -> Text {
   time = "{samples.at(booked.crossing[0])}".replace("Z", "")
   funding = if telescope.is_funded(booked) { "" } else { " unfunded" }
-  "{booked.code} {time} {telescope.status(booked)}{funding}"
+  age = if telescope.is_outdated(booked) { " outdated" } else { "" }
+  "{booked.code} {time} {telescope.status(booked)}{funding}{age}"
 }
 
 fn expect_bookings(admin: TestClient, telescope: Telescope) {

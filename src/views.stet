@@ -87,6 +87,7 @@ pub data BookingView is Json {
   seconds: Int,
   status: Status,
   funded: Bool,
+  outdated: Bool = false,
 }
 
 pub fn booking(key: BookingKey, booked: Booking, status: Status, funded: Bool) -> BookingView {
@@ -111,4 +112,5 @@ pub spec fn BookingView.is_saved_in(self, state: State) -> Bool {
     and @seconds == booked.window.seconds()
     and @status == history.status(state, @program, booked)
     and @funded == history.is_funded(state, @program, program, booked)
+    and @outdated == (history.is_held(state, booked) and not booked.has_room_for(program))
 }
