@@ -22,6 +22,8 @@ None.
 13. Logging an observation's own move within a gap that counts as its readout changes no verdict and
     no charge.
 14. More bad weather never raises a program's bill.
+15. A held booking that isn't `outdated` has a window with room for the overhead and all three phases,
+    as its program gives them today.
 
 ## Other rules
 Coverage
@@ -99,6 +101,9 @@ Bookings
   that. A charge, a withdrawal or a cut in hours may make it negative, and the bookings then stay.
 - `funded` is false for a held booking when it and its program's earlier held ones, by window, come to
   more than `remaining_seconds`. Otherwise it's true.
+- `outdated` is true for a held booking whose planet is no longer in its program, or whose window, if it
+  were booked today, would start earlier or end later, even outside the calendar. Otherwise it's false.
+  It changes no window, status, hours or charge.
 - Only a held booking can be cancelled, and any other gets 409 `already_logged`. An id that isn't the
   program's gets 404. Ids are random UUIDs, so none comes twice or counts anything.
 

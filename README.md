@@ -70,14 +70,18 @@ curl 127.0.0.1:8080/programs/giants/bookings -H "Authorization: Bearer $TOKEN" -
   "planet": "WASP-12 b", "crossing_start": "2027-03-01T21:30:00Z"}'
 ```
 
-The reply has those two fields, and `id`, `program`, `window`, `seconds`, `status` and `funded`. Its
-window is from 20:50 to 01:00, which is the overhead and all three phases, and nobody else can book
-any of it. The balance now has 15,000 `held_seconds`, which leaves 5,700 `free_seconds`, and the
-outlook goes by those.
+The reply has those two fields, and `id`, `program`, `window`, `seconds`, `status`, `funded` and
+`outdated`. Its window is from 20:50 to 01:00, which is the overhead and all three phases, and nobody
+else can book any of it. The balance now has 15,000 `held_seconds`, which leaves 5,700 `free_seconds`,
+and the outlook goes by those.
 
 A booking is `held` until a saved night has some of its crossing. It's then `observed` or `missed`,
 and holds no hours. Either way, the program pays only for what the log says. A held booking stops
 being `funded` if the hours that remain no longer cover it and the program's earlier held ones.
+
+**If a booking is `outdated`, cancel it and book again.** A held booking is outdated when its planet has
+been renamed or removed, or when its program has changed so that its window would now start earlier or
+end later. It keeps its window and its hours, but following it may waste them.
 
 ## A camera's readout
 
@@ -174,7 +178,8 @@ once a request has been read, and trust each handler to pass on the real caller 
   `outside_calendar` is only tested.
 - Cancelling succeeds exactly when the booking is the program's own, and held. No other is touched.
 - Each booking in a reply is one that's saved, with the status that the saved nights give it, and is
-  `funded` exactly when NOTES.md says.
+  `funded` exactly when NOTES.md says. It's `outdated` exactly when it's held, and either its planet has
+  left the program or its window lacks room for today's overhead and three phases.
 
 **Proved of every route, including any that's added** (`State.rules`)
 - Each saved night has the charges that follow from the log and the requirements that are saved with
@@ -206,8 +211,9 @@ These are proved of every route too, and the running server also checks them at 
 
 An investigator's own figures can still show that others used the telescope (NOTES.md). A share of a
 calibration depends on how many programs used it, and another program's work in a gap stops it from
-counting as readout. Held hours, a booking's status and a refusal to book can show that some
-time is logged or taken. The proofs say nothing of how long a reply takes.
+counting as readout, and leaves fewer idle seconds to blame on weather. Held hours, a booking's status
+and a refusal to book can show that some time is logged or taken. The proofs say nothing of how long a
+reply takes.
 
 **Only tested**
 - Reading and writing JSON, the limits on what's sent, and that each handler passes on what it was

@@ -42,6 +42,15 @@ pub spec fn Booking.is_for(self, program: Program, planet: Planet, start: Instan
     and @window.end.unix - @crossing.end.unix == program.requirements.after_seconds
 }
 
+// Whether booking the same crossing today would take no second outside this window.
+pub fn Booking.suits(self, program: Program) -> Bool {
+  claim result == @has_room_for(program)
+
+  planet = program.planets.first_where(it => it.name == @planet) else return false
+  today = plan(program, planet, @crossing.start) else return false
+  @window.contains(today.window)
+}
+
 // Its planet is one of the program's, and its window has the overhead and all three phases that the
 // program gives that planet.
 pub spec fn Booking.has_room_for(self, program: Program) -> Bool {

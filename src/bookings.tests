@@ -112,3 +112,23 @@ test "only a night that has some of the booked crossing gives it a status" {
   upload(edit state, 7, NightLog { night: between(11_000, 20_000), observations: early })
   expect status_of(state, 10_000) == :observed
 }
+
+test "a booking suits a program that divides its window differently, but not one that overruns it" {
+  var state = with_programs(), changed = samples.program()
+  expect ask(edit state, "giants", 0) == "ok"
+
+  crossing = each(1, 3700, 3701)
+  changed.planets[0].crossing_seconds = crossing
+  changed.requirements.after_seconds = 1700
+  changed.requirements.before_seconds = 2400
+  changed.overhead_seconds = 0
+  expect state.booking(("giants", "0")).suits(changed) == (crossing != 3701)
+}
+
+test "a booking doesn't suit a program that would take its window out of the calendar" {
+  var state = with_programs(), changed = samples.program()
+  earliest = -62_167_219_200 + 2400 - at(0).unix
+  expect ask(edit state, "giants", earliest) == "ok"
+  changed.overhead_seconds += 1
+  expect not state.booking(("giants", "{earliest}")).suits(changed)
+}

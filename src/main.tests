@@ -486,6 +486,10 @@ fn listed(client: TestClient, path: Str) -> List<Text> {
   }
 }
 
+fn as_outdated(booking: Reply) -> Text {
+  booking.body.replace(`"outdated":false`, `"outdated":true`)
+}
+
 const giants_bookings = "/programs/giants/bookings"
 
 test "a program's bookings are listed latest first, and outlast its hours and planets"
@@ -497,9 +501,12 @@ test "a program's bookings are listed latest first, and outlast its hours and pl
     expect ann.get(giants_bookings).json_at("bookings.0") == replies[0].body
 
     _ = put_program(site.admin, "giants", Program { ..example_program(site.ann, 5), planets: [] })
-    expect listed(ann, giants_bookings)
-      == ["giants 05T22:00:00 held unfunded", "giants 03T22:00:00 held", "giants 01T22:00:00 held"]
-    expect ann.get(giants_bookings).json_at("bookings.2") == replies[1].body
+    expect listed(ann, giants_bookings) == [
+      "giants 05T22:00:00 held unfunded outdated",
+      "giants 03T22:00:00 held outdated",
+      "giants 01T22:00:00 held outdated",
+    ]
+    expect ann.get(giants_bookings).json_at("bookings.2") == as_outdated(replies[1])
     expect site.bo.client.get(giants_bookings).status() == 404
   })
 }
@@ -692,10 +699,7 @@ test "a held booking is outdated while its window is too small or its planet is 
     _ = put_program(admin, "giants", program)
     for _ in 0..2 {
       expect is_outdated(site) and hours_of(ann, "giants") == (72_000, 7800, 64_200)
-      expect ann.get(giants_bookings)
-          .json_at("bookings.0")
-          .replace(`"outdated":true`, `"outdated":false`)
-        == first.body
+      expect ann.get(giants_bookings).json_at("bookings.0") == as_outdated(first)
       kill()
       start([])
     }

@@ -69,7 +69,7 @@ pub fn book(edit state: State, tx: Tx, code: Str, id: Text, wanted: Wanted) -> B
   }
 
   booked = bookings.book(edit state, access.find_program_to_book(state, tx, code), id, wanted)
-  views.booking((code, id), booked, status: :held, funded: true)
+  views.booking((code, id), booked, status: :held, funded: true, outdated: false)
 }
 
 pub fn cancel(edit state: State, tx: Tx, code: Str, id: Text) {

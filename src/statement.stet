@@ -108,7 +108,15 @@ pub fn show_booking(state: State, key: BookingKey, funds: Funds) -> BookingView 
 
   booked = state.booking(key)
   status = state.status(key.0, booked)
-  views.booking(key, booked, status, funded: status != :held or funds.cover(booked.window))
+  suits_its_program = state.programs.read(key.0, program => booked.suits(program))
+    else panic("a program with funds is stored")
+  views.booking(
+    key,
+    booked,
+    status,
+    funded: status != :held or funds.cover(booked.window),
+    outdated: status == :held and not suits_its_program,
+  )
 }
 
 pub fn funds_of(state: State, visible: Visible) -> Funds {

@@ -87,10 +87,16 @@ pub data BookingView is Json {
   seconds: Int,
   status: Status,
   funded: Bool,
-  outdated: Bool = false,
+  outdated: Bool,
 }
 
-pub fn booking(key: BookingKey, booked: Booking, status: Status, funded: Bool) -> BookingView {
+pub fn booking(
+  key: BookingKey,
+  booked: Booking,
+  status: Status,
+  funded: Bool,
+  outdated: Bool,
+) -> BookingView {
   (code, id) = key
   BookingView {
     id,
@@ -101,6 +107,7 @@ pub fn booking(key: BookingKey, booked: Booking, status: Status, funded: Bool) -
     seconds: booked.window.seconds(),
     status,
     funded,
+    outdated,
   }
 }
 
