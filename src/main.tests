@@ -69,6 +69,22 @@ test "a program that makes no sense is refused" with scenarios {
   })
 }
 
+// ## Names
+
+fn join_as(name: Str) -> Reply {
+  anonymous()
+    .post("/join", json.object().put("name", name).put("password", "a long password").finish())
+}
+
+test "a stranger can't join under a member's name in another alphabet" with scenarios {
+  with_server(() => {
+    expect join_as("ann").status() == 200
+    for name in ["\u{430}nn", "\u{ff41}nn", "José"] { expect join_as(name).status() == 400 }
+    expect log_in("chair").get("/members").int_at("members.size") == 2
+    expect join_as("Ann").status() == 409 and join_as("ann lee").status() == 200
+  })
+}
+
 // ## Roles
 
 test "an admin appoints and dismisses operators, and nobody else does" with scenarios {
