@@ -4,6 +4,7 @@
 import cores
 import settings
 import system
+import server/account
 import server/auth
 import server/config
 import server/http
@@ -16,6 +17,13 @@ import ./night_routes
 import ./privacy
 import ./program_routes
 import ./state { database }
+
+// Nobody joins, by any route, under a name with a character outside ASCII.
+claim before members.sign_up_and_log_in(_, login, _, _) {
+  every byte in login.name.bytes { byte < 128 }
+}
+
+claim never uses account.sign_up_with_rules except [members.sign_up_and_log_in]
 
 fn add_routes(edit router: http.Router<Text>) {
   accounts.add_routes(edit router)

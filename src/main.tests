@@ -85,6 +85,23 @@ test "a stranger can't join under a member's name in another alphabet" with scen
   })
 }
 
+// The listed ones are spaces, an accent, and the Kelvin sign, whose lower case is an ASCII k.
+test "a name with any character outside ASCII is refused, in JSON or a form" (drawn: Char)
+    with scenarios {
+  with_server(() => {
+    for other in ["{drawn}"[..], "\u{a0}", "\u{3000}", "\u{301}", "\u{212a}"] {
+      if other.bytes.is_ascii() { continue }
+      for name in ["{other}im", "i{other}m", "im{other}"] {
+        form = "name={name.percent_encode()}&password=a+long+password"
+        expect refusal(join_as(name)) == "400 bad_name"
+        expect refusal(anonymous().post("/join", form, :form)) == "400 bad_name"
+      }
+    }
+
+    expect log_in("chair").get("/members").int_at("members.size") == 1
+  })
+}
+
 // ## Roles
 
 test "an admin appoints and dismisses operators, and nobody else does" with scenarios {
