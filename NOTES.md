@@ -129,6 +129,8 @@ Logs
 
 People and limits
 - Anyone may join, and sees nothing until an admin puts them on a program. Another's program gets 404.
+- Joining under a name with any character outside ASCII gets 400 `bad_name`, even if it's taken. Members
+  who already have such names still log in, and `ADMIN_NAME` may be one.
 - An investigator's share of a calibration may show how many programs used it, but not which, or what
   became of them. Their exposure may show that something else was logged in a gap, but not whose it was.
 - Refusals, statuses and held hours may tell an investigator that some time is taken or logged.

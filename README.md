@@ -146,6 +146,10 @@ today's rules, get its log, set `readout_seconds` if need be, and upload that.
 An admin is an operator too. Lists take `limit` (50, and at most 200) and `from`, which is the `next`
 of the page before. A refusal looks like `{"error": "overlapping_entries", "message": "…"}`.
 
+**Ask a member for their id** before you give them a program or a role. Nobody can join under a name with
+a character outside ASCII, but names can still look alike, as `bill` and `biIl` do. Older members and
+`ADMIN_NAME` may have names in any alphabet. A member gets their id when they join or log in.
+
 ## What's proved and what's tested
 
 The proofs cover the calls that finish, and take the store and the other libraries on trust. They start
@@ -194,6 +198,9 @@ These are proved of every route too, and the running server also checks them at 
   being cancelled while it's held.
 - A change to bookings changes no program, night or log, and so no verdict or charge.
 
+**Proved of joining** (src/main.stet)
+- No route signs anyone up with a password under a name that has a character outside ASCII.
+
 **Proved of what an investigator is told** (src/replies.stet and src/privacy.stet)
 - A balance is the allocation less the cost of the program's useful and incomplete observations,
   each counted once, over all of the saved nights. What's free is that, less each held window once.
@@ -227,7 +234,7 @@ reply takes.
 - The order of bookings in a list, and that the schedule has just the held ones, and is for operators.
 - That a booking's id and the words of a refusal tell nothing of other programs. Ids are 122 random
   bits, so it's by chance alone that none comes twice.
-- Accounts, who may give out roles, and that no other route shows a program, a night or a log.
+- The rest of accounts, who may give out roles, and that no other route shows a program, a night or a log.
 - That more bad weather never raises a program's bill.
 - Races between operators and between bookings, crashes and disk failures, the largest log, the most
   held bookings, and that a long history of nights doesn't use up a request's memory.

@@ -23,7 +23,19 @@ pub fn add_routes(edit router: http.Router<Text>) {
 
 // server/members limits the rate of these two itself.
 fn join(_: Anyone<NoLimit>, request: Request) -> Response {
-  members.sign_up_by_name(request, database)
+  login = members.login_in(request, "name")
+
+  // A letter of another alphabet could make this name look just like a member's.
+  if not login.name.bytes.is_ascii() {
+    fail error.bad_request("a name may only have ASCII characters", code: "bad_name")
+  }
+
+  members.sign_up_and_log_in(
+    request,
+    login,
+    database,
+    (_, member) => member.to_member().to_response(),
+  )
 }
 
 fn log_in(_: Anyone<NoLimit>, request: Request) -> Response {

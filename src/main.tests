@@ -102,6 +102,15 @@ test "a name with any character outside ASCII is refused, in JSON or a form" (dr
   })
 }
 
+test "ADMIN_NAME may be outside ASCII, and a member with such a name logs in" with scenarios {
+  with_server(() => {
+    kill()
+    start(["ADMIN_NAME=José", "ADMIN_PASSWORD=José password"])
+    expect log_in("José").get("/members").text_at("members.1.name") == "José"
+    expect refusal(join_as("José")) == "400 bad_name"
+  })
+}
+
 // ## Roles
 
 test "an admin appoints and dismisses operators, and nobody else does" with scenarios {
