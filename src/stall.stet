@@ -67,6 +67,7 @@ pub fn find(night: [Second], outages: Outages, log: NightLog, index: Size) -> St
   claim result.are_as_logged(log, index)
 
   observation = log.observations[index]
+  if observation.readout_seconds == 0 { return Stalls {} }  // This only saves time.
   first = observation.exposures.min_by(it => it.end.unix) else return Stalls {}
   last = observation.exposures.max_by(it => it.start.unix) else return Stalls {}
   (start, end) = (first.end.unix - log.night.start.unix, last.start.unix - log.night.start.unix)
