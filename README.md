@@ -170,6 +170,7 @@ once a request has been read, and trust each handler to pass on the real caller 
 - An observation is useful exactly when all three phases have the seconds that they need, and it's
   ruined by weather or a fault exactly when NOTES.md blames them, counting the idle seconds near them.
   A ruined observation is charged nothing, and a night with no bad weather and no fault refunds nothing.
+- Adding bad weather to a log takes no refund away, and adds to no observation's exposure or moves.
 - A calibration's clear seconds are divided into one share for each program that used it. The shares
   add up to those seconds, and differ by a second at most. Each goes on that program's first listed
   observation that's charged, or else on its first, and never on one that didn't use the calibration.
@@ -235,6 +236,6 @@ reply takes.
 - That a booking's id and the words of a refusal tell nothing of other programs. Ids are 122 random
   bits, so it's by chance alone that none comes twice.
 - The rest of accounts, who may give out roles, and that no other route shows a program, a night or a log.
-- That more bad weather never raises a program's bill.
+- That more bad weather never raises a program's whole bill, with its shares of calibrations.
 - Races between operators and between bookings, crashes and disk failures, the largest log, the most
   held bookings, and that a long history of nights doesn't use up a request's memory.

@@ -117,7 +117,7 @@ pub proof fn shares_ignore_shares(log: NightLog, count: Int, these: [Judged], th
 }
 
 // ## What must never happen to a program
-// These go from the log straight to the bill, and don't mention coverage, verdicts or shares.
+// These go from the log straight to the bill, and don't repeat the rules for verdicts or shares.
 
 // `start` and `end` are those of a phase, of which `percent` is required.
 pub proof fn a_clouded_out_phase_costs_nothing(
@@ -235,6 +235,107 @@ pub proof fn a_dither_changes_no_verdict_or_charge(
       share(dithered, it, after.observations, at) == share(log, it, after.observations, at)
     }
   }
+}
+
+pub proof fn more_bad_weather_takes_no_refund_away(
+  before: Ledger,
+  after: Ledger,
+  log: NightLog,
+  cloudier: NightLog,
+  index: Size,
+) {
+  require makes_sense(log), adds_weather(log, cloudier), index < log.observations.size
+  require is_settlement(before, log), is_settlement(after, cloudier), have_same_terms(before, after)
+
+  spec was = before.observations[index]
+  spec now = after.observations[index]
+  claim if was.verdict.is_refunded() { now.charged_seconds() == 0 }
+  claim now.exposure_seconds <= was.exposure_seconds and now.move_seconds <= was.move_seconds
+
+  prove is_judged_as_logged(was, log, index) and is_judged_as_logged(now, cloudier, index)
+  spec start = was.crossing_start.unix
+  spec end = start + was.terms.crossing_seconds
+  weather_only_takes(log, cloudier, index, start - was.terms.requirements.before_seconds, start)
+  weather_only_takes(log, cloudier, index, start, end)
+  weather_only_takes(log, cloudier, index, end, end + was.terms.requirements.after_seconds)
+  weather_only_takes(log, cloudier, index, log.night.start.unix, log.night.end.unix)
+}
+
+spec fn adds_weather(log: NightLog, cloudier: NightLog) -> Bool {
+  cloudier == NightLog { ..log, weather: cloudier.weather }
+    and every it in log.weather { cloudier.weather.has(it) }
+}
+
+// Each second that was covered or lost still is, and none becomes covered or a move.
+proof fn weather_only_takes(log: NightLog, cloudier: NightLog, index: Size, start: Int, end: Int) {
+  require makes_sense(log), adds_weather(log, cloudier), start <= end
+  claim covered_or_lost(cloudier, index, start, end) >= covered_or_lost(log, index, start, end)
+  claim timeline.seconds_spent(cloudier, :exposure(index), start, end)
+    <= timeline.seconds_spent(log, :exposure(index), start, end)
+  claim timeline.seconds_spent(cloudier, :move(index), start, end)
+    <= timeline.seconds_spent(log, :move(index), start, end)
+  decreases end - start
+
+  if start < end {
+    weather_only_takes(log, cloudier, index, start, end - 1)
+    one_more_second(log, index, start, end)
+    one_more_second(cloudier, index, start, end)
+    prove if is_covered_or_lost(log, index, end - 1) { log.night.has(end - 1) }
+    prove every other: Size {
+      readout.is_in_gap(cloudier, other, end - 1) == readout.is_in_gap(log, other, end - 1)
+    }
+
+    prove if timeline.is_in(log.weather, end - 1) { timeline.is_in(cloudier.weather, end - 1) }
+    prove every kind: Second {
+      timeline.is_spent_on(cloudier, kind, end - 1)
+        == if timeline.is_in(cloudier.weather, end - 1) {
+          kind is :weather
+        } else {
+          timeline.is_spent_on(log, kind, end - 1)
+        }
+    }
+
+    prove if stall.cause_of(log, index, end - 1) is not none {
+      timeline.is_in(cloudier.weather, end - 1)
+        or stall.cause_of(cloudier, index, end - 1) is not none
+    }
+
+    prove if is_covered_or_lost(log, index, end - 1) {
+      is_covered_or_lost(cloudier, index, end - 1)
+    }
+  }
+}
+
+proof fn one_more_second(log: NightLog, index: Size, start: Int, end: Int) {
+  require start < end
+  claim every kind: Second {
+    timeline.seconds_spent(log, kind, start, end)
+      == timeline.seconds_spent(log, kind, start, end - 1)
+        + Int(log.night.has(end - 1) and timeline.is_spent_on(log, kind, end - 1))
+  }
+
+  claim covered_or_lost(log, index, start, end)
+    == covered_or_lost(log, index, start, end - 1) + Int(is_covered_or_lost(log, index, end - 1))
+
+  prove every cause: Second {
+    stall.seconds_stalled(log, index, cause, start, end)
+      == stall.seconds_stalled(log, index, cause, start, end - 1)
+        + Int(stall.cause_of(log, index, end - 1) == cause)
+  }
+}
+
+spec fn is_covered_or_lost(log: NightLog, index: Size, time: Int) -> Bool {
+  stall.cause_of(log, index, time) is not none
+    or (log.night.has(time)
+      and (timeline.is_spent_on(log, :exposure(index), time) or not timeline.is_clear(log, time)))
+}
+
+spec fn covered_or_lost(log: NightLog, index: Size, start: Int, end: Int) -> Int {
+  timeline.seconds_spent(log, :exposure(index), start, end)
+    + timeline.seconds_spent(log, :weather, start, end)
+    + timeline.seconds_spent(log, :fault, start, end)
+    + stall.seconds_stalled(log, index, :weather, start, end)
+    + stall.seconds_stalled(log, index, :fault, start, end)
 }
 
 spec fn have_same_terms(one: Ledger, other: Ledger) -> Bool {
