@@ -116,11 +116,6 @@ pub proof fn a_dither_changes_no_second(
         gap_counts(dithered, other, last, next) == gap_counts(log, other, last, next)
       }
     } by {
-      prove every second in (last + 1)..next {
-        breaks_gap(dithered, other, second)
-          == (breaks_gap(log, other, second) or (other != index and move.has(second)))
-      }
-
       if other != index and gap_counts(log, other, last, next) {
         prove every second in (last + 1)..next { not is_in_gap(log, index, second) } by {
           timeline.one_thing_at_a_time(dithered, :exposure(index), last)
@@ -177,30 +172,4 @@ pub proof fn without_a_readout_only_exposures_count(log: NightLog, index: Size, 
   require index < log.observations.size, log.observations[index].readout_seconds == 0
   claim is_spent_on(log, :exposure(index), time)
     == (is_clear(log, time) and is_in(log.observations[index].exposures, time))
-}
-
-// ## The proof of `timeline.with_readouts`
-
-// Whether `work` has each observation's exposures and moves just where the log does.
-pub spec fn shows_work(work: [Second], log: NightLog) -> Bool {
-  work.size == log.night.seconds() and every at, second in work {
-    timeline.is_logged(log, second, log.night.start.unix + at)
-      and timeline.shows_observations(second, log, log.observations.size, log.night.start.unix + at)
-  }
-}
-
-// A gap begins and ends only at an exposure.
-pub proof fn gap_after_one_more(work: [Second], log: NightLog, index: Size, at: Int) {
-  require shows_work(work, log), 0 <= at < work.size
-
-  spec time = log.night.start.unix + at
-  claim if work[at] is not :exposure(_) {
-    is_in_gap(log, index, time + 1) == is_in_gap(log, index, time)
-  }
-
-  claim if work[at] is :exposure(other) {
-    is_in_gap(log, index, time + 1)
-      == (other == index
-        and any next in (time + 1)..log.night.end.unix { gap_counts(log, index, time, next) })
-  }
 }

@@ -224,8 +224,6 @@ pub proof fn a_dither_changes_no_verdict_or_charge(
     }
   }
 
-  prove differ_only_in_shares(after.observations, before.observations)
-
   shares_ignore_shares(log, log.calibrations.size, after.observations, before.observations)
   prove every at in 0..after.observations.size {
     shares(dithered, log.calibrations.size, after.observations, at)
@@ -286,22 +284,10 @@ proof fn weather_only_takes(log: NightLog, cloudier: NightLog, index: Size, star
     }
 
     prove if timeline.is_in(log.weather, end - 1) { timeline.is_in(cloudier.weather, end - 1) }
-    prove every kind: Second {
-      timeline.is_spent_on(cloudier, kind, end - 1)
-        == if timeline.is_in(cloudier.weather, end - 1) {
-          kind is :weather
-        } else {
-          timeline.is_spent_on(log, kind, end - 1)
-        }
-    }
 
     prove if stall.cause_of(log, index, end - 1) is not none {
       timeline.is_in(cloudier.weather, end - 1)
         or stall.cause_of(cloudier, index, end - 1) is not none
-    }
-
-    prove if is_covered_or_lost(log, index, end - 1) {
-      is_covered_or_lost(cloudier, index, end - 1)
     }
   }
 }

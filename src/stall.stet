@@ -150,7 +150,11 @@ proof fn nearness_is_as_logged(night: [Second], log: NightLog, at: Int, reach: I
 
   spec start = max(at - reach, 0)
   spec end = min(at + reach + 1, night.size)
+
+  // A count rises just where the layout has such a second within reach.
   count_rises(night, :weather, start, end)
+
+  // The same goes for faults.
   count_rises(night, :fault, start, end)
   prove every near in start..end {
     (night[near] == :weather) == timeline.is_in(log.weather, dusk + near)
@@ -159,6 +163,7 @@ proof fn nearness_is_as_logged(night: [Second], log: NightLog, at: Int, reach: I
           and not timeline.is_in(log.weather, dusk + near))
   }
 
+  // A span that's near shows in the first of its seconds that's within reach.
   prove every it in log.weather {
     if it.start.unix - reach <= dusk + at < it.end.unix + reach {
       night[max(it.start.unix - dusk, start)] == :weather

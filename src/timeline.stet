@@ -169,8 +169,6 @@ pub proof fn one_thing_at_a_time(log: NightLog, work: Second, time: Int) {
     prove every other, it in log.observations {
       other == index or spans_at(it.exposures, time) + spans_at(it.moves, time) == 0
     }
-
-    prove calibrating_at(log.calibrations, time) == 0
   }
 }
 
@@ -247,7 +245,7 @@ fn work_by_second(log: NightLog) -> List<Second> {
 }
 
 // If one of the log's first `count` observations was at work at this time, `second` says so.
-pub spec fn shows_observations(second: Second, log: NightLog, count: Int, time: Int) -> Bool {
+spec fn shows_observations(second: Second, log: NightLog, count: Int, time: Int) -> Bool {
   every index, it in log.observations {
     index >= count
       or ((second == :exposure(index) or not is_in(it.exposures, time))
@@ -317,7 +315,7 @@ fn occupy(edit seconds: List<Second>, night: NightSpan, span: Span, work: Second
 
 // Where a gap counts as an observation's readout, turns its idle seconds and moves into exposure.
 fn with_readouts(work: [Second], log: NightLog) -> List<Second> {
-  proved require readout.shows_work(work, log)
+  proved require shows_work(work, log)
   spec dusk = log.night.start.unix
   claim result.size == work.size
   claim every at, second in result { shows_readout(second, work[at], log, dusk + at) }
@@ -329,27 +327,26 @@ fn with_readouts(work: [Second], log: NightLog) -> List<Second> {
     }
 
     invariant seconds.size == at
-    invariant every done, it in seconds { shows_readout(it, work[done], log, dusk + done) }
 
-    seconds.push(
-      if reading_out is some(index) and (second is :idle or second == :move(index)) {
-        :exposure(index)
-      } else {
-        second
-      }
-    )
+    seconds.push(match reading_out {
+      some(index) if second is :idle or second == :move(index) => :exposure(index)
+      else => second
+    })
+
     if second is :exposure(index) {
       reading_out = if readout_follows(work, log, index, at) { index } else { none }
-    }
-
-    prove every index: Size {
-      (reading_out == index) == readout.is_in_gap(log, index, dusk + at + 1)
-    } by {
-      readout.gap_after_one_more(work, log, index, at)
     }
   }
 
   seconds
+}
+
+// Whether `work` has each observation's exposures and moves just where the log does.
+spec fn shows_work(work: [Second], log: NightLog) -> Bool {
+  work.size == log.night.seconds() and every at, second in work {
+    is_logged(log, second, log.night.start.unix + at)
+      and shows_observations(second, log, log.observations.size, log.night.start.unix + at)
+  }
 }
 
 // Whether `second` is what readout makes of the work that's logged at this time.
@@ -363,21 +360,12 @@ spec fn shows_readout(second: Second, work: Second, log: NightLog, time: Int) ->
 
 // Whether a gap that counts begins after `at`, which is a second of this observation's exposure.
 fn readout_follows(work: [Second], log: NightLog, index: Size, at: Size) -> Bool {
-  proved require readout.shows_work(work, log) and work.get(at) == Second.exposure(index)
+  proved require shows_work(work, log) and work.get(at) == Second.exposure(index)
   spec time = log.night.start.unix + at
   claim result
     == any next in (time + 1)..log.night.end.unix { readout.gap_counts(log, index, time, next) }
 
   for next in (at + 1)..work.size {
-    invariant every between in (time + 1)..(log.night.start.unix + next) {
-      not readout.breaks_gap(log, index, between)
-    }
-
-    prove readout.breaks_gap(log, index, log.night.start.unix + next)
-      == (work[next] is :exposure(_) or (work[next] is :move(other) and other != index))
-    prove readout.gap_counts(log, index, time, log.night.start.unix + next)
-      == (work[next] == :exposure(index)
-        and next - (at + 1) <= log.observations[index].readout_seconds)
     match work[next] {
       :exposure(other) =>
         return other == index and next - (at + 1) <= log.observations[index].readout_seconds

@@ -94,7 +94,7 @@ fn largest_log(readout: Int = 0) -> Text {
 
 // A hundred observations take turns to expose every other second, so that every gap is short enough
 // but is shared with all of the others.
-fn check_overlapping_readouts(api: web.Client) {
+fn check_shared_gaps(api: web.Client) {
   observations = list_of(100, i => {
     exposures = list_of(432, k => span(k * 200 + i * 2, k * 200 + i * 2 + 1))
     observation(i, day / 2, exposures, readout: 300)
@@ -177,7 +177,7 @@ fn main() {
   api.auth = web.bearer_from_secret(login.at("token").text(), url)
   _ = call(api, "PUT", "/programs/all", largest_program(login.at("id").text()))
 
-  check_overlapping_readouts(api)
+  check_shared_gaps(api)
   check_dithering(api)
   check_passing_clouds(api)
 
