@@ -119,7 +119,8 @@ last. If a short cloud spoils a long exposure and that's left out, the observati
 `incomplete`, and charged. So can one that dithered on each side of the exposures that were left out.
 
 A saved night keeps its charges until it's uploaded again. To count its readout, or to judge it by
-today's rules, get its log, set `readout_seconds` if need be, and upload that.
+these rules, get its log, set `readout_seconds` if need be, and upload that. It keeps the requirements
+that it was first judged by.
 
 ## Routes
 
