@@ -1,10 +1,5 @@
 # Notes
 
-## Open questions
-1. Should weather be blamed for an observation's own move next to a cloud, as it is for an idle second?
-   For now it isn't. So a camera that dithers in every readout, and whose cloudy exposures are left out
-   of the log, can still be `incomplete` and charged. Leaving them in avoids that.
-
 ## Rules that must always hold
 1. Every second of a night is assigned exactly once: to a program, weather, a fault or idle time.
 2. An observation is useful only with enough clear coverage before, during and after the crossing.
