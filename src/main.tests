@@ -4,7 +4,7 @@ import random
 import tasks
 import server/access_test { Customer }
 import server/request_search
-import server/scenarios { Reply, TestClient, anonymous, as_user, kill, start, wait }
+import server/scenarios { Reply, TestClient, anonymous, wait }
 import server/two_worlds
 import ./booking_model { Booked, Logged, Seen, Telescope }
 import ./coverage { Terms }
@@ -12,27 +12,15 @@ import ./model
 import ./night_log { Calibration, NightLog, Observation, Observations }
 import ./program { Allocation, Hours, Name, Percent, Planet, Program }
 import ./samples { between, two_programs }
+import ./scenes/api {
+  book, cancel, charged, giants_bookings, hours_of, idle, listed, listed_charges, outcome,
+  put_program, refusal, sixth, work_of,
+}
+import ./scenes/observatory {
+  Observatory, Person, appoint, crash_and_restart, example_program, gj, log_in, sign_up, wasp,
+  with_example_programs, with_observatory, with_server,
+}
 import ./span { Instant, Span }
-
-fn with_server(scenario: fn()) {
-  scenarios.run(main, settings: ["ADMIN_NAME=chair", "ADMIN_PASSWORD=chair password"], scenario)
-}
-
-data Person { id: Text, client: TestClient }
-
-fn sign_up(name: Str) -> Person {
-  reply = anonymous().post("/join", "name={name}&password={name}+password", :form)
-  Person { id: reply.text_at("id"), client: as_user(name).with_login(reply) }
-}
-
-fn log_in(name: Str) -> TestClient {
-  as_user(name)
-    .with_login(anonymous().post("/login", "name={name}&password={name}+password", :form))
-}
-
-fn put_program(client: TestClient, code: Str, program: Program) -> Reply {
-  client.put("/programs/{code}", json.encode(program))
-}
 
 // ## Programs
 
@@ -44,8 +32,7 @@ test "only an admin saves a program, and it survives a crash" with scenarios {
     expect put_program(ann.client, "giants", program).status() == 403
     expect put_program(admin, "giants", program).status() == 201
 
-    kill()
-    start([])
+    crash_and_restart()
     expect put_program(admin, "giants", program).status() == 200
   })
 }
@@ -104,8 +91,7 @@ test "a name with any character outside ASCII is refused, in JSON or a form" (dr
 
 test "ADMIN_NAME may be outside ASCII, and a member with such a name logs in" with scenarios {
   with_server(() => {
-    kill()
-    start(["ADMIN_NAME=José", "ADMIN_PASSWORD=José password"])
+    crash_and_restart(["ADMIN_NAME=José", "ADMIN_PASSWORD=José password"])
     expect log_in("José").get("/members").text_at("members.1.name") == "José"
     expect refusal(join_as("José")) == "400 bad_name"
   })
@@ -144,12 +130,11 @@ test "an admin can't demote themselves" with scenarios {
 
 test "when two admins demote each other at once, one is left" with scenarios {
   with_server(() => {
-    kill()
-    start(["ADMIN_NAME=deputy", "ADMIN_PASSWORD=deputy password"])
+    crash_and_restart(["ADMIN_NAME=deputy", "ADMIN_PASSWORD=deputy password"])
     admins = [log_in("chair"), log_in("deputy")]
-    listed = admins[0].get("/members")
+    roster = admins[0].get("/members")
     statuses = simulate(only: [], () => tasks.map_index(2, i => {
-      admins[i].delete("/members/{listed.text_at("members.{1 - i}.id")}/operator").status()
+      admins[i].delete("/members/{roster.text_at("members.{1 - i}.id")}/operator").status()
     }))
 
     expect statuses.sorted() == [204, 403]
@@ -158,26 +143,6 @@ test "when two admins demote each other at once, one is left" with scenarios {
 }
 
 // ## Nights
-
-// Ann works on "giants" and Bo on "dwarfs", and Olga is an operator.
-data Observatory { admin: TestClient, olga: TestClient, ann: Person, bo: Person }
-
-fn appoint(admin: TestClient, name: Str) -> TestClient {
-  person = sign_up(name)
-  expect admin.put("/members/{person.id}/operator", "").status() == 204
-  person.client
-}
-
-fn with_observatory(scenario: fn(Observatory)) {
-  with_server(() => {
-    (admin, ann, bo) = (log_in("chair"), sign_up("ann"), sign_up("bo"))
-    expect put_program(admin, "giants", samples.program([ann.id])).status() == 201
-    expect put_program(admin, "dwarfs", samples.program([bo.id])).status() == 201
-    scenario(Observatory { admin, olga: appoint(admin, "olga"), ann, bo })
-  })
-}
-
-const sixth = "/nights/2027-01-06"
 
 // The clouds ruin the observation of "giants".
 fn cloudy_night() -> NightLog {
@@ -197,8 +162,7 @@ test "an operator uploads a night, and its charges survive a crash" with scenari
     expect reply.int_at("observations.1.calibration_seconds") == 300
     expect reply.int_at("observations.1.charged_seconds") == 7600
 
-    kill()
-    start([])
+    crash_and_restart()
     expect site.olga.get(sixth).body == reply.body
   })
 }
@@ -246,10 +210,6 @@ test "nights are listed in pages, latest first" with scenarios {
 }
 
 // ## Balances
-
-fn charged(client: TestClient, code: Str) -> Int {
-  client.get("/programs/{code}").int_at("balance.charged_seconds")
-}
 
 // The same log, a day later.
 fn on_the_seventh(log: NightLog) -> Text {
@@ -384,31 +344,8 @@ test "README.md's program and log read back" {
 
 // ## Bookings
 
-const wasp = "WASP-12 b"
-const gj = "GJ 1214 b"
-
-// README.md's example, with other hours and an investigator.
-fn example_program(investigator: Person, hours: Allocation = 10) -> Program {
-  Program { ..json.decode<Program>(readme_program), hours, investigators: [investigator.id] }
-}
-
-fn with_example_programs(scenario: fn(Observatory)) {
-  with_observatory(site => {
-    expect put_program(site.admin, "giants", example_program(site.ann)).status() == 200
-    expect put_program(site.admin, "dwarfs", example_program(site.bo)).status() == 200
-    scenario(site)
-  })
-}
-
 // `time` is such as "01T21:30:00".
 fn march(time: Str) -> Text { "2027-03-{time}Z" }
-
-fn book(client: TestClient, code: Str, planet: Str, crossing_start: Str) -> Reply {
-  body = json.object().put("planet", planet).put("crossing_start", crossing_start).finish()
-  client.post("/programs/{code}/bookings", body)
-}
-
-fn refusal(reply: Reply) -> Text { "{reply.status()} {reply.text_at("error")}" }
 
 test "a booking takes its window from everyone, and survives a crash" with scenarios {
   with_example_programs(site => {
@@ -420,8 +357,7 @@ test "a booking takes its window from everyone, and survives a crash" with scena
       == `{"start":"2027-03-01T20:50:00Z","end":"2027-03-02T01:00:00Z"}`
     expect reply.int_at("seconds") == 15_000
 
-    kill()
-    start([])
+    crash_and_restart()
     for time in ["01T19:20:01", "02T01:39:59"] {
       expect refusal(book(site.bo.client, "dwarfs", gj, march(time))) == "409 time_taken"
     }
@@ -471,16 +407,6 @@ test "when two programs ask for the same time at once, one gets it" with scenari
   })
 }
 
-// The seconds that remain, are held and are free.
-fn hours_of(client: TestClient, code: Str) -> (Int, Int, Int) {
-  told = client.get("/programs/{code}")
-  (
-    told.int_at("balance.remaining_seconds"),
-    told.int_at("balance.held_seconds"),
-    told.int_at("balance.free_seconds"),
-  )
-}
-
 // How many crossings of each of its two planets the outlook of "giants" covers.
 fn covered(client: TestClient) -> (Int, Int) {
   told = client.get("/programs/giants")
@@ -512,27 +438,9 @@ test "when two people ask for a program's last hours at once, one gets them" wit
   })
 }
 
-// Every booking in a list, read a page at a time, such as "giants 01T21:30:00 held".
-fn listed(client: TestClient, path: Str) -> List<Text> {
-  var lines = List<Text>(), cursor = ""
-  loop {
-    page = json.parse(client.get("{path}?limit=2&from={cursor}").body)
-    for it in page.at("bookings").items() {
-      time = it.at("crossing_start").text().replace("2027-03-", "").replace("Z", "")
-      funding = if it.at("funded").bool() { "" } else { " unfunded" }
-      age = if it.at("outdated").bool() { " outdated" } else { "" }
-      lines.push("{it.at("program").text()} {time} {it.at("status").text()}{funding}{age}")
-    }
-
-    cursor = page.at("next").opt_text() else return lines
-  }
-}
-
 fn as_outdated(booking: Reply) -> Text {
   booking.body.replace(`"outdated":false`, `"outdated":true`)
 }
-
-const giants_bookings = "/programs/giants/bookings"
 
 test "a program's bookings are listed latest first, and outlast its hours and planets"
     with scenarios {
@@ -553,10 +461,6 @@ test "a program's bookings are listed latest first, and outlast its hours and pl
   })
 }
 
-fn cancel(client: TestClient, code: Str, booking: Reply) -> Reply {
-  client.delete("/programs/{code}/bookings/{booking.text_at("id")}")
-}
-
 test "cancelling frees a booking's time and hours, and its id isn't used again" with scenarios {
   with_example_programs(site => {
     (ann, bo, time) = (site.ann.client, site.bo.client, march("01T21:30:00"))
@@ -568,8 +472,7 @@ test "cancelling frees a booking's time and hours, and its id isn't used again" 
     expect cancel(ann, "giants", first).status() == 204
     expect hours_of(ann, "giants") == (36_000, 0, 36_000)
 
-    kill()
-    start([])
+    crash_and_restart()
     second = book(ann, "giants", wasp, time)
     expect cancel(ann, "giants", first).status() == 404
     expect cancel(site.olga, "giants", second).status() == 204
@@ -695,8 +598,7 @@ test "bookings follow a night that's uploaded, corrected and withdrawn, and a cu
         "giants 06T02:00:00 held",
       ]
 
-      kill()
-      start([])
+      crash_and_restart()
     }
 
     // 7. The hours are cut.
@@ -742,8 +644,7 @@ test "a held booking is outdated while its window is too small or its planet is 
     for _ in 0..2 {
       expect is_outdated(site) and hours_of(ann, "giants") == (72_000, 7800, 64_200)
       expect ann.get(giants_bookings).json_at("bookings.0") == as_outdated(first)
-      kill()
-      start([])
+      crash_and_restart()
     }
 
     program.requirements.after_seconds = 1800
@@ -797,17 +698,6 @@ fn january_night(day: Int, observations: Observations) -> NightLog {
   NightLog { night: night_span(day, "20:00:00", "06:00:00"), observations }
 }
 
-// An observation's verdict, its coverage before, during and after the crossing, and its cost.
-fn outcome(night: Reply, index: Int = 0) -> Text {
-  path = "observations.{index}"
-  phases = ["before", "during", "after"].map(
-    phase => "{night.int_at("{path}.coverage.{phase}.covered_seconds")}"
-  )
-  "{night.text_at("{path}.verdict")} {phases.join(" ")} costs {night.int_at("{path}.charged_seconds")}"
-}
-
-fn idle(night: Reply) -> Int { night.int_at("totals.idle_seconds") }
-
 // Spans of `length` seconds that start `period` seconds apart.
 fn series(first: Instant, count: Size, length: Int, period: Int) -> List<Span> {
   List.filled_by(count, i => Span {
@@ -851,8 +741,7 @@ test "a night is judged by the readout of its latest correction" with scenarios 
     for _ in 0..2 {
       expect olga.get(fifth).body == useful.body and hours_of(olga, "giants").0 == 21_610
       expect olga.get("{fifth}/log").body == with_readout(log, "10")
-      kill()
-      start([])
+      crash_and_restart()
     }
 
     for path in [fifth, "/nights", "/programs", "/programs/giants", "/programs/giants/charges"] {
@@ -910,11 +799,6 @@ test "each observation has its own readout, between its own exposures" with scen
     expect night.int_at("observations.0.exposure_seconds") == 7200
     expect outcome(night, 1) == "useful 1780 10780 1800 costs 14360" and idle(night) == 14_150
   })
-}
-
-// The first observation's seconds of exposure and of moves.
-fn work_of(night: Reply) -> (Int, Int) {
-  (night.int_at("observations.0.exposure_seconds"), night.int_at("observations.0.move_seconds"))
 }
 
 test "a crossing is useful though the telescope was nudged during each readout" with scenarios {
@@ -1033,21 +917,6 @@ type Day = Int where 4 <= it <= 6
 type Action = upload(Day) | withdraw(Day) | crash
 type Actions = List<Action> where it.size <= 8
 
-// Each night's date and cost, read a page at a time.
-fn listed_charges(client: TestClient, code: Str) -> List<(Text, Int)> {
-  var listed = List<(Text, Int)>(), cursor = ""
-  loop {
-    page = json.parse(client.get("/programs/{code}/charges?limit=1&from={cursor}").body)
-    for night in page.at("nights").items() {
-      var cost = 0
-      for it in night.at("observations").items() { cost += it.at("charged_seconds").int() }
-      listed.push((night.at("date").text(), cost))
-    }
-
-    cursor = page.at("next").opt_text() else return listed
-  }
-}
-
 fn expect_charges(client: TestClient, code: Str, logs: Map<Int, NightLog>, terms: Terms) {
   var expected = List<(Text, Int)>()
   for day in logs.keys().sorted().reversed() {
@@ -1105,10 +974,7 @@ test "every program's charges agree with the model, through corrections and cras
           status = admin.delete("/nights/{samples.january(day)}").status()
           expect status == if logs.swap_remove(day) is none { 404 } else { 204 }
         }
-        :crash => {
-          kill()
-          start([])
-        }
+        :crash => crash_and_restart()
       }
 
       for code in codes { expect_charges(ann.client, code, logs, terms) }

@@ -1,0 +1,90 @@
+// The requests that several files' scenes send, and how they read the replies.
+import json
+import server/scenarios { Reply, TestClient }
+import ../program { Program }
+
+pub const sixth = "/nights/2027-01-06"
+pub const giants_bookings = "/programs/giants/bookings"
+
+// Such as "409 time_taken".
+pub fn refusal(reply: Reply) -> Text { "{reply.status()} {reply.text_at("error")}" }
+
+// ## Programs
+
+pub fn put_program(client: TestClient, code: Str, program: Program) -> Reply {
+  client.put("/programs/{code}", json.encode(program))
+}
+
+pub fn charged(client: TestClient, code: Str) -> Int {
+  client.get("/programs/{code}").int_at("balance.charged_seconds")
+}
+
+// The seconds that remain, are held and are free.
+pub fn hours_of(client: TestClient, code: Str) -> (Int, Int, Int) {
+  told = client.get("/programs/{code}")
+  (
+    told.int_at("balance.remaining_seconds"),
+    told.int_at("balance.held_seconds"),
+    told.int_at("balance.free_seconds"),
+  )
+}
+
+// Each night's date and cost, read a page at a time.
+pub fn listed_charges(client: TestClient, code: Str) -> List<(Text, Int)> {
+  var listed = List<(Text, Int)>(), cursor = ""
+  loop {
+    page = json.parse(client.get("/programs/{code}/charges?limit=1&from={cursor}").body)
+    for night in page.at("nights").items() {
+      var cost = 0
+      for it in night.at("observations").items() { cost += it.at("charged_seconds").int() }
+      listed.push((night.at("date").text(), cost))
+    }
+
+    cursor = page.at("next").opt_text() else return listed
+  }
+}
+
+// ## Nights
+
+// An observation's verdict, its coverage before, during and after the crossing, and its cost.
+pub fn outcome(night: Reply, index: Int = 0) -> Text {
+  path = "observations.{index}"
+  phases = ["before", "during", "after"].map(
+    phase => "{night.int_at("{path}.coverage.{phase}.covered_seconds")}"
+  )
+  "{night.text_at("{path}.verdict")} {phases.join(" ")} costs {night.int_at("{path}.charged_seconds")}"
+}
+
+// The first observation's seconds of exposure and of moves.
+pub fn work_of(night: Reply) -> (Int, Int) {
+  (night.int_at("observations.0.exposure_seconds"), night.int_at("observations.0.move_seconds"))
+}
+
+pub fn idle(night: Reply) -> Int { night.int_at("totals.idle_seconds") }
+
+// ## Bookings
+
+pub fn book(client: TestClient, code: Str, planet: Str, crossing_start: Str) -> Reply {
+  body = json.object().put("planet", planet).put("crossing_start", crossing_start).finish()
+  client.post("/programs/{code}/bookings", body)
+}
+
+pub fn cancel(client: TestClient, code: Str, booking: Reply) -> Reply {
+  client.delete("/programs/{code}/bookings/{booking.text_at("id")}")
+}
+
+// Every booking in a list, read a page at a time, such as "giants 01T21:30:00 held".
+pub fn listed(client: TestClient, path: Str) -> List<Text> {
+  var lines = List<Text>(), cursor = ""
+  loop {
+    page = json.parse(client.get("{path}?limit=2&from={cursor}").body)
+    for it in page.at("bookings").items() {
+      time = it.at("crossing_start").text().replace("2027-03-", "").replace("Z", "")
+      funding = if it.at("funded").bool() { "" } else { " unfunded" }
+      age = if it.at("outdated").bool() { " outdated" } else { "" }
+      lines.push("{it.at("program").text()} {time} {it.at("status").text()}{funding}{age}")
+    }
+
+    cursor = page.at("next").opt_text() else return lines
+  }
+}
