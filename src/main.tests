@@ -2,6 +2,7 @@
 import json
 import random
 import tasks
+import time { Date }
 import server/access_test { Customer }
 import server/request_search
 import server/scenarios { Reply, TestClient, anonymous, wait }
@@ -11,11 +12,14 @@ import ./coverage { Terms }
 import ./model
 import ./night_log { Calibration, NightLog, Observation, Observations }
 import ./program { Allocation, Hours, Name, Percent, Planet, Program }
-import ./samples { between, two_programs }
-import ./scenes/api {
-  book, cancel, charged, giants_bookings, hours_of, idle, listed, listed_charges, outcome,
-  put_program, refusal, sixth, work_of,
+import ./samples {
+  between, cloudy_night, january, march, moved_to, night_span, on_night, two_programs,
 }
+import ./scenes/api {
+  book, book_as_written, cancel, charged, giants_bookings, hours_of, idle, listed, listed_charges,
+  outcome, put_program, refusal, sixth, work_of,
+}
+import ./scenes/logs { series, watch, whole_night }
 import ./scenes/observatory {
   Observatory, Person, appoint, crash_and_restart, example_program, gj, log_in, sign_up, wasp,
   with_example_programs, with_observatory, with_server,
@@ -144,11 +148,6 @@ test "when two admins demote each other at once, one is left" with scenarios {
 
 // ## Nights
 
-// The clouds ruin the observation of "giants".
-fn cloudy_night() -> NightLog {
-  NightLog { ..two_programs(), weather: [between(3000, 4000)] }
-}
-
 test "an operator uploads a night, and its charges survive a crash" with scenarios {
   with_observatory(site => {
     expect site.olga.get(sixth).status() == 404
@@ -211,18 +210,13 @@ test "nights are listed in pages, latest first" with scenarios {
 
 // ## Balances
 
-// The same log, a day later.
-fn on_the_seventh(log: NightLog) -> Text {
-  json.encode(log).replace("2027-01-07", "2027-01-08").replace("2027-01-06", "2027-01-07")
-}
-
 test "a program's charges add up over its nights, and follow corrections" with scenarios {
   with_observatory(site => {
     (ann, bo) = (site.ann.client, site.bo.client)
     for _ in 0..2 { _ = site.olga.put(sixth, json.encode(two_programs())) }
     expect charged(ann, "giants") == 7601 and charged(bo, "dwarfs") == 7600
 
-    _ = site.olga.put("/nights/2027-01-07", on_the_seventh(two_programs()))
+    _ = site.olga.put("/nights/2027-01-07", json.encode(moved_to(january(7), two_programs())))
     expect charged(ann, "giants") == 2 * 7601
 
     _ = site.olga.put(sixth, json.encode(cloudy_night()))
@@ -344,33 +338,31 @@ test "README.md's program and log read back" {
 
 // ## Bookings
 
-// `time` is such as "01T21:30:00".
-fn march(time: Str) -> Text { "2027-03-{time}Z" }
-
 test "a booking takes its window from everyone, and survives a crash" with scenarios {
   with_example_programs(site => {
-    reply = book(site.ann.client, "giants", wasp, "2027-03-01T22:30:00+01:00")
+    reply = book_as_written(site.ann.client, "giants", wasp, "2027-03-01T22:30:00+01:00")
     expect reply.status() == 201 and reply.text_at("status") == "held"
     expect reply.text_at("program") == "giants" and reply.text_at("planet") == wasp
-    expect reply.text_at("crossing_start") == march("01T21:30:00")
+    expect reply.text_at("crossing_start") == "2027-03-01T21:30:00Z"
     expect reply.json_at("window")
       == `{"start":"2027-03-01T20:50:00Z","end":"2027-03-02T01:00:00Z"}`
     expect reply.int_at("seconds") == 15_000
 
     crash_and_restart()
-    for time in ["01T19:20:01", "02T01:39:59"] {
-      expect refusal(book(site.bo.client, "dwarfs", gj, march(time))) == "409 time_taken"
+    for clock in ["19:20:01", "01:39:59"] {
+      expect refusal(book(site.bo.client, "dwarfs", gj, on_night(march(1), clock)))
+        == "409 time_taken"
     }
 
-    for time in ["01T19:20:00", "02T01:40:00"] {
-      expect book(site.bo.client, "dwarfs", gj, march(time)).status() == 201
+    for clock in ["19:20:00", "01:40:00"] {
+      expect book(site.bo.client, "dwarfs", gj, on_night(march(1), clock)).status() == 201
     }
   })
 }
 
 test "a program's investigators and operators book for it, and nobody else" with scenarios {
   with_example_programs(site => {
-    time = march("01T21:30:00")
+    time = on_night(march(1), "21:30:00")
     expect book(anonymous(), "giants", wasp, time).status() == 401
     hidden = book(site.bo.client, "giants", "Vulcan", time)
     expect hidden.status() == 404 and hidden.body == book(site.olga, "comets", wasp, time).body
@@ -381,17 +373,17 @@ test "a program's investigators and operators book for it, and nobody else" with
 test "a crossing of any year is booked, if its window can be written" with scenarios {
   with_example_programs(site => {
     for time in ["0000-01-01T00:39:59Z", "9999-12-31T22:30:00Z", "9999-12-31T23:59:59Z"] {
-      expect refusal(book(site.ann.client, "giants", gj, time)) == "400 outside_calendar"
+      expect refusal(book_as_written(site.ann.client, "giants", gj, time)) == "400 outside_calendar"
     }
 
     for time in [
       "0000-01-01T00:00:00+23:59", "9999-12-31T23:59:59-23:59", "2027-03-01T21:30:00.5Z",
     ] {
-      expect book(site.ann.client, "giants", gj, time).status() == 400
+      expect book_as_written(site.ann.client, "giants", gj, time).status() == 400
     }
 
     for time in ["0000-01-01T00:40:00Z", "9999-12-31T22:29:59Z"] {
-      expect book(site.ann.client, "giants", gj, time).status() == 201
+      expect book_as_written(site.ann.client, "giants", gj, time).status() == 201
     }
   })
 }
@@ -400,7 +392,7 @@ test "when two programs ask for the same time at once, one gets it" with scenari
   with_example_programs(site => {
     (clients, codes) = ([site.ann.client, site.bo.client], ["giants", "dwarfs"])
     statuses = simulate(only: [], () => tasks.map_index(2, i => {
-      book(clients[i], codes[i], gj, march("01T2{i}:00:00")).status()
+      book(clients[i], codes[i], gj, on_night(march(1), "2{i}:00:00")).status()
     }))
 
     expect statuses.sorted() == [201, 409]
@@ -418,10 +410,11 @@ test "a five-hour program that books one planet is no longer promised the other"
     ann = site.ann.client
     _ = put_program(site.admin, "giants", example_program(site.ann, hours: 5))
     expect covered(ann) == (1, 2)
-    expect book(ann, "giants", wasp, march("01T21:30:00")).status() == 201
+    expect book(ann, "giants", wasp, on_night(march(1), "21:30:00")).status() == 201
     expect hours_of(ann, "giants") == (18_000, 15_000, 3000) and covered(ann) == (0, 0)
     expect ann.get("/programs").int_at("programs.0.balance.free_seconds") == 3000
-    expect refusal(book(ann, "giants", gj, march("03T21:30:00"))) == "409 not_enough_hours"
+    expect refusal(book(ann, "giants", gj, on_night(march(3), "21:30:00")))
+      == "409 not_enough_hours"
   })
 }
 
@@ -430,7 +423,7 @@ test "when two people ask for a program's last hours at once, one gets them" wit
     _ = put_program(site.admin, "giants", example_program(site.ann, hours: 5))
     clients = [site.ann.client, site.olga]
     statuses = simulate(only: [], () => tasks.map_index(2, i => {
-      book(clients[i], "giants", wasp, march("0{i + 1}T21:30:00")).status()
+      book(clients[i], "giants", wasp, on_night(march(i + 1), "21:30:00")).status()
     }))
 
     expect statuses.sorted() == [201, 409]
@@ -446,15 +439,15 @@ test "a program's bookings are listed latest first, and outlast its hours and pl
     with scenarios {
   with_example_programs(site => {
     ann = site.ann.client
-    replies = ["05", "01", "03"].map(day => book(ann, "giants", gj, march("{day}T22:00:00")))
-    expect book(site.bo.client, "dwarfs", gj, march("02T22:00:00")).status() == 201
+    replies = [5, 1, 3].map(day => book(ann, "giants", gj, on_night(march(day), "22:00:00")))
+    expect book(site.bo.client, "dwarfs", gj, on_night(march(2), "22:00:00")).status() == 201
     expect ann.get(giants_bookings).json_at("bookings.0") == replies[0].body
 
     _ = put_program(site.admin, "giants", Program { ..example_program(site.ann, 5), planets: [] })
     expect listed(ann, giants_bookings) == [
-      "giants 05T22:00:00 held unfunded outdated",
-      "giants 03T22:00:00 held outdated",
-      "giants 01T22:00:00 held outdated",
+      "giants 2027-03-05T22:00:00Z held unfunded outdated",
+      "giants 2027-03-03T22:00:00Z held outdated",
+      "giants 2027-03-01T22:00:00Z held outdated",
     ]
     expect ann.get(giants_bookings).json_at("bookings.2") == as_outdated(replies[1])
     expect site.bo.client.get(giants_bookings).status() == 404
@@ -463,7 +456,7 @@ test "a program's bookings are listed latest first, and outlast its hours and pl
 
 test "cancelling frees a booking's time and hours, and its id isn't used again" with scenarios {
   with_example_programs(site => {
-    (ann, bo, time) = (site.ann.client, site.bo.client, march("01T21:30:00"))
+    (ann, bo, time) = (site.ann.client, site.bo.client, on_night(march(1), "21:30:00"))
     first = book(ann, "giants", wasp, time)
     for client in [bo, site.olga] { expect cancel(client, "dwarfs", first).status() == 404 }
     expect cancel(bo, "giants", first).status() == 404
@@ -483,7 +476,7 @@ test "whatever fails, an acknowledged booking is kept, and a retry doesn't hold 
     with scenarios {
   set_time_limit(120s)
   with_example_programs(site => {
-    (ann, time) = (site.ann.client, march("01T21:30:00"))
+    (ann, time) = (site.ann.client, on_night(march(1), "21:30:00"))
     reply = simulate(() => book(ann, "giants", wasp, time))
 
     // A request whose connection was lost runs to its end, and may still be waiting for the disk.
@@ -499,31 +492,28 @@ test "the schedule has each program's held bookings, earliest first, funded by i
     with scenarios {
   with_example_programs(site => {
     for (code, day) in [("giants", 4), ("dwarfs", 3), ("giants", 2), ("dwarfs", 1), ("dwarfs", 5)] {
-      expect book(site.olga, code, gj, march("0{day}T22:00:00")).status() == 201
+      expect book(site.olga, code, gj, on_night(march(day), "22:00:00")).status() == 201
     }
 
     _ = put_program(site.admin, "dwarfs", example_program(site.bo, hours: 3))
-    _ = site.olga.put("/nights/2027-03-01", march_night(weather: ""))
+    _ = site.olga.put("/nights/2027-03-01", first_of_march())
     expect listed(site.olga, "/schedule") == [
-      "giants 02T22:00:00 held",
-      "dwarfs 03T22:00:00 held",
-      "giants 04T22:00:00 held",
-      "dwarfs 05T22:00:00 held unfunded",
+      "giants 2027-03-02T22:00:00Z held",
+      "dwarfs 2027-03-03T22:00:00Z held",
+      "giants 2027-03-04T22:00:00Z held",
+      "dwarfs 2027-03-05T22:00:00Z held unfunded",
     ]
   })
 }
 
-// "giants" watches WASP-12 b on March 1. `weather` is the items of that list.
-fn march_night(weather: Str) -> Text {
-  """
-    \{"night": \{"start": "2027-03-01T20:00:00Z", "end": "2027-03-02T06:00:00Z"},
-     "observations": [
-       \{"name": "only", "program": "giants", "planet": "WASP-12 b",
-        "crossing_start": "2027-03-01T21:35:00Z",
-        "moves": [\{"start": "2027-03-01T21:00:00Z", "end": "2027-03-01T21:05:00Z"}],
-        "exposures": [\{"start": "2027-03-01T21:05:00Z", "end": "2027-03-02T01:05:00Z"}]}],
-     "weather": [{weather}]}
-    """
+// "giants" watches WASP-12 b on March 1.
+fn first_of_march(weather: List<Span> = []) -> Text {
+  watched = Observation {
+    ..watch(march(1), wasp, "21:35:00", [("21:05:00", "01:05:00")]),
+    moves: [night_span(march(1), "21:00:00", "21:05:00")],
+  }
+
+  json.encode(NightLog { ..whole_night(march(1), [watched]), weather })
 }
 
 fn window_of(booking: Reply) -> Text {
@@ -537,65 +527,67 @@ test "bookings follow a night that's uploaded, corrected and withdrawn, and a cu
     night = "/nights/2027-03-01"
 
     // 1. Ann's booking holds its hours.
-    first = book(ann, "giants", wasp, march("01T21:30:00"))
+    first = book(ann, "giants", wasp, on_night(march(1), "21:30:00"))
     expect first.status() == 201 and first.int_at("seconds") == 15_000
     expect window_of(first) == "2027-03-01T20:50:00Z to 2027-03-02T01:00:00Z"
     expect first.text_at("status") == "held" and first.json_at("funded") == "true"
     expect hours_of(ann, "giants") == (36_000, 15_000, 21_000) and covered(ann) == (1, 2)
 
     // 2. Bo has to book around it, and isn't told whose it is.
-    taken = book(bo, "dwarfs", gj, march("02T01:39:59"))
+    taken = book(bo, "dwarfs", gj, on_night(march(1), "01:39:59"))
     expect refusal(taken) == "409 time_taken"
     expect not taken.contains("giants") and not taken.contains("WASP")
-    bos = book(bo, "dwarfs", gj, march("02T01:40:00"))
+    bos = book(bo, "dwarfs", gj, on_night(march(1), "01:40:00"))
     expect bos.status() == 201 and window_of(bos) == "2027-03-02T01:00:00Z to 2027-03-02T03:10:00Z"
     expect bo.get(giants_bookings).status() == 404
-    expect book(bo, "giants", gj, march("09T22:00:00")).status() == 404
+    expect book(bo, "giants", gj, on_night(march(9), "22:00:00")).status() == 404
     expect cancel(bo, "giants", first).status() == 404
     expect bo.get("/schedule").status() == 403
 
     // 3. Ann runs out of hours, and is given just enough more.
-    fourth = book(ann, "giants", wasp, march("04T22:00:00"))
+    fourth = book(ann, "giants", wasp, on_night(march(4), "22:00:00"))
     expect hours_of(ann, "giants") == (36_000, 30_000, 6000) and covered(ann) == (0, 0)
-    expect refusal(book(ann, "giants", gj, march("06T02:00:00"))) == "409 not_enough_hours"
+    expect refusal(book(ann, "giants", gj, on_night(march(5), "02:00:00")))
+      == "409 not_enough_hours"
     _ = put_program(admin, "giants", example_program(site.ann, hours: 10.5))
-    expect book(ann, "giants", gj, march("06T02:00:00")).status() == 201
+    expect book(ann, "giants", gj, on_night(march(5), "02:00:00")).status() == 201
     expect hours_of(ann, "giants") == (37_800, 37_800, 0)
 
     // 4. The night is logged.
-    useful = olga.put(night, march_night(weather: ""))
+    useful = olga.put(night, first_of_march())
     expect useful.text_at("observations.0.verdict") == "useful"
     expect useful.int_at("observations.0.charged_seconds") == 14_700
     observed: List<Text> = [
-      "giants 06T02:00:00 held",
-      "giants 04T22:00:00 held",
-      "giants 01T21:30:00 observed",
+      "giants 2027-03-06T02:00:00Z held",
+      "giants 2027-03-04T22:00:00Z held",
+      "giants 2027-03-01T21:30:00Z observed",
     ]
     expect listed(ann, giants_bookings) == observed
     expect hours_of(ann, "giants") == (23_100, 22_800, 300)
-    expect listed(bo, "/programs/dwarfs/bookings") == ["dwarfs 02T01:40:00 missed"]
+    expect listed(bo, "/programs/dwarfs/bookings") == ["dwarfs 2027-03-02T01:40:00Z missed"]
     expect hours_of(bo, "dwarfs") == (36_000, 0, 36_000)
     expect refusal(cancel(ann, "giants", first)) == "409 already_logged"
     expect refusal(cancel(bo, "dwarfs", bos)) == "409 already_logged"
-    expect refusal(book(ann, "giants", gj, march("02T04:30:00"))) == "409 already_logged"
+    expect refusal(book(ann, "giants", gj, on_night(march(1), "04:30:00"))) == "409 already_logged"
 
     // 5. It turns out to have been cloudy.
-    clouds = `{"start": "2027-03-01T22:00:00Z", "end": "2027-03-01T23:00:00Z"}`
-    ruined = olga.put(night, march_night(clouds))
+    clouds = night_span(march(1), "22:00:00", "23:00:00")
+    ruined = olga.put(night, first_of_march([clouds]))
     expect ruined.text_at("observations.0.verdict") == "ruined_by_weather"
     expect listed(ann, giants_bookings) == observed
     expect hours_of(ann, "giants") == (37_800, 22_800, 15_000) and covered(ann) == (1, 1)
-    expect listed(olga, "/schedule") == ["giants 04T22:00:00 held", "giants 06T02:00:00 held"]
+    expect listed(olga, "/schedule")
+      == ["giants 2027-03-04T22:00:00Z held", "giants 2027-03-06T02:00:00Z held"]
 
     // 6. It's withdrawn.
     expect olga.delete(night).status() == 204
     for _ in 0..2 {
       expect hours_of(ann, "giants") == (37_800, 37_800, 0)
       expect listed(olga, "/schedule") == [
-        "giants 01T21:30:00 held",
-        "dwarfs 02T01:40:00 held",
-        "giants 04T22:00:00 held",
-        "giants 06T02:00:00 held",
+        "giants 2027-03-01T21:30:00Z held",
+        "dwarfs 2027-03-02T01:40:00Z held",
+        "giants 2027-03-04T22:00:00Z held",
+        "giants 2027-03-06T02:00:00Z held",
       ]
 
       crash_and_restart()
@@ -607,14 +599,15 @@ test "bookings follow a night that's uploaded, corrected and withdrawn, and a cu
     expect ann.get(giants_bookings).json_at("bookings.2") == first.body
     expect hours_of(ann, "giants") == (25_200, 37_800, -12_600)
     expect listed(ann, giants_bookings) == [
-      "giants 06T02:00:00 held unfunded",
-      "giants 04T22:00:00 held unfunded",
-      "giants 01T21:30:00 held",
+      "giants 2027-03-06T02:00:00Z held unfunded",
+      "giants 2027-03-04T22:00:00Z held unfunded",
+      "giants 2027-03-01T21:30:00Z held",
     ]
 
     expect cancel(ann, "giants", fourth).status() == 204
     expect cancel(ann, "giants", fourth).status() == 404
-    expect listed(ann, giants_bookings) == ["giants 06T02:00:00 held", "giants 01T21:30:00 held"]
+    expect listed(ann, giants_bookings)
+      == ["giants 2027-03-06T02:00:00Z held", "giants 2027-03-01T21:30:00Z held"]
     expect hours_of(ann, "giants") == (25_200, 22_800, 2400)
   })
 }
@@ -633,7 +626,7 @@ fn is_outdated(site: Observatory) -> Bool {
 test "a held booking is outdated while its window is too small or its planet is gone"
     with scenarios {
   with_example_programs(site => {
-    (admin, ann, time) = (site.admin, site.ann.client, march("01T22:00:00"))
+    (admin, ann, time) = (site.admin, site.ann.client, on_night(march(1), "22:00:00"))
     var program = example_program(site.ann, hours: 20)
     first = book(ann, "giants", gj, time)
     expect window_of(first) == "2027-03-01T21:20:00Z to 2027-03-01T23:30:00Z"
@@ -674,42 +667,10 @@ test "a held booking is outdated while its window is too small or its planet is 
 
 // ## Readout
 
-// `clock` is such as "21:30:00". The morning's are on the day after the night's date.
-fn on_night(day: Int, clock: Str) -> Instant {
-  date = samples.january(if clock < "12" { day + 1 } else { day })
-  Instant.read("{date}T{clock}Z") else panic("it's a time")
-}
-
-fn night_span(day: Int, from: Str, until: Str) -> Span {
-  Span { start: on_night(day, from), end: on_night(day, until) }
-}
-
-fn watch(day: Int, planet: Name, crossing_start: Str, exposures: [(Str, Str)] = []) -> Observation {
-  Observation {
-    name: planet,
-    program: "giants",
-    planet,
-    crossing_start: on_night(day, crossing_start),
-    exposures: exposures.map(((from, until)) => night_span(day, from, until)),
-  }
-}
-
-fn january_night(day: Int, observations: Observations) -> NightLog {
-  NightLog { night: night_span(day, "20:00:00", "06:00:00"), observations }
-}
-
-// Spans of `length` seconds that start `period` seconds apart.
-fn series(first: Instant, count: Size, length: Int, period: Int) -> List<Span> {
-  List.filled_by(count, i => Span {
-    start: Instant { unix: first.unix + period * i },
-    end: Instant { unix: first.unix + period * i + length },
-  })
-}
-
 // A whole crossing of WASP-12 b.
-fn short_exposures(day: Int) -> NightLog {
-  exposures = series(on_night(day, "21:00:00"), count: 360, length: 30, period: 40)
-  january_night(day, [Observation { ..watch(day, wasp, "21:30:00"), exposures }])
+fn short_exposures(night: Date) -> NightLog {
+  exposures = series(on_night(night, "21:00:00"), count: 360, length: 30, period: 40)
+  whole_night(night, [Observation { ..watch(night, wasp, "21:30:00"), exposures }])
 }
 
 // `number` is written as it's given, so it needn't be a readout.
@@ -720,7 +681,7 @@ fn with_readout(log: NightLog, number: Str) -> Text {
 test "a night is judged by the readout of its latest correction" with scenarios {
   with_example_programs(site => {
     (olga, fifth) = (site.olga, "/nights/2027-01-05")
-    var log = short_exposures(5)
+    var log = short_exposures(january(5))
 
     // 1. With no readout, the pauses are idle.
     plain = json.encode(log).replace(`,"readout_seconds":0`, "")
@@ -763,17 +724,17 @@ test "a night is judged by the readout of its latest correction" with scenarios 
 test "a readout covers the phases that it falls in, and is refunded with its observation"
     with scenarios {
   with_example_programs(site => {
-    watched = watch(6, gj, "22:00:00", [
+    watched = watch(january(6), gj, "22:00:00", [
       ("21:30:00", "21:59:30"),
       ("22:00:30", "22:30:00"),
       ("22:31:01", "23:30:00"),
     ])
 
-    var log = january_night(6, [Observation { ..watched, readout_seconds: 60 }])
+    var log = whole_night(january(6), [Observation { ..watched, readout_seconds: 60 }])
     clear = site.olga.put(sixth, json.encode(log))
     expect outcome(clear) == "useful 1800 3539 1800 costs 7139" and idle(clear) == 28_861
 
-    log.weather.push(night_span(6, "22:35:00", "22:55:00"))
+    log.weather.push(night_span(january(6), "22:35:00", "22:55:00"))
     cloudy = site.olga.put(sixth, json.encode(log))
     expect outcome(cloudy) == "ruined_by_weather 1800 2339 1800 costs 0"
     expect cloudy.int_at("observations.0.refunded_seconds") == 5939
@@ -784,17 +745,18 @@ test "a readout covers the phases that it falls in, and is refunded with its obs
 test "each observation has its own readout, between its own exposures" with scenarios {
   with_example_programs(site => {
     first = Observation {
-      ..watch(7, gj, "21:00:00", [("20:30:00", "21:30:00"), ("21:30:20", "22:30:00")]),
-      moves: [night_span(7, "20:25:00", "20:29:50")],
+      ..watch(january(7), gj, "21:00:00", [("20:30:00", "21:30:00"), ("21:30:20", "22:30:00")]),
+      moves: [night_span(january(7), "20:25:00", "20:29:50")],
       readout_seconds: 30,
     }
 
     second = Observation {
-      ..watch(7, wasp, "23:00:00", [("22:30:20", "00:00:00"), ("00:00:20", "02:30:00")]),
+      ..watch(january(7), wasp, "23:00:00", [("22:30:20", "00:00:00"), ("00:00:20", "02:30:00")]),
       readout_seconds: 10,
     }
 
-    night = site.olga.put("/nights/2027-01-07", json.encode(january_night(7, [first, second])))
+    night =
+      site.olga.put("/nights/2027-01-07", json.encode(whole_night(january(7), [first, second])))
     expect outcome(night, 0) == "useful 1800 3600 1800 costs 7490"
     expect night.int_at("observations.0.exposure_seconds") == 7200
     expect outcome(night, 1) == "useful 1780 10780 1800 costs 14360" and idle(night) == 14_150
@@ -804,9 +766,14 @@ test "each observation has its own readout, between its own exposures" with scen
 test "a crossing is useful though the telescope was nudged during each readout" with scenarios {
   with_example_programs(site => {
     seventh = "/nights/2027-01-07"
-    var log = short_exposures(7)
-    log.observations[0].moves = [night_span(7, "20:55:00", "21:00:00")]
-    log.observations[0].moves += series(on_night(7, "21:00:30"), count: 359, length: 10, period: 40)
+    var log = short_exposures(january(7))
+    log.observations[0].moves = [night_span(january(7), "20:55:00", "21:00:00")]
+    log.observations[0].moves += series(
+      on_night(january(7), "21:00:30"),
+      count: 359,
+      length: 10,
+      period: 40,
+    )
 
     useful = site.olga.put(seventh, with_readout(log, "10"))
     expect outcome(useful) == "useful 1800 10800 1790 costs 14690"
@@ -819,35 +786,29 @@ test "a crossing is useful though the telescope was nudged during each readout" 
   })
 }
 
-// Each is in seconds from 22:00 on January 8.
-fn after_ten(times: [(Int, Int)]) -> List<Span> {
-  ten = on_night(8, "22:00:00").unix - samples.at(0).unix
-  times.map(((from, until)) => between(ten + from, ten + until))
-}
-
 test "a program doesn't pay for a gap in which the telescope was on another's star" with scenarios {
   with_example_programs(site => {
     giants = Observation {
-      ..watch(8, gj, "22:00:00"),
-      exposures: after_ten([(0, 60), (360, 420)]),
-      moves: after_ten([(340, 360)]),
+      ..watch(january(6), gj, "22:00:00"),
+      exposures: [between(0, 60), between(360, 420)],
+      moves: [between(340, 360)],
       readout_seconds: 300,
     }
 
     dwarfs = Observation {
-      ..watch(8, wasp, "22:00:00"),
+      ..watch(january(6), wasp, "22:00:00"),
       program: "dwarfs",
-      exposures: after_ten([(80, 110), (310, 340)]),
-      moves: after_ten([(60, 80)]),
+      exposures: [between(80, 110), between(310, 340)],
+      moves: [between(60, 80)],
     }
 
-    var log = january_night(8, [giants, dwarfs])
-    night = site.olga.put("/nights/2027-01-08", json.encode(log))
+    var log = whole_night(january(6), [giants, dwarfs])
+    night = site.olga.put(sixth, json.encode(log))
     expect outcome(night, 0) == "incomplete 0 120 0 costs 140" and work_of(night) == (120, 20)
     expect outcome(night, 1) == "incomplete 0 60 0 costs 80" and idle(night) == 35_780
 
     log.observations[1].readout_seconds = 300
-    expect site.olga.put("/nights/2027-01-08", json.encode(log)).status() == 200
+    expect site.olga.put(sixth, json.encode(log)).status() == 200
     expect charged(site.olga, "giants") == 140 and charged(site.olga, "dwarfs") == 280
   })
 }
@@ -855,11 +816,11 @@ test "a program doesn't pay for a gap in which the telescope was on another's st
 test "an observation is refunded if passing clouds or faults cost it its readouts" with scenarios {
   with_example_programs(site => {
     fifth = "/nights/2027-01-05"
-    clouds = series(on_night(5, "22:01:30"), count: 7, length: 30, period: 270)
-    planned = series(on_night(5, "21:30:00"), count: 80, length: 30, period: 90)
+    clouds = series(on_night(january(5), "22:01:30"), count: 7, length: 30, period: 270)
+    planned = series(on_night(january(5), "21:30:00"), count: 80, length: 30, period: 90)
     exposures = planned.filter(it => not clouds.has(it))
-    watched = Observation { ..watch(5, gj, "22:00:00"), exposures, readout_seconds: 60 }
-    log = january_night(5, [watched])
+    watched = Observation { ..watch(january(5), gj, "22:00:00"), exposures, readout_seconds: 60 }
+    log = whole_night(january(5), [watched])
 
     cloudy = site.olga.put(fifth, json.encode(NightLog { ..log, weather: clouds }))
     expect outcome(cloudy) == "ruined_by_weather 1800 2550 1740 costs 0"
@@ -876,15 +837,16 @@ test "an observation is refunded if passing clouds or faults cost it its readout
 
 test "a cloud is blamed for a readout's idle seconds on each side, and no more" with scenarios {
   with_example_programs(site => {
-    watched = watch(6, gj, "22:00:00", [("21:30:00", "22:10:00"), ("22:25:00", "23:30:00")])
-    var log = january_night(6, [Observation { ..watched, readout_seconds: 60 }])
-    log.weather = [night_span(6, "22:15:00", "22:16:00")]
+    watched =
+      watch(january(6), gj, "22:00:00", [("21:30:00", "22:10:00"), ("22:25:00", "23:30:00")])
+    var log = whole_night(january(6), [Observation { ..watched, readout_seconds: 60 }])
+    log.weather = [night_span(january(6), "22:15:00", "22:16:00")]
     ruined = site.olga.put(sixth, json.encode(log))
     expect outcome(ruined) == "ruined_by_weather 1800 2700 1800 costs 0"
     expect ruined.int_at("totals.weather_seconds") == 6360
 
     for (from, until) in [("22:15:00", "22:15:59"), ("22:10:00", "22:11:00")] {
-      log.weather = [night_span(6, from, until)]
+      log.weather = [night_span(january(6), from, until)]
       expect outcome(site.olga.put(sixth, json.encode(log)))
         == "incomplete 1800 2700 1800 costs 6300"
     }
@@ -921,7 +883,7 @@ fn expect_charges(client: TestClient, code: Str, logs: Map<Int, NightLog>, terms
   var expected = List<(Text, Int)>()
   for day in logs.keys().sorted().reversed() {
     if logs.get(day) is some(log) and log.observations.any(it => it.program == code) {
-      expected.push(("{samples.january(day)}", model.bill(log, terms).get(code) else 0))
+      expected.push(("{january(day)}", model.bill(log, terms).get(code) else 0))
     }
   }
 
@@ -948,7 +910,7 @@ test "every program's charges agree with the model, through corrections and cras
     for action in actions {
       match action {
         :upload(day) => {
-          date = samples.january(day)
+          date = january(day)
           var log = model.random_log(edit rng)
           if rng.below(2) == 0 { model.add_readouts(edit log, edit rng) }
 
@@ -957,7 +919,7 @@ test "every program's charges agree with the model, through corrections and cras
             log.observations[1].crossing_start = log.observations[0].crossing_start
           }
 
-          reply = admin.put("/nights/{date}", json.encode(log).replace("2027-01-06", "{date}"))
+          reply = admin.put("/nights/{date}", json.encode(moved_to(date, log)))
           if model.repeats_a_crossing(log, terms) {
             expect reply.text_at("error") == "repeated_crossing"
           } else {
@@ -971,7 +933,7 @@ test "every program's charges agree with the model, through corrections and cras
           }
         }
         :withdraw(day) => {
-          status = admin.delete("/nights/{samples.january(day)}").status()
+          status = admin.delete("/nights/{january(day)}").status()
           expect status == if logs.swap_remove(day) is none { 404 } else { 204 }
         }
         :crash => crash_and_restart()
@@ -1016,7 +978,7 @@ fn upload_a_night(admin: TestClient, edit telescope: Telescope, edit rng: random
     })
   }
 
-  reply = admin.put("/nights/{samples.january(day)}", json.encode(log))
+  reply = admin.put("/nights/{january(day)}", json.encode(log))
   if reply.status() == 400 { return }
   var logged = Logged { seconds: booking_model.seconds(dusk, dusk + 30), observations: [] }
   for at, it in log.observations {
@@ -1036,7 +998,7 @@ fn upload_a_night(admin: TestClient, edit telescope: Telescope, edit rng: random
 
 // As `listed` gives it.
 fn line_for(telescope: Telescope, booked: Booked) -> Text {
-  time = "{samples.at(booked.crossing[0])}".replace("Z", "")
+  time = samples.at(booked.crossing[0])
   funding = if telescope.is_funded(booked) { "" } else { " unfunded" }
   age = if telescope.is_outdated(booked) { " outdated" } else { "" }
   "{booked.code} {time} {telescope.status(booked)}{funding}{age}"
@@ -1067,7 +1029,7 @@ test "bookings agree with the model, through changes to nights and programs" (se
         2 | 3 => upload_a_night(admin, edit telescope, edit rng)
         4 => {
           day = 5 + rng.below(3)
-          status = admin.delete("/nights/{samples.january(day)}").status()
+          status = admin.delete("/nights/{january(day)}").status()
           expect status == if telescope.nights.swap_remove(day) is none { 404 } else { 204 }
         }
         5 => {
@@ -1077,7 +1039,7 @@ test "bookings agree with the model, through changes to nights and programs" (se
         }
         else => {
           (planet, start) = (planet_names[rng.below(2)], rng.below(120))
-          reply = book(admin, code, planet, "{samples.at(start)}")
+          reply = book(admin, code, planet, samples.at(start))
           if reply.status() == 201 {
             id = reply.text_at("id")
             expect not ids.has(id)
@@ -1130,20 +1092,19 @@ fn give_ann_two_of_each(admin: TestClient, ann: Person) {
   }
 
   for day in [5, 7] {
-    expect admin.put("/nights/{samples.january(day)}", short_night(day, ["giants"])).status() == 201
+    expect admin.put("/nights/{january(day)}", short_night(day, ["giants"])).status() == 201
   }
 }
 
 // Each of these programs watches for 100 seconds.
 fn short_night(day: Int, codes: [Text]) -> Text {
-  dusk = (day - 6) * 86_400
-  var log = NightLog { night: between(dusk, dusk + 600) }
-  for at, code in codes {
-    start = dusk + 500 - 100 * (codes.size - at)
+  var log = NightLog { night: between(0, 600) }
+  for index, code in codes {
+    start = 500 - 100 * (codes.size - index)
     log.observations.push(samples.observation(code, code, start, [between(start, start + 100)]))
   }
 
-  json.encode(log)
+  json.encode(moved_to(january(day), log))
 }
 
 test "Ann can't tell that other programs exist, or that they observed" with scenarios {
@@ -1160,7 +1121,7 @@ test "Ann can't tell that other programs exist, or that they observed" with scen
       }
 
       for day in [4, 6, 8] {
-        expect admin.put("/nights/{samples.january(day)}", short_night(day, hidden)).status() == 201
+        expect admin.put("/nights/{january(day)}", short_night(day, hidden)).status() == 201
       }
 
       admin.put("/nights/2027-01-07", short_night(7, hidden + ["giants"]))
@@ -1203,33 +1164,34 @@ test "Ann can't tell that others have bookings, if they aren't in her way" with 
   two_worlds.run(with_server, worlds => {
     (admin, ann) = (log_in("chair"), sign_up("ann"))
     expect put_program(admin, "giants", samples.program([ann.id])).status() == 201
-    expect book(ann.client, "giants", wasp, march("02T22:00:00")).status() == 201
+    expect book(ann.client, "giants", wasp, on_night(march(2), "22:00:00")).status() == 201
 
     // They come before, between and after hers.
     _ = worlds.secretly(owner: admin, outsiders: [ann.client, anonymous()], () => {
       expect put_program(admin, "dwarfs", samples.program()).status() == 201
       for day in [1, 3] {
-        expect book(admin, "dwarfs", wasp, march("0{day}T22:00:00")).status() == 201
+        expect book(admin, "dwarfs", wasp, on_night(march(day), "22:00:00")).status() == 201
       }
 
-      book(admin, "dwarfs", wasp, march("05T22:00:00"))
+      book(admin, "dwarfs", wasp, on_night(march(5), "22:00:00"))
     })
 
-    expect book(ann.client, "giants", wasp, march("04T22:00:00")).status() == 201
+    expect book(ann.client, "giants", wasp, on_night(march(4), "22:00:00")).status() == 201
     next = ann.client.get("{giants_bookings}?limit=1").text_at("next")
     expect ann.client.get("{giants_bookings}?limit=1&from={next}").int_at("bookings.size") == 1
   })
 }
 
-fn book_for_another(admin: TestClient, code: Str, planet: Name, times: [Str]) -> Reply {
+// Each of `clocks` is a time on the night of March 3.
+fn book_for_another(admin: TestClient, code: Str, planet: Name, clocks: [Str]) -> Reply {
   program = Program {
     ..samples.program(),
     planets: [Planet { name: planet, crossing_seconds: 3600 }],
   }
 
   expect put_program(admin, code, program).status() == 201
-  for time in times {
-    expect book(admin, code, planet, march(time)).status() == 201
+  for clock in clocks {
+    expect book(admin, code, planet, on_night(march(3), clock)).status() == 201
   }
 
   admin.get("/schedule")
@@ -1243,18 +1205,19 @@ test "Ann can't tell who has taken her time, for what, or with how many bookings
     _ = worlds.secretly_either(
       owner: admin,
       outsiders: [ann.client],
-      () => book_for_another(admin, "dwarfs", wasp, ["03T20:00:00"]),
-      () => book_for_another(admin, "moons", gj, ["03T20:00:00", "03T22:10:00"]),
+      () => book_for_another(admin, "dwarfs", wasp, ["20:00:00"]),
+      () => book_for_another(admin, "moons", gj, ["20:00:00", "22:10:00"]),
     )
 
-    expect refusal(book(ann.client, "giants", wasp, march("03T21:00:00"))) == "409 time_taken"
+    expect refusal(book(ann.client, "giants", wasp, on_night(march(3), "21:00:00")))
+      == "409 time_taken"
   })
 }
 
 test "Ann can't tell who observed on a night that she missed" with scenarios {
   set_time_limit(5m)
   two_worlds.run(with_server, worlds => {
-    (admin, ann, time) = (log_in("chair"), sign_up("ann"), "{samples.at(400)}")
+    (admin, ann, time) = (log_in("chair"), sign_up("ann"), samples.at(400))
     expect put_program(admin, "giants", samples.program([ann.id])).status() == 201
     expect put_program(admin, "dwarfs", samples.program()).status() == 201
     missed = book(ann.client, "giants", wasp, time)
@@ -1327,12 +1290,11 @@ fn set_up_customer(name: Str) -> Customer {
       .status()
     == 201
 
-  day = 6 + operator.get("/nights").int_at("nights.size")
-  dusk = (day - 6) * 86_400
-  watched = samples.observation("seen by {name}", code, dusk + 100, [between(dusk, dusk + 200)])
-  (early, late) = (between(dusk + 300, dusk + 310), between(dusk + 400, dusk + 410))
+  date = january(6 + operator.get("/nights").int_at("nights.size"))
+  watched = samples.observation("seen by {name}", code, 100, [between(0, 200)])
+  (early, late) = (between(300, 310), between(400, 410))
   log = NightLog {
-    night: between(dusk, dusk + 600),
+    night: between(0, 600),
     observations: [watched],
     calibrations: [
       Calibration { time: early, used_by: [watched.name, watched.name] },
@@ -1342,11 +1304,11 @@ fn set_up_customer(name: Str) -> Customer {
     faults: [early, late],
   }
 
-  expect operator.put("/nights/{samples.january(day)}", json.encode(log)).status() == 201
+  expect operator.put("/nights/{date}", json.encode(moved_to(date, log))).status() == 201
 
   // Each customer needs a time of its own.
   number = access_test.names.find(name) else panic("it's one of the test's customers")
-  crossing_start = march("0{number + 1}T22:00:00")
+  crossing_start = on_night(march(number + 1), "22:00:00")
   expect book(lead.client, code, wasp, crossing_start).status() == 201
 
   without_spare = json.encode(Program { ..samples.program([lead.id]), title })

@@ -2,6 +2,7 @@
 import json
 import server/scenarios { Reply, TestClient }
 import ../program { Program }
+import ../span { Instant }
 
 pub const sixth = "/nights/2027-01-06"
 pub const giants_bookings = "/programs/giants/bookings"
@@ -64,7 +65,12 @@ pub fn idle(night: Reply) -> Int { night.int_at("totals.idle_seconds") }
 
 // ## Bookings
 
-pub fn book(client: TestClient, code: Str, planet: Str, crossing_start: Str) -> Reply {
+pub fn book(client: TestClient, code: Str, planet: Str, crossing_start: Instant) -> Reply {
+  book_as_written(client, code, planet, "{crossing_start}")
+}
+
+// `crossing_start` is sent as it's given, so it may be in any zone, or not be a time at all.
+pub fn book_as_written(client: TestClient, code: Str, planet: Str, crossing_start: Str) -> Reply {
   body = json.object().put("planet", planet).put("crossing_start", crossing_start).finish()
   client.post("/programs/{code}/bookings", body)
 }
@@ -73,13 +79,13 @@ pub fn cancel(client: TestClient, code: Str, booking: Reply) -> Reply {
   client.delete("/programs/{code}/bookings/{booking.text_at("id")}")
 }
 
-// Every booking in a list, read a page at a time, such as "giants 01T21:30:00 held".
+// Every booking in a list, read a page at a time, such as "giants 2027-03-01T21:30:00Z held".
 pub fn listed(client: TestClient, path: Str) -> List<Text> {
   var lines = List<Text>(), cursor = ""
   loop {
     page = json.parse(client.get("{path}?limit=2&from={cursor}").body)
     for it in page.at("bookings").items() {
-      time = it.at("crossing_start").text().replace("2027-03-", "").replace("Z", "")
+      time = it.at("crossing_start").text()
       funding = if it.at("funded").bool() { "" } else { " unfunded" }
       age = if it.at("outdated").bool() { " outdated" } else { "" }
       lines.push("{it.at("program").text()} {time} {it.at("status").text()}{funding}{age}")
