@@ -16,8 +16,8 @@ import ./samples {
   between, cloudy_night, january, march, moved_to, night_span, on_night, two_programs,
 }
 import ./scenes/api {
-  book, book_as_written, cancel, charged, giants_bookings, hours_of, idle, listed, listed_charges,
-  outcome, put_program, refusal, sixth, work_of,
+  book, book_as_written, cancel, charged, giants_bookings, hours_of, idle, listed_bookings,
+  listed_charges, outcome, put_program, refusal, sixth, work_of,
 }
 import ./scenes/logs { series, watch, whole_night }
 import ./scenes/observatory {
@@ -444,7 +444,7 @@ test "a program's bookings are listed latest first, and outlast its hours and pl
     expect ann.get(giants_bookings).json_at("bookings.0") == replies[0].body
 
     _ = put_program(site.admin, "giants", Program { ..example_program(site.ann, 5), planets: [] })
-    expect listed(ann, giants_bookings) == [
+    expect listed_bookings(ann, giants_bookings) == [
       "giants 2027-03-05T22:00:00Z held unfunded outdated",
       "giants 2027-03-03T22:00:00Z held outdated",
       "giants 2027-03-01T22:00:00Z held outdated",
@@ -481,7 +481,7 @@ test "whatever fails, an acknowledged booking is kept, and a retry doesn't hold 
 
     // A request whose connection was lost runs to its end, and may still be waiting for the disk.
     if reply.end is not :status(_) { wait(30s) }
-    is_saved = not listed(ann, giants_bookings).is_empty()
+    is_saved = not listed_bookings(ann, giants_bookings).is_empty()
     if reply.end is :status(201) { expect is_saved }
     expect book(ann, "giants", wasp, time).status() == if is_saved { 409 } else { 201 }
     expect hours_of(ann, "giants") == (36_000, 15_000, 21_000)
@@ -497,7 +497,7 @@ test "the schedule has each program's held bookings, earliest first, funded by i
 
     _ = put_program(site.admin, "dwarfs", example_program(site.bo, hours: 3))
     _ = site.olga.put("/nights/2027-03-01", first_of_march())
-    expect listed(site.olga, "/schedule") == [
+    expect listed_bookings(site.olga, "/schedule") == [
       "giants 2027-03-02T22:00:00Z held",
       "dwarfs 2027-03-03T22:00:00Z held",
       "giants 2027-03-04T22:00:00Z held",
@@ -562,9 +562,10 @@ test "bookings follow a night that's uploaded, corrected and withdrawn, and a cu
       "giants 2027-03-04T22:00:00Z held",
       "giants 2027-03-01T21:30:00Z observed",
     ]
-    expect listed(ann, giants_bookings) == observed
+    expect listed_bookings(ann, giants_bookings) == observed
     expect hours_of(ann, "giants") == (23_100, 22_800, 300)
-    expect listed(bo, "/programs/dwarfs/bookings") == ["dwarfs 2027-03-02T01:40:00Z missed"]
+    expect listed_bookings(bo, "/programs/dwarfs/bookings")
+      == ["dwarfs 2027-03-02T01:40:00Z missed"]
     expect hours_of(bo, "dwarfs") == (36_000, 0, 36_000)
     expect refusal(cancel(ann, "giants", first)) == "409 already_logged"
     expect refusal(cancel(bo, "dwarfs", bos)) == "409 already_logged"
@@ -574,16 +575,16 @@ test "bookings follow a night that's uploaded, corrected and withdrawn, and a cu
     clouds = night_span(march(1), "22:00:00", "23:00:00")
     ruined = olga.put(night, first_of_march([clouds]))
     expect ruined.text_at("observations.0.verdict") == "ruined_by_weather"
-    expect listed(ann, giants_bookings) == observed
+    expect listed_bookings(ann, giants_bookings) == observed
     expect hours_of(ann, "giants") == (37_800, 22_800, 15_000) and covered(ann) == (1, 1)
-    expect listed(olga, "/schedule")
+    expect listed_bookings(olga, "/schedule")
       == ["giants 2027-03-04T22:00:00Z held", "giants 2027-03-06T02:00:00Z held"]
 
     // 6. It's withdrawn.
     expect olga.delete(night).status() == 204
     for _ in 0..2 {
       expect hours_of(ann, "giants") == (37_800, 37_800, 0)
-      expect listed(olga, "/schedule") == [
+      expect listed_bookings(olga, "/schedule") == [
         "giants 2027-03-01T21:30:00Z held",
         "dwarfs 2027-03-02T01:40:00Z held",
         "giants 2027-03-04T22:00:00Z held",
@@ -598,7 +599,7 @@ test "bookings follow a night that's uploaded, corrected and withdrawn, and a cu
     expect put_program(admin, "giants", cut).status() == 200
     expect ann.get(giants_bookings).json_at("bookings.2") == first.body
     expect hours_of(ann, "giants") == (25_200, 37_800, -12_600)
-    expect listed(ann, giants_bookings) == [
+    expect listed_bookings(ann, giants_bookings) == [
       "giants 2027-03-06T02:00:00Z held unfunded",
       "giants 2027-03-04T22:00:00Z held unfunded",
       "giants 2027-03-01T21:30:00Z held",
@@ -606,7 +607,7 @@ test "bookings follow a night that's uploaded, corrected and withdrawn, and a cu
 
     expect cancel(ann, "giants", fourth).status() == 204
     expect cancel(ann, "giants", fourth).status() == 404
-    expect listed(ann, giants_bookings)
+    expect listed_bookings(ann, giants_bookings)
       == ["giants 2027-03-06T02:00:00Z held", "giants 2027-03-01T21:30:00Z held"]
     expect hours_of(ann, "giants") == (25_200, 22_800, 2400)
   })
@@ -996,7 +997,7 @@ fn upload_a_night(admin: TestClient, edit telescope: Telescope, edit rng: random
   telescope.nights[day] = logged
 }
 
-// As `listed` gives it.
+// As `listed_bookings` gives it.
 fn line_for(telescope: Telescope, booked: Booked) -> Text {
   time = samples.at(booked.crossing[0])
   funding = if telescope.is_funded(booked) { "" } else { " unfunded" }
@@ -1007,10 +1008,11 @@ fn line_for(telescope: Telescope, booked: Booked) -> Text {
 fn expect_bookings(admin: TestClient, telescope: Telescope) {
   in_order = telescope.earliest_first()
   held = in_order.filter(it => telescope.status(it) == "held")
-  expect listed(admin, "/schedule") == held.map(it => line_for(telescope, it))
+  expect listed_bookings(admin, "/schedule") == held.map(it => line_for(telescope, it))
   for code in rivals {
     own = in_order.filter(it => it.code == code).reversed()
-    expect listed(admin, "/programs/{code}/bookings") == own.map(it => line_for(telescope, it))
+    expect listed_bookings(admin, "/programs/{code}/bookings")
+      == own.map(it => line_for(telescope, it))
     expect hours_of(admin, code) == telescope.hours(code)
   }
 }

@@ -10,6 +10,22 @@ pub const giants_bookings = "/programs/giants/bookings"
 // Such as "409 time_taken".
 pub fn refusal(reply: Reply) -> Text { "{reply.status()} {reply.text_at("error")}" }
 
+// Every row of a list, read `limit` at a time. `field` is where each page has its rows.
+fn all_rows<T: Owned>(
+  client: TestClient,
+  path: Str,
+  field: Str,
+  limit: Int,
+  read_row: fn(json.Node) -> T,
+) -> List<T> {
+  var rows = List<T>(), cursor = ""
+  loop {
+    page = json.parse(client.get("{path}?limit={limit}&from={cursor}").body)
+    for row in page.at(field).items() { rows.push(read_row(row)) }
+    cursor = page.at("next").opt_text() else return rows
+  }
+}
+
 // ## Programs
 
 pub fn put_program(client: TestClient, code: Str, program: Program) -> Reply {
@@ -30,19 +46,13 @@ pub fn hours_of(client: TestClient, code: Str) -> (Int, Int, Int) {
   )
 }
 
-// Each night's date and cost, read a page at a time.
+// Each night's date and cost.
 pub fn listed_charges(client: TestClient, code: Str) -> List<(Text, Int)> {
-  var listed = List<(Text, Int)>(), cursor = ""
-  loop {
-    page = json.parse(client.get("/programs/{code}/charges?limit=1&from={cursor}").body)
-    for night in page.at("nights").items() {
-      var cost = 0
-      for it in night.at("observations").items() { cost += it.at("charged_seconds").int() }
-      listed.push((night.at("date").text(), cost))
-    }
-
-    cursor = page.at("next").opt_text() else return listed
-  }
+  all_rows(client, "/programs/{code}/charges", "nights", limit: 1, night => {
+    var cost = 0
+    for it in night.at("observations").items() { cost += it.at("charged_seconds").int() }
+    (night.at("date").text(), cost)
+  })
 }
 
 // ## Nights
@@ -79,18 +89,12 @@ pub fn cancel(client: TestClient, code: Str, booking: Reply) -> Reply {
   client.delete("/programs/{code}/bookings/{booking.text_at("id")}")
 }
 
-// Every booking in a list, read a page at a time, such as "giants 2027-03-01T21:30:00Z held".
-pub fn listed(client: TestClient, path: Str) -> List<Text> {
-  var lines = List<Text>(), cursor = ""
-  loop {
-    page = json.parse(client.get("{path}?limit=2&from={cursor}").body)
-    for it in page.at("bookings").items() {
-      time = it.at("crossing_start").text()
-      funding = if it.at("funded").bool() { "" } else { " unfunded" }
-      age = if it.at("outdated").bool() { " outdated" } else { "" }
-      lines.push("{it.at("program").text()} {time} {it.at("status").text()}{funding}{age}")
-    }
-
-    cursor = page.at("next").opt_text() else return lines
-  }
+// A line for each booking in a list, such as "giants 2027-03-01T21:30:00Z held".
+pub fn listed_bookings(client: TestClient, path: Str) -> List<Text> {
+  all_rows(client, path, "bookings", limit: 2, it => {
+    time = it.at("crossing_start").text()
+    funding = if it.at("funded").bool() { "" } else { " unfunded" }
+    age = if it.at("outdated").bool() { " outdated" } else { "" }
+    "{it.at("program").text()} {time} {it.at("status").text()}{funding}{age}"
+  })
 }
