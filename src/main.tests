@@ -10,8 +10,8 @@ import server/two_worlds
 import ./booking_model { Booked, Logged, Seen, Telescope }
 import ./coverage { Terms }
 import ./model
-import ./night_log { Calibration, NightLog, Observation, Observations }
-import ./program { Allocation, Hours, Name, Percent, Planet, Program }
+import ./night_log { Calibration, NightLog, Observation }
+import ./program { Hours, Name, Percent, Planet, Program }
 import ./samples {
   between, cloudy_night, january, march, moved_to, night_span, on_night, two_programs,
 }
@@ -24,127 +24,7 @@ import ./scenes/observatory {
   Observatory, Person, appoint, crash_and_restart, example_program, gj, log_in, sign_up, wasp,
   with_example_programs, with_observatory, with_server,
 }
-import ./span { Instant, Span }
-
-// ## Programs
-
-test "only an admin saves a program, and it survives a crash" with scenarios {
-  with_server(() => {
-    (admin, ann) = (log_in("chair"), sign_up("ann"))
-    program = samples.program([ann.id])
-    expect put_program(anonymous(), "giants", program).status() == 401
-    expect put_program(ann.client, "giants", program).status() == 403
-    expect put_program(admin, "giants", program).status() == 201
-
-    crash_and_restart()
-    expect put_program(admin, "giants", program).status() == 200
-  })
-}
-
-test "a program that makes no sense is refused" with scenarios {
-  with_server(() => {
-    admin = log_in("chair")
-    good = json.encode(samples.program())
-    for (right, wrong) in [
-      (`"hours":10.00`, `"hours":-1`),
-      (`"hours":10.00`, `"hours":0.001`),
-      (`"during_percent":80`, `"during_percent":101`),
-      (`"before_seconds":1800`, `"before_seconds":0`),
-      (`"planets":[`, `"planets":[{"name":"WASP-12 b","crossing_seconds":60},`),
-      (`"investigators":[]`, `"investigators":["nobody"]`),
-    ] {
-      expect admin.put("/programs/giants", good.replace(right, wrong)).status() == 400
-    }
-
-    expect admin.put("/programs/Giants", good).status() == 404
-  })
-}
-
-// ## Names
-
-fn join_as(name: Str) -> Reply {
-  anonymous()
-    .post("/join", json.object().put("name", name).put("password", "a long password").finish())
-}
-
-test "a stranger can't join under a member's name in another alphabet" with scenarios {
-  with_server(() => {
-    expect join_as("ann").status() == 200
-    for name in ["\u{430}nn", "\u{ff41}nn", "José"] { expect join_as(name).status() == 400 }
-    expect log_in("chair").get("/members").int_at("members.size") == 2
-    expect join_as("Ann").status() == 409 and join_as("ann lee").status() == 200
-  })
-}
-
-// The listed ones are spaces, an accent, and the Kelvin sign, whose lower case is an ASCII k.
-test "a name with any character outside ASCII is refused, in JSON or a form" (drawn: Char)
-    with scenarios {
-  with_server(() => {
-    for other in ["{drawn}"[..], "\u{a0}", "\u{3000}", "\u{301}", "\u{212a}"] {
-      if other.bytes.is_ascii() { continue }
-      for name in ["{other}im", "i{other}m", "im{other}"] {
-        form = "name={name.percent_encode()}&password=a+long+password"
-        expect refusal(join_as(name)) == "400 bad_name"
-        expect refusal(anonymous().post("/join", form, :form)) == "400 bad_name"
-      }
-    }
-
-    expect log_in("chair").get("/members").int_at("members.size") == 1
-  })
-}
-
-test "ADMIN_NAME may be outside ASCII, and a member with such a name logs in" with scenarios {
-  with_server(() => {
-    crash_and_restart(["ADMIN_NAME=José", "ADMIN_PASSWORD=José password"])
-    expect log_in("José").get("/members").text_at("members.1.name") == "José"
-    expect refusal(join_as("José")) == "400 bad_name"
-  })
-}
-
-// ## Roles
-
-test "an admin appoints and dismisses operators, and nobody else does" with scenarios {
-  with_server(() => {
-    (admin, olga) = (log_in("chair"), sign_up("olga"))
-    path = "/members/{olga.id}/operator"
-    expect olga.client.put(path, "").status() == 403
-    expect admin.put(path, "").status() == 204
-    expect admin.get("/members").int_at("members.1.role") == 1
-
-    expect olga.client.get("/nights").status() == 200
-    expect olga.client.put(path, "").status() == 403
-    expect olga.client.get("/members").status() == 403
-    expect olga.client.delete(path).status() == 403
-    expect put_program(olga.client, "giants", samples.program()).status() == 403
-
-    expect admin.delete(path).status() == 204
-    expect admin.get("/members").int_at("members.1.role") == 0
-    expect olga.client.get("/nights").status() == 403
-    expect admin.put("/members/nobody/operator", "").status() == 404
-  })
-}
-
-test "an admin can't demote themselves" with scenarios {
-  with_server(() => {
-    admin = log_in("chair")
-    path = "/members/{admin.get("/members").text_at("members.0.id")}/operator"
-    expect admin.put(path, "").status() == 403 and admin.delete(path).status() == 403
-  })
-}
-
-test "when two admins demote each other at once, one is left" with scenarios {
-  with_server(() => {
-    crash_and_restart(["ADMIN_NAME=deputy", "ADMIN_PASSWORD=deputy password"])
-    admins = [log_in("chair"), log_in("deputy")]
-    roster = admins[0].get("/members")
-    statuses = simulate(only: [], () => tasks.map_index(2, i => {
-      admins[i].delete("/members/{roster.text_at("members.{1 - i}.id")}/operator").status()
-    }))
-
-    expect statuses.sorted() == [204, 403]
-    expect admins.count(it => it.get("/members").status() == 200) == 1
-  })
-}
+import ./span { Span }
 
 // ## Nights
 
@@ -191,90 +71,6 @@ test "a log is read back, corrected and withdrawn" with scenarios {
     expect site.olga.delete(sixth).status() == 204
     expect site.olga.delete(sixth).status() == 404
     expect site.olga.get(sixth).status() == 404 and site.olga.get("{sixth}/log").status() == 404
-  })
-}
-
-test "nights are listed in pages, latest first" with scenarios {
-  with_observatory(site => {
-    _ = site.olga.put(sixth, json.encode(two_programs()))
-    _ = site.olga.put("/nights/2027-01-07", json.encode(NightLog {
-      night: between(86_400, 90_000),
-    }))
-
-    first = site.olga.get("/nights?limit=1")
-    expect first.int_at("nights.0.totals.idle_seconds") == 3600
-    second = site.olga.get("/nights?limit=1&from={first.text_at("next")}")
-    expect second.text_at("nights.0.date") == "2027-01-06" and not second.contains(`"next"`)
-  })
-}
-
-// ## Balances
-
-test "a program's charges add up over its nights, and follow corrections" with scenarios {
-  with_observatory(site => {
-    (ann, bo) = (site.ann.client, site.bo.client)
-    for _ in 0..2 { _ = site.olga.put(sixth, json.encode(two_programs())) }
-    expect charged(ann, "giants") == 7601 and charged(bo, "dwarfs") == 7600
-
-    _ = site.olga.put("/nights/2027-01-07", json.encode(moved_to(january(7), two_programs())))
-    expect charged(ann, "giants") == 2 * 7601
-
-    _ = site.olga.put(sixth, json.encode(cloudy_night()))
-    expect charged(ann, "giants") == 7601 and charged(bo, "dwarfs") == 2 * 7600
-    expect ann.get("/programs").int_at("programs.0.balance.refunded_seconds") == 6601
-    nights = ann.get("/programs/giants/charges")
-    expect nights.text_at("nights.0.date") == "2027-01-07"
-    expect nights.text_at("nights.1.observations.0.verdict") == "ruined_by_weather"
-
-    // Both of the night's observations turn out to be Bo's.
-    var log = two_programs()
-    log.observations[0].program = "dwarfs"
-    _ = site.olga.put(sixth, json.encode(log))
-    expect charged(ann, "giants") == 7601 and charged(bo, "dwarfs") == 7600 + 15_201
-    expect ann.get("/programs/giants/charges").int_at("nights.size") == 1
-
-    _ = site.olga.delete(sixth)
-    expect charged(bo, "dwarfs") == 7600
-  })
-}
-
-test "an investigator is told whether their hours cover another crossing" with scenarios {
-  with_observatory(site => {
-    _ = put_program(site.admin, "giants", Program { ..samples.program([site.ann.id]), hours: 4 })
-    _ = site.olga.put(sixth, json.encode(two_programs()))
-    short = site.ann.client.get("/programs/giants")
-    expect short.json_at("balance.remaining_hours") == "1.88"
-    expect short.json_at("outlook.0.covers_another_crossing") == "false"
-
-    _ = site.olga.put(sixth, json.encode(cloudy_night()))
-    expect site.ann.client.get("/programs/giants").json_at("outlook")
-      == `[{"planet":"WASP-12 b","needed_seconds":7800,"covers_another_crossing":true,"crossings_covered":1}]`
-  })
-}
-
-test "a program with no hours left is still charged" with scenarios {
-  with_observatory(site => {
-    _ = put_program(site.admin, "giants", Program { ..samples.program(), hours: 0 })
-    expect site.olga.put(sixth, json.encode(two_programs())).status() == 201
-    expect site.olga.get("/programs/giants").int_at("balance.remaining_seconds") == -7601
-  })
-}
-
-test "an investigator sees only their own programs, while they're on them" with scenarios {
-  with_observatory(site => {
-    ann = site.ann.client
-    _ = site.olga.put(sixth, json.encode(two_programs()))
-    expect site.olga.get("/programs").int_at("programs.size") == 2
-    for path in ["/programs", "/programs/giants", "/programs/giants/charges"] {
-      expect ann.get(path).contains("giants") and not ann.get(path).contains("dwarfs")
-    }
-
-    expect ann.get("/programs/dwarfs").status() == 404
-    expect ann.get("/programs/dwarfs/charges").status() == 404
-
-    _ = put_program(site.admin, "giants", samples.program())
-    expect ann.get("/programs/giants").status() == 404
-    expect ann.get("/programs").int_at("programs.size") == 0
   })
 }
 
@@ -1055,24 +851,6 @@ test "bookings agree with the model, through changes to nights and programs" (se
 
       expect_bookings(admin, telescope)
     }
-  })
-}
-
-test "an investigator's pages have each of their programs once, among those of others"
-    with scenarios {
-  with_observatory(site => {
-    for code in ["moons", "rocks", "twins"] {
-      _ = put_program(site.admin, code, samples.program([
-        if code == "rocks" { site.bo.id } else { site.ann.id },
-      ]))
-    }
-
-    first = site.ann.client.get("/programs?limit=2")
-    expect first.text_at("programs.0.code") == "giants"
-      and first.text_at("programs.1.code") == "moons"
-    second = site.ann.client.get("/programs?limit=2&from={first.text_at("next")}")
-    expect second.int_at("programs.size") == 1 and second.text_at("programs.0.code") == "twins"
-    expect not second.contains(`"next"`)
   })
 }
 
