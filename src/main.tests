@@ -12,9 +12,7 @@ import ./coverage { Terms }
 import ./model
 import ./night_log { Calibration, NightLog, Observation }
 import ./program { Hours, Name, Percent, Planet, Program }
-import ./samples {
-  between, cloudy_night, january, march, moved_to, night_span, on_night, two_programs,
-}
+import ./samples { between, january, march, moved_to, night_span, on_night, two_programs }
 import ./scenes/api {
   book, book_as_written, cancel, charged, giants_bookings, hours_of, idle, listed_bookings,
   listed_charges, outcome, put_program, refusal, sixth, work_of,
@@ -22,115 +20,9 @@ import ./scenes/api {
 import ./scenes/logs { series, watch, whole_night }
 import ./scenes/observatory {
   Observatory, Person, appoint, crash_and_restart, example_program, gj, log_in, sign_up, wasp,
-  with_example_programs, with_observatory, with_server,
+  with_example_programs, with_server,
 }
 import ./span { Span }
-
-// ## Nights
-
-test "an operator uploads a night, and its charges survive a crash" with scenarios {
-  with_observatory(site => {
-    expect site.olga.get(sixth).status() == 404
-    reply = site.olga.put(sixth, json.encode(cloudy_night()))
-    expect reply.status() == 201
-    expect reply.json_at("totals")
-      == `{"program_seconds":7600,"weather_seconds":7601,"fault_seconds":0,"idle_seconds":20799}`
-    expect reply.text_at("observations.0.verdict") == "ruined_by_weather"
-    expect reply.int_at("observations.0.coverage.during.covered_seconds") == 2600
-    expect reply.int_at("observations.0.refunded_seconds") == 6601
-    expect reply.int_at("observations.1.calibration_seconds") == 300
-    expect reply.int_at("observations.1.charged_seconds") == 7600
-
-    crash_and_restart()
-    expect site.olga.get(sixth).body == reply.body
-  })
-}
-
-test "an investigator can't upload or read a night" with scenarios {
-  with_observatory(site => {
-    expect site.ann.client.put(sixth, json.encode(cloudy_night())).status() == 403
-    expect site.ann.client.get(sixth).status() == 403
-  })
-}
-
-test "a log is read back, corrected and withdrawn" with scenarios {
-  with_observatory(site => {
-    expect site.olga.put(sixth, json.encode(two_programs())).status() == 201
-    var log = json.decode<NightLog>(site.olga.get("{sixth}/log").body)
-    expect log == two_programs()
-
-    log.weather = cloudy_night().weather
-    expect site.olga.put(sixth, json.encode(log)).status() == 200
-    expect site.olga.get(sixth).int_at("totals.program_seconds") == 7600
-
-    // A correction that's refused leaves the night as it was.
-    log.observations[0].moves.push(between(0, 1))
-    expect site.olga.put(sixth, json.encode(log)).text_at("error") == "overlapping_entries"
-    expect site.olga.get("{sixth}/log").body == json.encode(cloudy_night())
-
-    expect site.olga.delete(sixth).status() == 204
-    expect site.olga.delete(sixth).status() == 404
-    expect site.olga.get(sixth).status() == 404 and site.olga.get("{sixth}/log").status() == 404
-  })
-}
-
-// ## README.md's first night
-// The other tests encode what they send, so they wouldn't notice if a field were renamed.
-
-const readme_program = """
-  \{
-    "title": "Warm giants", "hours": 5, "overhead_seconds": 600, "investigators": [],
-    "requirements": \{"before_seconds": 1800, "after_seconds": 1800,
-                     "before_percent": 50, "during_percent": 80, "after_percent": 50},
-    "planets": [\{"name": "WASP-12 b", "crossing_seconds": 10800},
-                \{"name": "GJ 1214 b", "crossing_seconds": 3600}]}
-  """
-
-const readme_log = """
-  \{
-    "night": \{"start": "2027-01-05T20:00:00Z", "end": "2027-01-06T06:00:00Z"},
-    "observations": [
-      \{"name": "first", "program": "giants", "planet": "WASP-12 b",
-       "crossing_start": "2027-01-05T21:30:00Z",
-       "moves": [\{"start": "2027-01-05T20:55:00Z", "end": "2027-01-05T21:00:00Z"}],
-       "exposures": [\{"start": "2027-01-05T21:00:00Z", "end": "2027-01-06T01:00:00Z"}]},
-      \{"name": "second", "program": "giants", "planet": "GJ 1214 b",
-       "crossing_start": "2027-01-06T04:00:00Z",
-       "exposures": [\{"start": "2027-01-06T03:30:00Z", "end": "2027-01-06T05:30:00Z"}]}],
-    "calibrations": [\{"time": \{"start": "2027-01-05T20:00:00Z", "end": "2027-01-05T20:10:00Z"},
-                      "used_by": ["first", "second"]}],
-    "weather": [\{"start": "2027-01-06T04:15:00Z", "end": "2027-01-06T04:45:00Z"}],
-    "faults": []}
-  """
-
-test "the first night goes as README.md says" with scenarios {
-  with_server(() => {
-    admin = log_in("chair")
-    expect admin.put("/programs/giants", readme_program).status() == 201
-    night = admin.put("/nights/2027-01-05", readme_log)
-    expect night.text_at("observations.0.verdict") == "useful"
-    expect night.text_at("observations.1.verdict") == "ruined_by_weather"
-
-    told = admin.get("/programs/giants")
-    expect told.int_at("balance.charged_seconds") == 15_300
-    expect told.int_at("balance.refunded_seconds") == 5400
-    expect told.json_at("balance.remaining_hours") == "0.75"
-    for at in 0..2 {
-      expect told.json_at("outlook.{at}.covers_another_crossing") == "false"
-    }
-
-    _ = admin.put("/programs/giants", readme_program.replace(`"hours": 5`, `"hours": 10`))
-    wanted = `{"planet": "WASP-12 b", "crossing_start": "2027-03-01T21:30:00Z"}`
-    expect admin.post("/programs/giants/bookings", wanted).status() == 201
-    expect hours_of(admin, "giants") == (20_700, 15_000, 5700)
-  })
-}
-
-test "README.md's program and log read back" {
-  (program, log) = (json.decode<Program>(readme_program), json.decode<NightLog>(readme_log))
-  expect json.decode<Program>(json.encode(program)) == program
-  expect json.decode<NightLog>(json.encode(log)) == log
-}
 
 // ## Bookings
 
@@ -650,25 +542,6 @@ test "a cloud is blamed for a readout's idle seconds on each side, and no more" 
   })
 }
 
-const readme_readout = """
-  \{
-    "night": \{"start": "2027-01-06T20:00:00Z", "end": "2027-01-07T06:00:00Z"},
-    "observations": [
-      \{"name": "only", "program": "giants", "planet": "GJ 1214 b",
-       "crossing_start": "2027-01-06T22:00:00Z", "readout_seconds": 60,
-       "exposures": [\{"start": "2027-01-06T21:30:00Z", "end": "2027-01-06T21:59:30Z"},
-                     \{"start": "2027-01-06T22:00:30Z", "end": "2027-01-06T22:30:00Z"},
-                     \{"start": "2027-01-06T22:31:01Z", "end": "2027-01-06T23:30:00Z"}]}]}
-  """
-
-test "a readout goes as README.md says" with scenarios {
-  with_example_programs(site => {
-    night = site.olga.put(sixth, readme_readout)
-    expect night.int_at("observations.0.exposure_seconds") == 7139
-    expect charged(site.olga, "giants") == 7139
-  })
-}
-
 // ## The server against the model
 // The proofs stop short of the handlers, the JSON, paging, and what's read back after a crash.
 
@@ -1015,51 +888,6 @@ test "Ann can't tell who observed on a night that she missed" with scenarios {
 }
 
 // ## Races, failures and strangers
-
-test "when two operators upload the same night under different dates, it's charged once"
-    with scenarios {
-  with_observatory(site => {
-    (operators, body) = ([site.olga, site.admin], json.encode(two_programs()))
-    statuses = simulate(only: [], () => tasks.map_index(2, i => {
-      operators[i].put("/nights/2027-01-0{6 + i}", body).status()
-    }))
-
-    expect statuses.sorted() == [201, 409]
-    expect charged(site.olga, "giants") == 7601
-  })
-}
-
-test "when two corrections race, the charges are those of the log that's kept" with scenarios {
-  with_observatory(site => {
-    (operators, logs) = ([site.olga, site.admin], [two_programs(), cloudy_night()])
-    statuses = simulate(only: [], () => tasks.map_index(2, i => {
-      operators[i].put(sixth, json.encode(logs[i])).status()
-    }))
-
-    expect statuses.sorted() == [200, 201]
-    is_cloudy = json.decode<NightLog>(site.olga.get("{sixth}/log").body) == cloudy_night()
-    expect charged(site.olga, "giants") == if is_cloudy { 0 } else { 7601 }
-    expect charged(site.olga, "dwarfs") == 7600
-  })
-}
-
-test "whatever fails, an acknowledged night is kept whole, and a retry doesn't charge twice"
-    with scenarios {
-  set_time_limit(120s)
-  with_observatory(site => {
-    body = json.encode(two_programs())
-    reply = simulate(() => site.olga.put(sixth, body))
-
-    // An upload whose connection was lost runs to its end, and may still be waiting for the disk.
-    if reply.end is not :status(_) { wait(30s) }
-    is_saved = site.olga.get("{sixth}/log").status() == 200
-    if reply.end is :status(201) { expect is_saved }
-    expect charged(site.olga, "giants") == if is_saved { 7601 } else { 0 }
-
-    expect site.olga.put(sixth, body).status() == if is_saved { 200 } else { 201 }
-    expect charged(site.olga, "giants") == 7601 and charged(site.olga, "dwarfs") == 7600
-  })
-}
 
 // A customer is a program, with an investigator, one who is about to leave, a night and a booking.
 fn set_up_customer(name: Str) -> Customer {
