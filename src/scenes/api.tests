@@ -1,6 +1,6 @@
 // The requests that several files' scenes send, and how they read the replies.
 import json
-import server/scenarios { Reply, TestClient }
+import server/scenarios { Reply, TestClient, anonymous }
 import ../program { Program }
 import ../span { Instant }
 
@@ -24,6 +24,12 @@ fn all_rows<T: Owned>(
     for row in page.at(field).items() { rows.push(read_row(row)) }
     cursor = page.at("next").opt_text() else return rows
   }
+}
+
+// ## Accounts
+
+pub fn try_password(name: Str, password: Str) -> Reply {
+  anonymous().post("/login", "name={name}&password={password.percent_encode()}", :form)
 }
 
 // ## Programs

@@ -103,7 +103,7 @@ test "a crossing of any year is booked, if its window can be written" with scena
 test "a five-hour program that books one planet is no longer promised the other" with scenarios {
   with_example_programs(site => {
     ann = site.ann.client
-    _ = put_program(site.admin, "giants", example_program(site.ann, hours: 5))
+    _ = put_program(site.admin, "giants", example_program([site.ann.id], hours: 5))
     expect covered(ann) == (1, 2)
     expect book(ann, "giants", wasp, on_night(march(1), "21:30:00")).status() == 201
     expect hours_of(ann, "giants") == (18_000, 15_000, 3000) and covered(ann) == (0, 0)
@@ -141,7 +141,11 @@ test "a program's bookings are listed latest first, and outlast its hours and pl
     expect book(site.bo.client, "dwarfs", gj, on_night(march(2), "22:00:00")).status() == 201
     expect ann.get(giants_bookings).json_at("bookings.0") == replies[0].body
 
-    _ = put_program(site.admin, "giants", Program { ..example_program(site.ann, 5), planets: [] })
+    _ = put_program(site.admin, "giants", Program {
+      ..example_program([site.ann.id], 5),
+      planets: [],
+    })
+
     expect listed_bookings(ann, giants_bookings) == [
       "giants 2027-03-05T22:00:00Z held unfunded outdated",
       "giants 2027-03-03T22:00:00Z held outdated",
@@ -159,7 +163,7 @@ test "the schedule has each program's held bookings, earliest first, funded by i
       expect book(site.olga, code, gj, on_night(march(day), "22:00:00")).status() == 201
     }
 
-    _ = put_program(site.admin, "dwarfs", example_program(site.bo, hours: 3))
+    _ = put_program(site.admin, "dwarfs", example_program([site.bo.id], hours: 3))
     _ = site.olga.put("/nights/2027-03-01", first_of_march())
     expect listed_bookings(site.olga, "/schedule") == [
       "giants 2027-03-02T22:00:00Z held",
@@ -199,7 +203,7 @@ test "bookings follow a night that's uploaded, corrected and withdrawn, and a cu
     expect hours_of(ann, "giants") == (36_000, 30_000, 6000) and covered(ann) == (0, 0)
     expect refusal(book(ann, "giants", gj, on_night(march(5), "02:00:00")))
       == "409 not_enough_hours"
-    _ = put_program(admin, "giants", example_program(site.ann, hours: 10.5))
+    _ = put_program(admin, "giants", example_program([site.ann.id], hours: 10.5))
     expect book(ann, "giants", gj, on_night(march(5), "02:00:00")).status() == 201
     expect hours_of(ann, "giants") == (37_800, 37_800, 0)
 
@@ -245,7 +249,7 @@ test "bookings follow a night that's uploaded, corrected and withdrawn, and a cu
     }
 
     // 7. The hours are cut.
-    cut = Program { ..example_program(site.ann, hours: 7), overhead_seconds: 0 }
+    cut = Program { ..example_program([site.ann.id], hours: 7), overhead_seconds: 0 }
     expect put_program(admin, "giants", cut).status() == 200
     expect ann.get(giants_bookings).json_at("bookings.2") == first.body
     expect hours_of(ann, "giants") == (25_200, 37_800, -12_600)
@@ -267,7 +271,7 @@ test "a held booking is outdated while its window is too small or its planet is 
     with scenarios {
   with_example_programs(site => {
     (admin, ann, time) = (site.admin, site.ann.client, on_night(march(1), "22:00:00"))
-    var program = example_program(site.ann, hours: 20)
+    var program = example_program([site.ann.id], hours: 20)
     first = book(ann, "giants", gj, time)
     expect window_of(first) == "2027-03-01T21:20:00Z to 2027-03-01T23:30:00Z"
 
@@ -320,7 +324,7 @@ test "when two programs ask for the same time at once, one gets it" with scenari
 
 test "when two people ask for a program's last hours at once, one gets them" with scenarios {
   with_example_programs(site => {
-    _ = put_program(site.admin, "giants", example_program(site.ann, hours: 5))
+    _ = put_program(site.admin, "giants", example_program([site.ann.id], hours: 5))
     clients = [site.ann.client, site.olga]
     statuses = simulate(only: [], () => tasks.map_index(2, i => {
       book(clients[i], "giants", wasp, on_night(march(i + 1), "21:30:00")).status()

@@ -4,7 +4,7 @@ import server/scenarios { TestClient, anonymous, as_user, kill, start }
 import ../main
 import ../program { Allocation, Planet, Program }
 import ../samples
-import ./api { put_program }
+import ./api { put_program, try_password }
 
 // ## The server
 
@@ -32,8 +32,7 @@ pub fn sign_up(name: Str) -> Person {
 }
 
 pub fn log_in(name: Str) -> TestClient {
-  as_user(name)
-    .with_login(anonymous().post("/login", "name={name}&password={name}+password", :form))
+  as_user(name).with_login(try_password(name, "{name} password"))
 }
 
 pub fn appoint(admin: TestClient, name: Str) -> TestClient {
@@ -59,10 +58,10 @@ pub fn with_observatory(scenario: fn(Observatory)) {
 pub const wasp = "WASP-12 b"
 pub const gj = "GJ 1214 b"
 
-// README.md's example, with other hours and an investigator.
-pub fn example_program(investigator: Person, hours: Allocation = 10) -> Program {
+// README.md's example, with other hours and investigators.
+pub fn example_program(investigators: List<Text>, hours: Allocation = 10) -> Program {
   Program {
-    ..samples.program([investigator.id]),
+    ..samples.program(investigators),
     hours,
     planets: [
       Planet { name: wasp, crossing_seconds: 10_800 },
@@ -73,8 +72,8 @@ pub fn example_program(investigator: Person, hours: Allocation = 10) -> Program 
 
 pub fn with_example_programs(scenario: fn(Observatory)) {
   with_observatory(site => {
-    expect put_program(site.admin, "giants", example_program(site.ann)).status() == 200
-    expect put_program(site.admin, "dwarfs", example_program(site.bo)).status() == 200
+    expect put_program(site.admin, "giants", example_program([site.ann.id])).status() == 200
+    expect put_program(site.admin, "dwarfs", example_program([site.bo.id])).status() == 200
     scenario(site)
   })
 }
