@@ -2,8 +2,10 @@
 import json { Json }
 import ./night_log { NightLog }
 import ./program { Length, Percent, Requirements }
+import ./second { Second }
+import ./spec/spending
 import ./stall { Stalls }
-import ./timeline { Second }
+import ./timeline
 import ./verdict { Coverage, Phases }
 
 // What an observation is judged by.
@@ -19,7 +21,7 @@ pub fn measure(
   terms: Terms,
 ) -> Phases {
   claim every log: NightLog {
-    if timeline.is_layout(night, log) and stalls.are_as_logged(log, observation) {
+    if spending.is_layout(night, log) and stalls.are_as_logged(log, observation) {
       are_as_logged(result, log, observation, log.night.start.unix + crossing_start, terms)
     }
   }
@@ -46,7 +48,7 @@ fn measure_phase(
   percent: Percent,
 ) -> Coverage {
   claim every log: NightLog {
-    if timeline.is_layout(night, log) and stalls.are_as_logged(log, observation) {
+    if spending.is_layout(night, log) and stalls.are_as_logged(log, observation) {
       is_as_logged(result, log, observation, log.night.start.unix + start, length, percent)
     }
   } by {
@@ -109,9 +111,9 @@ spec fn is_as_logged(
   end = start + length
   phase.phase_seconds == length
     and (phase.needed_seconds - 1) * 100 < length * percent <= phase.needed_seconds * 100
-    and phase.covered_seconds == timeline.seconds_spent(log, :exposure(observation), start, end)
-    and phase.weather_seconds == timeline.seconds_spent(log, :weather, start, end)
-    and phase.fault_seconds == timeline.seconds_spent(log, :fault, start, end)
+    and phase.covered_seconds == spending.seconds_spent(log, :exposure(observation), start, end)
+    and phase.weather_seconds == spending.seconds_spent(log, :weather, start, end)
+    and phase.fault_seconds == spending.seconds_spent(log, :fault, start, end)
     and phase.daylight_seconds == length - dark_seconds(log, start, end)
     and phase.weather_stalls == stall.seconds_stalled(log, observation, :weather, start, end)
     and phase.fault_stalls == stall.seconds_stalled(log, observation, :fault, start, end)

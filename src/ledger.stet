@@ -3,13 +3,15 @@ import error
 import json { Json }
 import server/store
 import ./coverage { Terms }
-import ./night_log { Calibration, NightLog, NightSpan, Observation }
+import ./night_log { Calibration, NightLog, NightSpan }
 import ./program { Code, Name, Seconds }
+import ./second { Second }
 import ./settlement { all_night, is_judged_as_logged, is_settlement }
 import ./sharing { User }
-import ./span { Instant, Span }
+import ./span { Instant }
+import ./spec/entries
 import ./stall
-import ./timeline { Second }
+import ./timeline
 import ./verdict { Phases, Verdict }
 
 // An observation with its verdict, and the clear seconds that it used.
@@ -106,7 +108,7 @@ pub fn settle(log: NightLog, terms: [Terms]) -> Ledger {
   // Every second of logged bad weather is set aside, so nobody can be charged for it.
   claim if succeeds {
     result.weather_seconds == range_list(0, log.night.seconds())
-      .count(at => timeline.is_in(log.weather, log.night.start.unix + at))
+      .count(at => entries.is_in(log.weather, log.night.start.unix + at))
   }
 
   seconds = timeline.lay_out(log)

@@ -1,6 +1,8 @@
 import random
 import ./model
+import ./night_log { Observation }
 import ./samples { between, two_programs }
+import ./span { Span }
 
 const terms = Terms { crossing_seconds: 3600, requirements: samples.requirements }
 

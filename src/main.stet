@@ -16,6 +16,7 @@ import ./booking_routes
 import ./night_routes
 import ./privacy
 import ./program_routes
+import ./promises
 import ./state { database }
 
 // Nobody joins, by any route, under a name with a character outside ASCII.

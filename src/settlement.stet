@@ -4,15 +4,18 @@ import ./coverage { Terms }
 import ./ledger { Judged, Ledger }
 import ./night_log { Calibration, NightLog, Observation }
 import ./program { Name }
-import ./readout
+import ./promises
+import ./second { Second }
 import ./sharing { User }
 import ./span { Span }
+import ./spec/entries
+import ./spec/readout
+import ./spec/spending
 import ./stall
-import ./timeline { Second }
 import ./verdict
 
 pub spec fn makes_sense(log: NightLog) -> Bool {
-  timeline.is_consistent(log)
+  entries.is_consistent(log)
     and every calibration in log.calibrations { knows_its_users(log, calibration) }
 }
 
@@ -51,7 +54,7 @@ pub spec fn is_judged_as_logged(judged: Judged, log: NightLog, index: Int) -> Bo
 }
 
 pub spec fn all_night(log: NightLog, kind: Second) -> Int {
-  timeline.seconds_spent(log, kind, log.night.start.unix, log.night.end.unix)
+  spending.seconds_spent(log, kind, log.night.start.unix, log.night.end.unix)
 }
 
 // ## Calibrations
@@ -131,8 +134,8 @@ pub proof fn a_clouded_out_phase_costs_nothing(
   require is_settlement(ledger, log), index < log.observations.size
   require is_phase(log.observations[index], ledger.observations[index].terms, start, end, percent)
 
-  spec seen = timeline.seconds_spent(log, :exposure(index), start, end)
-  spec clouded = timeline.seconds_spent(log, :weather, start, end)
+  spec seen = spending.seconds_spent(log, :exposure(index), start, end)
+  spec clouded = spending.seconds_spent(log, :weather, start, end)
     + stall.seconds_stalled(log, index, :weather, start, end)
   spec dark = coverage.dark_seconds(log, start, end)
   spec bar = (end - start) * percent
@@ -168,8 +171,8 @@ pub proof fn a_clear_night_refunds_nothing(ledger: Ledger, log: NightLog) {
 
 proof fn nothing_is_lost(log: NightLog, start: Int, end: Int) {
   require log.weather.is_empty(), log.faults.is_empty()
-  claim timeline.seconds_spent(log, :weather, start, end) == 0
-  claim timeline.seconds_spent(log, :fault, start, end) == 0
+  claim spending.seconds_spent(log, :weather, start, end) == 0
+  claim spending.seconds_spent(log, :fault, start, end) == 0
   claim every index in 0..log.observations.size {
     every cause: Second { stall.seconds_stalled(log, index, cause, start, end) == 0 }
   }
@@ -184,24 +187,24 @@ pub proof fn a_dither_changes_no_verdict_or_charge(
   index: Size,
   move: Span,
 ) {
-  require makes_sense(log), makes_sense(dithered), readout.adds_dither(log, dithered, index, move)
+  require makes_sense(log), makes_sense(dithered), promises.adds_dither(log, dithered, index, move)
   require is_settlement(before, log), is_settlement(after, dithered), have_same_terms(before, after)
   claim every at, judged in after.observations { judged == before.observations[at] }
 
   prove every kind: Second {
     every start: Int {
       every end: Int {
-        timeline.seconds_spent(dithered, kind, start, end)
-          == timeline.seconds_spent(log, kind, start, end)
+        spending.seconds_spent(dithered, kind, start, end)
+          == spending.seconds_spent(log, kind, start, end)
       }
     }
   } by {
     prove every time in start..end {
       if log.night.has(time) {
-        timeline.is_spent_on(dithered, kind, time) == timeline.is_spent_on(log, kind, time)
+        spending.is_spent_on(dithered, kind, time) == spending.is_spent_on(log, kind, time)
       }
     } by {
-      readout.a_dither_changes_no_second(log, dithered, index, move, kind, time)
+      promises.a_dither_changes_no_second(log, dithered, index, move, kind, time)
     }
   }
 
@@ -219,7 +222,7 @@ pub proof fn a_dither_changes_no_verdict_or_charge(
       stall.cause_of(dithered, at, time) == stall.cause_of(log, at, time)
     } by {
       if log.night.has(time) {
-        readout.a_dither_changes_no_second(log, dithered, index, move, :idle, time)
+        promises.a_dither_changes_no_second(log, dithered, index, move, :idle, time)
       }
     }
   }
@@ -268,10 +271,10 @@ spec fn adds_weather(log: NightLog, cloudier: NightLog) -> Bool {
 proof fn weather_only_takes(log: NightLog, cloudier: NightLog, index: Size, start: Int, end: Int) {
   require makes_sense(log), adds_weather(log, cloudier), start <= end
   claim covered_or_lost(cloudier, index, start, end) >= covered_or_lost(log, index, start, end)
-  claim timeline.seconds_spent(cloudier, :exposure(index), start, end)
-    <= timeline.seconds_spent(log, :exposure(index), start, end)
-  claim timeline.seconds_spent(cloudier, :move(index), start, end)
-    <= timeline.seconds_spent(log, :move(index), start, end)
+  claim spending.seconds_spent(cloudier, :exposure(index), start, end)
+    <= spending.seconds_spent(log, :exposure(index), start, end)
+  claim spending.seconds_spent(cloudier, :move(index), start, end)
+    <= spending.seconds_spent(log, :move(index), start, end)
   decreases end - start
 
   if start < end {
@@ -283,10 +286,10 @@ proof fn weather_only_takes(log: NightLog, cloudier: NightLog, index: Size, star
       readout.is_in_gap(cloudier, other, end - 1) == readout.is_in_gap(log, other, end - 1)
     }
 
-    prove if timeline.is_in(log.weather, end - 1) { timeline.is_in(cloudier.weather, end - 1) }
+    prove if entries.is_in(log.weather, end - 1) { entries.is_in(cloudier.weather, end - 1) }
 
     prove if stall.cause_of(log, index, end - 1) is not none {
-      timeline.is_in(cloudier.weather, end - 1)
+      entries.is_in(cloudier.weather, end - 1)
         or stall.cause_of(cloudier, index, end - 1) is not none
     }
   }
@@ -295,9 +298,9 @@ proof fn weather_only_takes(log: NightLog, cloudier: NightLog, index: Size, star
 proof fn one_more_second(log: NightLog, index: Size, start: Int, end: Int) {
   require start < end
   claim every kind: Second {
-    timeline.seconds_spent(log, kind, start, end)
-      == timeline.seconds_spent(log, kind, start, end - 1)
-        + Int(log.night.has(end - 1) and timeline.is_spent_on(log, kind, end - 1))
+    spending.seconds_spent(log, kind, start, end)
+      == spending.seconds_spent(log, kind, start, end - 1)
+        + Int(log.night.has(end - 1) and spending.is_spent_on(log, kind, end - 1))
   }
 
   claim covered_or_lost(log, index, start, end)
@@ -313,13 +316,13 @@ proof fn one_more_second(log: NightLog, index: Size, start: Int, end: Int) {
 spec fn is_covered_or_lost(log: NightLog, index: Size, time: Int) -> Bool {
   stall.cause_of(log, index, time) is not none
     or (log.night.has(time)
-      and (timeline.is_spent_on(log, :exposure(index), time) or not timeline.is_clear(log, time)))
+      and (spending.is_spent_on(log, :exposure(index), time) or not entries.is_clear(log, time)))
 }
 
 spec fn covered_or_lost(log: NightLog, index: Size, start: Int, end: Int) -> Int {
-  timeline.seconds_spent(log, :exposure(index), start, end)
-    + timeline.seconds_spent(log, :weather, start, end)
-    + timeline.seconds_spent(log, :fault, start, end)
+  spending.seconds_spent(log, :exposure(index), start, end)
+    + spending.seconds_spent(log, :weather, start, end)
+    + spending.seconds_spent(log, :fault, start, end)
     + stall.seconds_stalled(log, index, :weather, start, end)
     + stall.seconds_stalled(log, index, :fault, start, end)
 }

@@ -1,8 +1,10 @@
 // A stall is an idle second that bad weather or a fault is blamed for. An exposure that a cloud
 // prevents takes the readouts on both sides with it, and a log shows those only as idle time.
 import ./night_log { NightLog }
+import ./second { Second }
 import ./span { Span }
-import ./timeline { Second }
+import ./spec/entries
+import ./spec/spending
 
 // One observation's stalls, in seconds from the start of the night. None is in both lists.
 pub data Stalls { by_weather: List<Int> = [], by_fault: List<Int> = [] }
@@ -12,7 +14,7 @@ pub spec fn cause_of(log: NightLog, index: Int, time: Int) -> Second? {
   own = try log.observations.get(index)
   is_between = (any it in own.exposures { it.end.unix <= time })
     and (any it in own.exposures { time < it.start.unix })
-  if not (is_between and timeline.is_spent_on(log, :idle, time)) { return none }
+  if not (is_between and spending.is_spent_on(log, :idle, time)) { return none }
   if is_near(log.weather, own.readout_seconds, time) { return :weather }
   if is_near(log.faults, own.readout_seconds, time) { return :fault }
   none
@@ -35,7 +37,7 @@ spec fn listed(log: NightLog, index: Int, cause: Second, until: Int) -> [Int] {
 
 pub spec fn Stalls.are_as_logged(self, log: NightLog, index: Int) -> Bool {
   opaque
-  timeline.is_consistent(log)
+  entries.is_consistent(log)
     and @by_weather == listed(log, index, :weather, log.night.seconds())
     and @by_fault == listed(log, index, :fault, log.night.seconds())
 }
@@ -61,7 +63,7 @@ pub spec fn Outages.are_of(self, night: [Second]) -> Bool {
 
 // `index` is the observation's position in the log.
 pub fn find(night: [Second], outages: Outages, log: NightLog, index: Size) -> Stalls {
-  proved require timeline.is_consistent(log) and timeline.is_layout(night, log)
+  proved require entries.is_consistent(log) and spending.is_layout(night, log)
   proved require outages.are_of(night)
   spec dusk = log.night.start.unix
   claim result.are_as_logged(log, index)
@@ -77,7 +79,7 @@ pub fn find(night: [Second], outages: Outages, log: NightLog, index: Size) -> St
     invariant stalls.by_weather == listed(log, index, :weather, at)
     invariant stalls.by_fault == listed(log, index, :fault, at)
 
-    prove (night[at] is :idle) == timeline.is_spent_on(log, :idle, dusk + at)
+    prove (night[at] is :idle) == spending.is_spent_on(log, :idle, dusk + at)
     proof nearness_is_as_logged(night, log, at, observation.readout_seconds)
     if night[at] is not :idle { continue }
     if has_any_near(outages.weather_before, at, observation.readout_seconds) {
@@ -137,8 +139,8 @@ spec fn shows_any_near(night: [Second], kind: Second, at: Int, reach: Int) -> Bo
 
 // The layout hides a fault under bad weather, but then it's the weather that's blamed.
 proof fn nearness_is_as_logged(night: [Second], log: NightLog, at: Int, reach: Int) {
-  require timeline.is_consistent(log),
-    timeline.is_layout(night, log),
+  require entries.is_consistent(log),
+    spending.is_layout(night, log),
     0 <= at < night.size,
     reach >= 0
 
@@ -157,10 +159,9 @@ proof fn nearness_is_as_logged(night: [Second], log: NightLog, at: Int, reach: I
   // The same goes for faults.
   count_rises(night, :fault, start, end)
   prove every near in start..end {
-    (night[near] == :weather) == timeline.is_in(log.weather, dusk + near)
+    (night[near] == :weather) == entries.is_in(log.weather, dusk + near)
       and (night[near] == :fault)
-        == (timeline.is_in(log.faults, dusk + near)
-          and not timeline.is_in(log.weather, dusk + near))
+        == (entries.is_in(log.faults, dusk + near) and not entries.is_in(log.weather, dusk + near))
   }
 
   // A span that's near shows in the first of its seconds that's within reach.
@@ -202,7 +203,7 @@ pub proof fn counts_as_logged(stalls: Stalls, log: NightLog, index: Size, start:
 }
 
 proof fn counts_in_a_part(log: NightLog, index: Size, cause: Second, start: Int, end: Int) {
-  require timeline.is_consistent(log), start <= end
+  require entries.is_consistent(log), start <= end
 
   spec dusk = log.night.start.unix
   claim range_list(0, log.night.seconds())

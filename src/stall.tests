@@ -1,5 +1,6 @@
 import ./night_log { Calibration, Observation, Readout }
 import ./samples { between, observation }
+import ./timeline
 
 // Takes a night with a letter for each second: x and m for the observation's exposures and moves,
 // o for another's exposure, c for a calibration that nobody used, w for weather, f for a fault, and

@@ -1,12 +1,14 @@
 // Lays a log out second by second, which settles what happened wherever its entries overlap.
 import error
-import ./night_log { Calibration, NightLog, NightSpan, Observation }
-import ./readout
+import ./night_log { NightLog, NightSpan }
+import ./second { Second }
 import ./span { Span }
-
-// What happened in one second. The numbers are positions in the log's observations or calibrations.
-// A camera's readout counts as `exposure`, even if its observation moved the telescope meanwhile.
-pub type Second = idle | weather | fault | exposure(Size) | move(Size) | calibration(Size)
+import ./spec/entries {
+  are_within, calibrating_at, entries_at, is_consistent, is_in, is_logged, is_within,
+  is_work_consistent, observing_at, spans_at,
+}
+import ./spec/readout { is_readout }
+import ./spec/spending { is_layout, seconds_spent }
 
 // Returns each second of the night in order. Bad weather comes before a fault, and both come before
 // whatever the telescope was doing.
@@ -40,84 +42,6 @@ pub fn lay_out(log: NightLog) -> List<Second> {
   })
 }
 
-// Every entry is within the night, and the telescope never does two things at once.
-pub spec fn is_consistent(log: NightLog) -> Bool {
-  are_within(log.night, log.weather)
-    and are_within(log.night, log.faults)
-    and is_work_consistent(log)
-}
-
-spec fn is_work_consistent(log: NightLog) -> Bool {
-  (every it in log.observations {
-    are_within(log.night, it.exposures) and are_within(log.night, it.moves)
-  })
-    and (every it in log.calibrations { is_within(log.night, it.time) })
-    and every at in 0..log.night.seconds() { entries_at(log, log.night.start.unix + at) <= 1 }
-}
-
-pub spec fn are_within(night: Span, spans: [Span]) -> Bool {
-  every span in spans { is_within(night, span) }
-}
-
-spec fn is_within(night: Span, span: Span) -> Bool {
-  night.has(span.start.unix) and night.has(span.end.unix - 1)
-}
-
-pub spec fn is_in(spans: [Span], second: Int) -> Bool {
-  any span in spans { span.has(second) }
-}
-
-// Whether the log has this work at this time.
-pub spec fn is_logged(log: NightLog, work: Second, time: Int) -> Bool {
-  match work {
-    :exposure(index) => log.observations.get(index) is some(it) and is_in(it.exposures, time)
-    :move(index) => log.observations.get(index) is some(it) and is_in(it.moves, time)
-    :calibration(index) => log.calibrations.get(index) is some(it) and it.time.has(time)
-    :idle | :weather | :fault => true
-  }
-}
-
-// This second is in a gap that counts for the observation, and has no entry but its own move.
-pub spec fn is_readout(log: NightLog, index: Int, time: Int) -> Bool {
-  it = log.observations.get(index) else return false
-  readout.is_in_gap(log, index, time) and (entries_at(log, time) == 0 or is_in(it.moves, time))
-}
-
-pub spec fn is_clear(log: NightLog, time: Int) -> Bool {
-  not is_in(log.weather, time) and not is_in(log.faults, time)
-}
-
-// Whether, by the log, this second of the night went to this.
-pub spec fn is_spent_on(log: NightLog, kind: Second, time: Int) -> Bool {
-  match kind {
-    :weather => is_in(log.weather, time)
-    :fault => is_in(log.faults, time) and not is_in(log.weather, time)
-    :idle => is_clear(log, time)
-      and entries_at(log, time) == 0
-      and every index in 0..log.observations.size { not is_readout(log, index, time) }
-    :exposure(index) =>
-      is_clear(log, time) and (is_logged(log, kind, time) or is_readout(log, index, time))
-    :move(index) =>
-      is_clear(log, time) and is_logged(log, kind, time) and not is_readout(log, index, time)
-    :calibration(_) => is_clear(log, time) and is_logged(log, kind, time)
-  }
-}
-
-// How many seconds of the night, from `start` up to `end`, the log gives to this.
-pub spec fn seconds_spent(log: NightLog, kind: Second, start: Int, end: Int) -> Int {
-  opaque
-  range_list(start, end).count(time => log.night.has(time) and is_spent_on(log, kind, time))
-}
-
-pub spec fn is_layout(seconds: [Second], log: NightLog) -> Bool {
-  opaque
-  seconds.size == log.night.seconds() and every at, second in seconds {
-    every kind: Second {
-      (second == kind) == is_spent_on(log, kind, log.night.start.unix + at)
-    }
-  }
-}
-
 // Counting in a part of the layout is counting in the log. `start` and `end` are in seconds from
 // the start of the night, and may be in daylight.
 pub proof fn counts_as_logged(
@@ -137,11 +61,6 @@ pub proof fn counts_as_logged(
   decreases end - start
 
   if start < end { counts_as_logged(seconds, log, kind, start, end - 1) }
-}
-
-// How many exposures, moves and calibrations the log has at this time.
-pub spec fn entries_at(log: NightLog, time: Int) -> Int {
-  observing_at(log.observations, time) + calibrating_at(log.calibrations, time)
 }
 
 pub proof fn has_no_entries(log: NightLog, time: Int) {
@@ -171,16 +90,6 @@ pub proof fn one_thing_at_a_time(log: NightLog, work: Second, time: Int) {
     }
   }
 }
-
-spec fn observing_at(observations: [Observation], time: Int) -> Int {
-  observations.sum(it => spans_at(it.exposures, time) + spans_at(it.moves, time))
-}
-
-spec fn calibrating_at(calibrations: [Calibration], time: Int) -> Int {
-  calibrations.count(it => it.time.has(time))
-}
-
-spec fn spans_at(spans: [Span], time: Int) -> Int { spans.count(span => span.has(time)) }
 
 fn work_by_second(log: NightLog) -> List<Second> {
   spec dusk = log.night.start.unix

@@ -1,4 +1,4 @@
-import ./night_log { Calibration, Readout }
+import ./night_log { Calibration, Observation, Readout }
 import ./samples { between, observation }
 
 fn short_night() -> NightLog {

@@ -1,39 +1,20 @@
-// Which gaps between exposures are a camera's readout. `timeline.lay_out` is proved to follow this,
-// and nothing here runs.
+// What a program can count on, whatever the log. Nothing calls this code, and main.stet imports it
+// so that it's proved.
 import ./night_log { NightLog, Observation }
+import ./second { Second }
 import ./span { Span }
-import ./timeline { Second, is_clear, is_in, is_spent_on }
+import ./spec/entries { is_clear, is_in }
+import ./spec/readout { breaks_gap, gap_counts, is_in_gap }
+import ./spec/spending { is_spent_on }
+import ./timeline
 
-// The observation was exposing at `last` and next at `next`. There's no more than its readout
-// between those two seconds, and no other observation has an exposure or a move there.
-pub spec fn gap_counts(log: NightLog, index: Int, last: Int, next: Int) -> Bool {
-  it = log.observations.get(index) else return false
-  is_in(it.exposures, last)
-    and is_in(it.exposures, next)
-    and next - (last + 1) <= it.readout_seconds
-    and every time in (last + 1)..next { not breaks_gap(log, index, time) }
-}
-
-pub spec fn breaks_gap(log: NightLog, index: Int, time: Int) -> Bool {
-  any other, it in log.observations {
-    is_in(it.exposures, time) or (other != index and is_in(it.moves, time))
-  }
-}
-
-// Whether `time` is in such a gap, or is the exposed second that ends one.
-pub spec fn is_in_gap(log: NightLog, index: Int, time: Int) -> Bool {
-  opaque
-  any last in log.night.start.unix..time {
-    any next in time..log.night.end.unix { gap_counts(log, index, last, next) }
-  }
-}
-
-// ## What a program can count on
-// These go from the log's entries to who has a second, and don't mention the rule above.
+// ## Readouts
+// These go from the log's entries to who has a second, and don't mention the rule in
+// spec/readout.stet.
 
 // The gap is from `earlier` to `later`, and no other observation has any of it.
 pub proof fn a_short_gap_counts(log: NightLog, index: Size, earlier: Span, later: Span, time: Int) {
-  require timeline.is_consistent(log), is_own_short_gap(log, index, earlier, later)
+  require entries.is_consistent(log), is_own_short_gap(log, index, earlier, later)
   require earlier.end.unix <= time < later.start.unix
 
   // Whatever else is in it, none of it is left idle.
@@ -93,7 +74,7 @@ pub proof fn a_dither_changes_no_second(
   kind: Second,
   time: Int,
 ) {
-  require timeline.is_consistent(dithered),
+  require entries.is_consistent(dithered),
     adds_dither(log, dithered, index, move),
     log.night.has(time)
   claim is_spent_on(dithered, kind, time) == is_spent_on(log, kind, time)
