@@ -3,6 +3,7 @@ import json { Json }
 import ./night_log { NightLog }
 import ./program { Length, Percent, Requirements }
 import ./second { Second }
+import ./spec/blame
 import ./spec/spending
 import ./stall { Stalls }
 import ./timeline
@@ -115,8 +116,8 @@ spec fn is_as_logged(
     and phase.weather_seconds == spending.seconds_spent(log, :weather, start, end)
     and phase.fault_seconds == spending.seconds_spent(log, :fault, start, end)
     and phase.daylight_seconds == length - dark_seconds(log, start, end)
-    and phase.weather_stalls == stall.seconds_stalled(log, observation, :weather, start, end)
-    and phase.fault_stalls == stall.seconds_stalled(log, observation, :fault, start, end)
+    and phase.weather_stalls == blame.seconds_stalled(log, observation, :weather, start, end)
+    and phase.fault_stalls == blame.seconds_stalled(log, observation, :fault, start, end)
 }
 
 // How many seconds from `start` up to `end` are in the night.

@@ -8,10 +8,10 @@ import ./promises
 import ./second { Second }
 import ./sharing { User }
 import ./span { Span }
+import ./spec/blame
 import ./spec/entries
 import ./spec/readout
 import ./spec/spending
-import ./stall
 import ./verdict
 
 pub spec fn makes_sense(log: NightLog) -> Bool {
@@ -136,7 +136,7 @@ pub proof fn a_clouded_out_phase_costs_nothing(
 
   spec seen = spending.seconds_spent(log, :exposure(index), start, end)
   spec clouded = spending.seconds_spent(log, :weather, start, end)
-    + stall.seconds_stalled(log, index, :weather, start, end)
+    + blame.seconds_stalled(log, index, :weather, start, end)
   spec dark = coverage.dark_seconds(log, start, end)
   spec bar = (end - start) * percent
   spec cost = ledger.observations[index].charged_seconds()
@@ -174,7 +174,7 @@ proof fn nothing_is_lost(log: NightLog, start: Int, end: Int) {
   claim spending.seconds_spent(log, :weather, start, end) == 0
   claim spending.seconds_spent(log, :fault, start, end) == 0
   claim every index in 0..log.observations.size {
-    every cause: Second { stall.seconds_stalled(log, index, cause, start, end) == 0 }
+    every cause: Second { blame.seconds_stalled(log, index, cause, start, end) == 0 }
   }
 }
 
@@ -212,14 +212,14 @@ pub proof fn a_dither_changes_no_verdict_or_charge(
     every cause: Second {
       every start: Int {
         every end: Int {
-          stall.seconds_stalled(dithered, at, cause, start, end)
-            == stall.seconds_stalled(log, at, cause, start, end)
+          blame.seconds_stalled(dithered, at, cause, start, end)
+            == blame.seconds_stalled(log, at, cause, start, end)
         }
       }
     }
   } by {
     prove every time in start..end {
-      stall.cause_of(dithered, at, time) == stall.cause_of(log, at, time)
+      blame.cause_of(dithered, at, time) == blame.cause_of(log, at, time)
     } by {
       if log.night.has(time) {
         promises.a_dither_changes_no_second(log, dithered, index, move, :idle, time)
@@ -288,9 +288,9 @@ proof fn weather_only_takes(log: NightLog, cloudier: NightLog, index: Size, star
 
     prove if entries.is_in(log.weather, end - 1) { entries.is_in(cloudier.weather, end - 1) }
 
-    prove if stall.cause_of(log, index, end - 1) is not none {
+    prove if blame.cause_of(log, index, end - 1) is not none {
       entries.is_in(cloudier.weather, end - 1)
-        or stall.cause_of(cloudier, index, end - 1) is not none
+        or blame.cause_of(cloudier, index, end - 1) is not none
     }
   }
 }
@@ -307,14 +307,14 @@ proof fn one_more_second(log: NightLog, index: Size, start: Int, end: Int) {
     == covered_or_lost(log, index, start, end - 1) + Int(is_covered_or_lost(log, index, end - 1))
 
   prove every cause: Second {
-    stall.seconds_stalled(log, index, cause, start, end)
-      == stall.seconds_stalled(log, index, cause, start, end - 1)
-        + Int(stall.cause_of(log, index, end - 1) == cause)
+    blame.seconds_stalled(log, index, cause, start, end)
+      == blame.seconds_stalled(log, index, cause, start, end - 1)
+        + Int(blame.cause_of(log, index, end - 1) == cause)
   }
 }
 
 spec fn is_covered_or_lost(log: NightLog, index: Size, time: Int) -> Bool {
-  stall.cause_of(log, index, time) is not none
+  blame.cause_of(log, index, time) is not none
     or (log.night.has(time)
       and (spending.is_spent_on(log, :exposure(index), time) or not entries.is_clear(log, time)))
 }
@@ -323,8 +323,8 @@ spec fn covered_or_lost(log: NightLog, index: Size, start: Int, end: Int) -> Int
   spending.seconds_spent(log, :exposure(index), start, end)
     + spending.seconds_spent(log, :weather, start, end)
     + spending.seconds_spent(log, :fault, start, end)
-    + stall.seconds_stalled(log, index, :weather, start, end)
-    + stall.seconds_stalled(log, index, :fault, start, end)
+    + blame.seconds_stalled(log, index, :weather, start, end)
+    + blame.seconds_stalled(log, index, :fault, start, end)
 }
 
 spec fn have_same_terms(one: Ledger, other: Ledger) -> Bool {

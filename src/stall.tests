@@ -1,5 +1,6 @@
 import ./night_log { Calibration, Observation, Readout }
 import ./samples { between, observation }
+import ./span { Span }
 import ./timeline
 
 // Takes a night with a letter for each second: x and m for the observation's exposures and moves,
