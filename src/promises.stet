@@ -93,7 +93,7 @@ pub proof fn a_dither_changes_no_second(
     is_in_gap(dithered, other, time) == is_in_gap(log, other, time)
   } by {
     prove every last in log.night.start.unix..time {
-      every next in time..log.night.end.unix {
+      every next in (time + 1)..log.night.end.unix {
         gap_counts(dithered, other, last, next) == gap_counts(log, other, last, next)
       }
     } by {

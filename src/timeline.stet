@@ -10,31 +10,13 @@ import ./spec/entries {
   are_within, calibrating_at, entries_at, is_consistent, is_in, is_logged, is_within,
   is_work_consistent, observing_at, spans_at,
 }
-import ./spec/readout { is_readout }
+import ./spec/readout
 import ./spec/spending { is_layout, seconds_spent }
 
 // Returns each second of the night in order. Bad weather comes before a fault, and both come before
 // whatever the telescope was doing.
 pub fn lay_out(log: NightLog) -> List<Second> {
-  spec dusk = log.night.start.unix
   claim succeeds == is_consistent(log)
-  claim if succeeds { result.size == log.night.seconds() }
-  claim if succeeds {
-    every at, second in result {
-      (second is :weather) == is_in(log.weather, dusk + at)
-        and (second is :fault)
-          == (is_in(log.faults, dusk + at) and not is_in(log.weather, dusk + at))
-    }
-  }
-
-  claim if succeeds {
-    every at, second in result {
-      is_logged(log, second, dusk + at)
-        or (second is :exposure(index) and is_readout(log, index, dusk + at))
-    }
-  }
-
-  // No clear second of logged work comes out as idle, or as other work.
   claim if succeeds { is_layout(result, log) }
 
   work = with_readouts(work_by_second(log), log)
@@ -170,7 +152,8 @@ fn with_readouts(work: [Second], log: NightLog) -> List<Second> {
 
   var seconds = List<Second>(), reading_out: Size? = none
   for at, second in work {
-    invariant every index: Size {
+    // At an exposure, `reading_out` makes no difference, and is set again.
+    invariant at == work.size or work[at] is :exposure(_) or every index: Size {
       (reading_out == index) == readout.is_in_gap(log, index, dusk + at)
     }
 

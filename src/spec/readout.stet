@@ -8,11 +8,11 @@ pub spec fn is_readout(log: NightLog, index: Int, time: Int) -> Bool {
   is_in_gap(log, index, time) and (entries_at(log, time) == 0 or is_in(it.moves, time))
 }
 
-// Whether `time` is in a gap that counts, or is the exposed second that ends one.
+// Whether `time` is in a gap that counts for the observation.
 pub spec fn is_in_gap(log: NightLog, index: Int, time: Int) -> Bool {
   opaque
   any last in log.night.start.unix..time {
-    any next in time..log.night.end.unix { gap_counts(log, index, last, next) }
+    any next in (time + 1)..log.night.end.unix { gap_counts(log, index, last, next) }
   }
 }
 
