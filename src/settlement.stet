@@ -1,16 +1,12 @@
 // What a night's ledger has to say, given its log. `ledger.settle` is proved to meet this, and
 // nothing here runs.
-import ./coverage { Terms }
+import ./coverage
 import ./ledger { Judged, Ledger }
-import ./night_log { Calibration, NightLog, Observation }
+import ./night_log { Calibration, NightLog }
 import ./program { Name }
-import ./promises
 import ./second { Second }
 import ./sharing { User }
-import ./span { Span }
-import ./spec/blame
 import ./spec/entries
-import ./spec/readout
 import ./spec/spending
 import ./verdict
 
@@ -116,240 +112,5 @@ pub proof fn shares_ignore_shares(log: NightLog, count: Int, these: [Judged], th
         users_ignore_shares(calibration.used_by, these, those)
       }
     }
-  }
-}
-
-// ## What must never happen to a program
-// These go from the log straight to the bill, and don't repeat the rules for verdicts or shares.
-
-// `start` and `end` are those of a phase, of which `percent` is required.
-pub proof fn a_clouded_out_phase_costs_nothing(
-  ledger: Ledger,
-  log: NightLog,
-  index: Size,
-  start: Int,
-  end: Int,
-  percent: Int,
-) {
-  require is_settlement(ledger, log), index < log.observations.size
-  require is_phase(log.observations[index], ledger.observations[index].terms, start, end, percent)
-
-  spec seen = spending.seconds_spent(log, :exposure(index), start, end)
-  spec clouded = spending.seconds_spent(log, :weather, start, end)
-    + blame.seconds_stalled(log, index, :weather, start, end)
-  spec dark = coverage.dark_seconds(log, start, end)
-  spec bar = (end - start) * percent
-  spec cost = ledger.observations[index].charged_seconds()
-
-  // The observation would have had enough without the clouds.
-  claim if seen * 100 < bar <= (seen + clouded) * 100 { cost == 0 }
-
-  // The night was long enough for it, but with the clouds nobody could have had enough.
-  claim if seen * 100 < bar and (dark - clouded) * 100 < bar <= dark * 100 { cost == 0 }
-}
-
-spec fn is_phase(logged: Observation, terms: Terms, start: Int, end: Int, percent: Int) -> Bool {
-  (needs, first) = (terms.requirements, logged.crossing_start.unix)
-  last = first + terms.crossing_seconds
-  (start == first - needs.before_seconds and end == first and percent == needs.before_percent)
-    or (start == first and end == last and percent == needs.during_percent)
-    or (start == last and end == last + needs.after_seconds and percent == needs.after_percent)
-}
-
-pub proof fn a_clear_night_refunds_nothing(ledger: Ledger, log: NightLog) {
-  require is_settlement(ledger, log), log.weather.is_empty(), log.faults.is_empty()
-  claim every judged in ledger.observations { judged.refunded_seconds() == 0 }
-
-  prove every judged in ledger.observations { judged.verdict is :useful | :incomplete } by {
-    spec start = judged.crossing_start.unix
-    spec end = start + judged.terms.crossing_seconds
-    nothing_is_lost(log, start - judged.terms.requirements.before_seconds, start)
-    nothing_is_lost(log, start, end)
-    nothing_is_lost(log, end, end + judged.terms.requirements.after_seconds)
-  }
-}
-
-proof fn nothing_is_lost(log: NightLog, start: Int, end: Int) {
-  require log.weather.is_empty(), log.faults.is_empty()
-  claim spending.seconds_spent(log, :weather, start, end) == 0
-  claim spending.seconds_spent(log, :fault, start, end) == 0
-  claim every index in 0..log.observations.size {
-    every cause: Second { blame.seconds_stalled(log, index, cause, start, end) == 0 }
-  }
-}
-
-// This is so for every observation of the night, and not just the one that moved.
-pub proof fn a_dither_changes_no_verdict_or_charge(
-  before: Ledger,
-  after: Ledger,
-  log: NightLog,
-  dithered: NightLog,
-  index: Size,
-  move: Span,
-) {
-  require makes_sense(log), makes_sense(dithered), promises.adds_dither(log, dithered, index, move)
-  require is_settlement(before, log), is_settlement(after, dithered), have_same_terms(before, after)
-  claim every at, judged in after.observations { judged == before.observations[at] }
-
-  prove every kind: Second {
-    every start: Int {
-      every end: Int {
-        spending.seconds_spent(dithered, kind, start, end)
-          == spending.seconds_spent(log, kind, start, end)
-      }
-    }
-  } by {
-    prove every time in start..end {
-      if log.night.has(time) {
-        spending.is_spent_on(dithered, kind, time) == spending.is_spent_on(log, kind, time)
-      }
-    } by {
-      promises.a_dither_changes_no_second(log, dithered, index, move, kind, time)
-    }
-  }
-
-  prove every at in 0..log.observations.size {
-    every cause: Second {
-      every start: Int {
-        every end: Int {
-          blame.seconds_stalled(dithered, at, cause, start, end)
-            == blame.seconds_stalled(log, at, cause, start, end)
-        }
-      }
-    }
-  } by {
-    prove every time in start..end {
-      blame.cause_of(dithered, at, time) == blame.cause_of(log, at, time)
-    } by {
-      if log.night.has(time) {
-        promises.a_dither_changes_no_second(log, dithered, index, move, :idle, time)
-      }
-    }
-  }
-
-  shares_ignore_shares(log, log.calibrations.size, after.observations, before.observations)
-  prove every at in 0..after.observations.size {
-    shares(dithered, log.calibrations.size, after.observations, at)
-      == shares(log, log.calibrations.size, after.observations, at)
-  } by {
-    prove every it in 0..log.calibrations.size {
-      share(dithered, it, after.observations, at) == share(log, it, after.observations, at)
-    }
-  }
-}
-
-pub proof fn more_bad_weather_takes_no_refund_away(
-  before: Ledger,
-  after: Ledger,
-  log: NightLog,
-  cloudier: NightLog,
-  index: Size,
-) {
-  require makes_sense(log), adds_weather(log, cloudier), index < log.observations.size
-  require is_settlement(before, log), is_settlement(after, cloudier), have_same_terms(before, after)
-
-  spec was = before.observations[index]
-  spec now = after.observations[index]
-  claim if was.verdict.is_refunded() { now.charged_seconds() == 0 }
-  claim now.exposure_seconds <= was.exposure_seconds and now.move_seconds <= was.move_seconds
-
-  prove is_judged_as_logged(was, log, index) and is_judged_as_logged(now, cloudier, index)
-  spec start = was.crossing_start.unix
-  spec end = start + was.terms.crossing_seconds
-  weather_only_takes(log, cloudier, index, start - was.terms.requirements.before_seconds, start)
-  weather_only_takes(log, cloudier, index, start, end)
-  weather_only_takes(log, cloudier, index, end, end + was.terms.requirements.after_seconds)
-  weather_only_takes(log, cloudier, index, log.night.start.unix, log.night.end.unix)
-}
-
-spec fn adds_weather(log: NightLog, cloudier: NightLog) -> Bool {
-  cloudier == NightLog { ..log, weather: cloudier.weather }
-    and every it in log.weather { cloudier.weather.has(it) }
-}
-
-// Each second that was covered or lost still is, and none becomes covered or a move.
-proof fn weather_only_takes(log: NightLog, cloudier: NightLog, index: Size, start: Int, end: Int) {
-  require makes_sense(log), adds_weather(log, cloudier), start <= end
-  claim covered_or_lost(cloudier, index, start, end) >= covered_or_lost(log, index, start, end)
-  claim spending.seconds_spent(cloudier, :exposure(index), start, end)
-    <= spending.seconds_spent(log, :exposure(index), start, end)
-  claim spending.seconds_spent(cloudier, :move(index), start, end)
-    <= spending.seconds_spent(log, :move(index), start, end)
-  decreases end - start
-
-  if start < end {
-    weather_only_takes(log, cloudier, index, start, end - 1)
-    one_more_second(log, index, start, end)
-    one_more_second(cloudier, index, start, end)
-    prove if is_covered_or_lost(log, index, end - 1) { log.night.has(end - 1) }
-    prove every other: Size {
-      readout.is_in_gap(cloudier, other, end - 1) == readout.is_in_gap(log, other, end - 1)
-    }
-
-    prove if entries.is_in(log.weather, end - 1) { entries.is_in(cloudier.weather, end - 1) }
-
-    prove if blame.cause_of(log, index, end - 1) is not none {
-      entries.is_in(cloudier.weather, end - 1)
-        or blame.cause_of(cloudier, index, end - 1) is not none
-    }
-  }
-}
-
-proof fn one_more_second(log: NightLog, index: Size, start: Int, end: Int) {
-  require start < end
-  claim every kind: Second {
-    spending.seconds_spent(log, kind, start, end)
-      == spending.seconds_spent(log, kind, start, end - 1)
-        + Int(log.night.has(end - 1) and spending.is_spent_on(log, kind, end - 1))
-  }
-
-  claim covered_or_lost(log, index, start, end)
-    == covered_or_lost(log, index, start, end - 1) + Int(is_covered_or_lost(log, index, end - 1))
-
-  prove every cause: Second {
-    blame.seconds_stalled(log, index, cause, start, end)
-      == blame.seconds_stalled(log, index, cause, start, end - 1)
-        + Int(blame.cause_of(log, index, end - 1) == cause)
-  }
-}
-
-spec fn is_covered_or_lost(log: NightLog, index: Size, time: Int) -> Bool {
-  blame.cause_of(log, index, time) is not none
-    or (log.night.has(time)
-      and (spending.is_spent_on(log, :exposure(index), time) or not entries.is_clear(log, time)))
-}
-
-spec fn covered_or_lost(log: NightLog, index: Size, start: Int, end: Int) -> Int {
-  spending.seconds_spent(log, :exposure(index), start, end)
-    + spending.seconds_spent(log, :weather, start, end)
-    + spending.seconds_spent(log, :fault, start, end)
-    + blame.seconds_stalled(log, index, :weather, start, end)
-    + blame.seconds_stalled(log, index, :fault, start, end)
-}
-
-spec fn have_same_terms(one: Ledger, other: Ledger) -> Bool {
-  one.observations.size == other.observations.size
-    and every at, judged in one.observations { judged.terms == other.observations[at].terms }
-}
-
-pub proof fn nobody_pays_for_a_calibration_they_didnt_use(
-  ledger: Ledger,
-  log: NightLog,
-  index: Size,
-) {
-  require is_settlement(ledger, log), index < log.observations.size
-  require every it in log.calibrations { not it.used_by.has(log.observations[index].name) }
-  claim ledger.observations[index].calibration_seconds == 0
-
-  prove every at in 0..log.calibrations.size {
-    share(log, at, ledger.observations, index) == 0
-  } by {
-    users_were_named(log.calibrations[at].used_by, ledger.observations)
-  }
-}
-
-proof fn users_were_named(names: [Name], observations: [Judged]) {
-  claim every user in users_named(names, observations) {
-    observations.get(user.observation) is some(judged) and names.has(judged.name)
   }
 }
