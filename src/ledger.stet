@@ -3,13 +3,14 @@ import error
 import json { Json }
 import server/store
 import ./coverage { Terms }
+import ./lemmas/calibration_shares
 import ./night_log { Calibration, NightLog, NightSpan }
 import ./program { Code, Name, Seconds }
 import ./second { Second }
-import ./settlement { all_night, is_judged_as_logged, is_settlement }
 import ./sharing { User }
 import ./span { Instant }
 import ./spec/entries
+import ./spec/settlement { all_night, is_judged_as_logged, is_settlement }
 import ./stall
 import ./timeline
 import ./verdict { Phases, Verdict }
@@ -153,14 +154,14 @@ pub fn settle(log: NightLog, terms: [Terms]) -> Ledger {
         + counts.moves.sum()
         + counts.idle
         + counts.calibrations[..index].sum()
-    invariant settlement.differ_only_in_shares(observations, unshared)
+    invariant calibration_shares.differ_only_in_shares(observations, unshared)
     invariant every at, judged in observations {
       judged.calibration_seconds == settlement.shares(log, index, unshared, at)
     }
 
     invariant every it in log.calibrations[..index] { settlement.knows_its_users(log, it) }
 
-    proof settlement.users_ignore_shares(calibration.used_by, observations, unshared)
+    proof calibration_shares.users_ignore_shares(calibration.used_by, observations, unshared)
     prove every at in 0..unshared.size {
       settlement.as_user(observations, at) == settlement.as_user(unshared, at)
     }
@@ -181,7 +182,7 @@ pub fn settle(log: NightLog, terms: [Terms]) -> Ledger {
     }
   }
 
-  proof settlement.shares_ignore_shares(log, log.calibrations.size, observations, unshared)
+  proof calibration_shares.shares_ignore_shares(log, log.calibrations.size, observations, unshared)
   Ledger {
     night: log.night,
     observations,
@@ -197,7 +198,7 @@ fn charge_calibration(edit observations: List<Judged>, calibration: Calibration,
       == used(old observations) + if calibration.used_by.is_empty() { 0 } else { seconds }
   }
 
-  claim settlement.differ_only_in_shares(observations, old observations)
+  claim calibration_shares.differ_only_in_shares(observations, old observations)
   claim succeeds == every name in calibration.used_by {
     any it in old observations { it.name == name }
   }

@@ -5,7 +5,7 @@ import server/saved_state { Tx }
 import ./coverage { Terms }
 import ./ledger
 import ./night_log { NightLog, NightSpan, Observation }
-import ./settlement { is_settlement }
+import ./spec/settlement { is_settlement }
 import ./state { Night, State }
 
 // A second log for a date is a correction, whose charges replace the first one's.

@@ -4,17 +4,18 @@ part lemmas/promises
 
 import ./coverage { Terms }
 import ./ledger { Judged, Ledger }
+import ./lemmas/calibration_shares
 import ./night_log { NightLog, Observation }
 import ./program { Name }
 import ./second { Second }
-import ./settlement {
-  is_judged_as_logged, is_settlement, makes_sense, share, shares, shares_ignore_shares, users_named,
-}
 import ./span { Span }
 import ./spec/blame
-import ./spec/entries { is_clear, is_in }
+import ./spec/entries { is_clear, is_consistent, is_in }
 import ./spec/readout { breaks_gap, gap_counts, is_in_gap }
-import ./spec/spending { is_spent_on }
+import ./spec/settlement {
+  is_judged_as_logged, is_settlement, makes_sense, share, shares, users_named,
+}
+import ./spec/spending { is_spent_on, seconds_spent }
 import ./timeline
 
 // ## Readouts
@@ -23,7 +24,7 @@ import ./timeline
 
 // The gap is from `earlier` to `later`, and no other observation has any of it.
 pub proof fn a_short_gap_counts(log: NightLog, index: Size, earlier: Span, later: Span, time: Int) {
-  require entries.is_consistent(log), is_own_short_gap(log, index, earlier, later)
+  require is_consistent(log), is_own_short_gap(log, index, earlier, later)
   require earlier.end.unix <= time < later.start.unix
 
   // Whatever else is in it, none of it is left idle.
@@ -113,51 +114,8 @@ pub proof fn a_dither_changes_no_verdict_or_charge(
   require is_settlement(before, log), is_settlement(after, dithered), have_same_terms(before, after)
   claim every at, judged in after.observations { judged == before.observations[at] }
 
-  prove every kind: Second {
-    every start: Int {
-      every end: Int {
-        spending.seconds_spent(dithered, kind, start, end)
-          == spending.seconds_spent(log, kind, start, end)
-      }
-    }
-  } by {
-    prove every time in start..end {
-      if log.night.has(time) {
-        spending.is_spent_on(dithered, kind, time) == spending.is_spent_on(log, kind, time)
-      }
-    } by {
-      a_dither_changes_no_second(log, dithered, index, move, kind, time)
-    }
-  }
-
-  prove every at in 0..log.observations.size {
-    every cause: Second {
-      every start: Int {
-        every end: Int {
-          blame.seconds_stalled(dithered, at, cause, start, end)
-            == blame.seconds_stalled(log, at, cause, start, end)
-        }
-      }
-    }
-  } by {
-    prove every time in start..end {
-      blame.cause_of(dithered, at, time) == blame.cause_of(log, at, time)
-    } by {
-      if log.night.has(time) {
-        a_dither_changes_no_second(log, dithered, index, move, :idle, time)
-      }
-    }
-  }
-
-  shares_ignore_shares(log, log.calibrations.size, after.observations, before.observations)
-  prove every at in 0..after.observations.size {
-    shares(dithered, log.calibrations.size, after.observations, at)
-      == shares(log, log.calibrations.size, after.observations, at)
-  } by {
-    prove every it in 0..log.calibrations.size {
-      share(dithered, it, after.observations, at) == share(log, it, after.observations, at)
-    }
-  }
+  a_dither_changes_no_count(log, dithered, index, move)
+  a_dither_changes_no_share(log, dithered, index, move, before.observations, after.observations)
 }
 
 // Whether `dithered` is `log` with one more move of the observation, within a gap that counts.
@@ -202,8 +160,8 @@ pub proof fn a_clouded_out_phase_costs_nothing(
   require is_settlement(ledger, log), index < log.observations.size
   require is_phase(log.observations[index], ledger.observations[index].terms, start, end, percent)
 
-  spec seen = spending.seconds_spent(log, :exposure(index), start, end)
-  spec clouded = spending.seconds_spent(log, :weather, start, end)
+  spec seen = seconds_spent(log, :exposure(index), start, end)
+  spec clouded = seconds_spent(log, :weather, start, end)
     + blame.seconds_stalled(log, index, :weather, start, end)
   spec dark = coverage.dark_seconds(log, start, end)
   spec bar = (end - start) * percent

@@ -8,7 +8,7 @@ import ./history
 import ./ledger { Ledger }
 import ./night_log { NightLog, NightSpan }
 import ./program { Program, seconds_per_day }
-import ./settlement { is_settlement }
+import ./spec/settlement { is_settlement }
 import ./span { Span }
 
 // A night's row is the only record of its charges, and no balance is stored. So replacing the row

@@ -11,9 +11,7 @@ proof fn a_dither_changes_no_second(
   kind: Second,
   time: Int,
 ) {
-  require entries.is_consistent(dithered),
-    adds_dither(log, dithered, index, move),
-    log.night.has(time)
+  require is_consistent(dithered), adds_dither(log, dithered, index, move), log.night.has(time)
   claim is_spent_on(dithered, kind, time) == is_spent_on(log, kind, time)
 
   prove every second in move.start.unix..move.end.unix { is_in_gap(log, index, second) } by {
@@ -47,12 +45,75 @@ proof fn a_dither_changes_no_second(
   timeline.has_no_entries(dithered, time)
 }
 
+proof fn a_dither_changes_no_count(log: NightLog, dithered: NightLog, index: Size, move: Span) {
+  require makes_sense(log), makes_sense(dithered), adds_dither(log, dithered, index, move)
+  claim every kind: Second {
+    every start: Int {
+      every end: Int {
+        seconds_spent(dithered, kind, start, end) == seconds_spent(log, kind, start, end)
+      }
+    }
+  } by {
+    prove every time in start..end {
+      if log.night.has(time) {
+        is_spent_on(dithered, kind, time) == is_spent_on(log, kind, time)
+      }
+    } by {
+      a_dither_changes_no_second(log, dithered, index, move, kind, time)
+    }
+  }
+
+  claim every at in 0..log.observations.size {
+    every cause: Second {
+      every start: Int {
+        every end: Int {
+          blame.seconds_stalled(dithered, at, cause, start, end)
+            == blame.seconds_stalled(log, at, cause, start, end)
+        }
+      }
+    }
+  } by {
+    prove every time in start..end {
+      blame.cause_of(dithered, at, time) == blame.cause_of(log, at, time)
+    } by {
+      if log.night.has(time) {
+        a_dither_changes_no_second(log, dithered, index, move, :idle, time)
+      }
+    }
+  }
+}
+
+proof fn a_dither_changes_no_share(
+  log: NightLog,
+  dithered: NightLog,
+  index: Size,
+  move: Span,
+  before: [Judged],
+  after: [Judged],
+) {
+  require makes_sense(log), makes_sense(dithered), adds_dither(log, dithered, index, move)
+  require calibration_shares.differ_only_in_shares(after, before)
+
+  spec count = log.calibrations.size
+  claim every at in 0..after.size {
+    shares(dithered, count, after, at) == shares(log, count, before, at)
+  }
+
+  a_dither_changes_no_count(log, dithered, index, move)
+  calibration_shares.shares_ignore_shares(log, count, after, before)
+  prove every at in 0..after.size {
+    shares(dithered, count, after, at) == shares(log, count, after, at)
+  } by {
+    prove every it in 0..count { share(dithered, it, after, at) == share(log, it, after, at) }
+  }
+}
+
 // ## Weather
 
 proof fn nothing_is_lost(log: NightLog, start: Int, end: Int) {
   require log.weather.is_empty(), log.faults.is_empty()
-  claim spending.seconds_spent(log, :weather, start, end) == 0
-  claim spending.seconds_spent(log, :fault, start, end) == 0
+  claim seconds_spent(log, :weather, start, end) == 0
+  claim seconds_spent(log, :fault, start, end) == 0
   claim every index in 0..log.observations.size {
     every cause: Second { blame.seconds_stalled(log, index, cause, start, end) == 0 }
   }
@@ -62,10 +123,10 @@ proof fn nothing_is_lost(log: NightLog, start: Int, end: Int) {
 proof fn weather_only_takes(log: NightLog, cloudier: NightLog, index: Size, start: Int, end: Int) {
   require makes_sense(log), adds_weather(log, cloudier), start <= end
   claim covered_or_lost(cloudier, index, start, end) >= covered_or_lost(log, index, start, end)
-  claim spending.seconds_spent(cloudier, :exposure(index), start, end)
-    <= spending.seconds_spent(log, :exposure(index), start, end)
-  claim spending.seconds_spent(cloudier, :move(index), start, end)
-    <= spending.seconds_spent(log, :move(index), start, end)
+  claim seconds_spent(cloudier, :exposure(index), start, end)
+    <= seconds_spent(log, :exposure(index), start, end)
+  claim seconds_spent(cloudier, :move(index), start, end)
+    <= seconds_spent(log, :move(index), start, end)
   decreases end - start
 
   if start < end {
@@ -74,14 +135,13 @@ proof fn weather_only_takes(log: NightLog, cloudier: NightLog, index: Size, star
     one_more_second(cloudier, index, start, end)
     prove if is_covered_or_lost(log, index, end - 1) { log.night.has(end - 1) }
     prove every other: Size {
-      readout.is_in_gap(cloudier, other, end - 1) == readout.is_in_gap(log, other, end - 1)
+      is_in_gap(cloudier, other, end - 1) == is_in_gap(log, other, end - 1)
     }
 
-    prove if entries.is_in(log.weather, end - 1) { entries.is_in(cloudier.weather, end - 1) }
+    prove if is_in(log.weather, end - 1) { is_in(cloudier.weather, end - 1) }
 
     prove if blame.cause_of(log, index, end - 1) is not none {
-      entries.is_in(cloudier.weather, end - 1)
-        or blame.cause_of(cloudier, index, end - 1) is not none
+      is_in(cloudier.weather, end - 1) or blame.cause_of(cloudier, index, end - 1) is not none
     }
   }
 }
@@ -89,9 +149,9 @@ proof fn weather_only_takes(log: NightLog, cloudier: NightLog, index: Size, star
 proof fn one_more_second(log: NightLog, index: Size, start: Int, end: Int) {
   require start < end
   claim every kind: Second {
-    spending.seconds_spent(log, kind, start, end)
-      == spending.seconds_spent(log, kind, start, end - 1)
-        + Int(log.night.has(end - 1) and spending.is_spent_on(log, kind, end - 1))
+    seconds_spent(log, kind, start, end)
+      == seconds_spent(log, kind, start, end - 1)
+        + Int(log.night.has(end - 1) and is_spent_on(log, kind, end - 1))
   }
 
   claim covered_or_lost(log, index, start, end)
@@ -107,13 +167,13 @@ proof fn one_more_second(log: NightLog, index: Size, start: Int, end: Int) {
 spec fn is_covered_or_lost(log: NightLog, index: Size, time: Int) -> Bool {
   blame.cause_of(log, index, time) is not none
     or (log.night.has(time)
-      and (spending.is_spent_on(log, :exposure(index), time) or not entries.is_clear(log, time)))
+      and (is_spent_on(log, :exposure(index), time) or not is_clear(log, time)))
 }
 
 spec fn covered_or_lost(log: NightLog, index: Size, start: Int, end: Int) -> Int {
-  spending.seconds_spent(log, :exposure(index), start, end)
-    + spending.seconds_spent(log, :weather, start, end)
-    + spending.seconds_spent(log, :fault, start, end)
+  seconds_spent(log, :exposure(index), start, end)
+    + seconds_spent(log, :weather, start, end)
+    + seconds_spent(log, :fault, start, end)
     + blame.seconds_stalled(log, index, :weather, start, end)
     + blame.seconds_stalled(log, index, :fault, start, end)
 }

@@ -1,14 +1,14 @@
 // What a night's ledger has to say, given its log. `ledger.settle` is proved to meet this, and
 // nothing here runs.
-import ./coverage
-import ./ledger { Judged, Ledger }
-import ./night_log { Calibration, NightLog }
-import ./program { Name }
-import ./second { Second }
-import ./sharing { User }
-import ./spec/entries
-import ./spec/spending
-import ./verdict
+import ../coverage
+import ../ledger { Judged, Ledger }
+import ../night_log { Calibration, NightLog }
+import ../program { Name }
+import ../second { Second }
+import ../sharing { User }
+import ./entries
+import ./spending
+import ../verdict
 
 pub spec fn makes_sense(log: NightLog) -> Bool {
   entries.is_consistent(log)
@@ -83,34 +83,4 @@ pub spec fn as_user(observations: [Judged], index: Int) -> User? {
   judged = try observations.get(index)
   is_refunded = judged.verdict is :ruined_by_weather | :ruined_by_fault
   User { observation: try Size.of(index), program: judged.program, is_refunded }
-}
-
-pub spec fn differ_only_in_shares(these: [Judged], those: [Judged]) -> Bool {
-  these.size == those.size and every at, judged in these {
-    judged == Judged { ..those[at], calibration_seconds: judged.calibration_seconds }
-  }
-}
-
-// Charging one calibration doesn't change how another is divided.
-pub proof fn users_ignore_shares(names: [Name], these: [Judged], those: [Judged]) {
-  require differ_only_in_shares(these, those)
-  claim users_named(names, these) == users_named(names, those)
-
-  if names.last() is some(last) {
-    users_ignore_shares(names[..names.size - 1], these, those)
-    prove these.find_where(it => it.name == last) == those.find_where(it => it.name == last)
-  }
-}
-
-pub proof fn shares_ignore_shares(log: NightLog, count: Int, these: [Judged], those: [Judged]) {
-  require differ_only_in_shares(these, those)
-  claim every index in 0..these.size {
-    shares(log, count, these, index) == shares(log, count, those, index)
-  } by {
-    prove every at in 0..count { share(log, at, these, index) == share(log, at, those, index) } by {
-      if log.calibrations.get(at) is some(calibration) {
-        users_ignore_shares(calibration.used_by, these, those)
-      }
-    }
-  }
 }
