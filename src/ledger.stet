@@ -3,7 +3,7 @@ import error
 import json { Json }
 import server/store
 import ./coverage { Terms }
-import ./lemmas/calibration_shares
+import ./lemmas/calibration_shares { differ_only_in_shares }
 import ./night_log { Calibration, NightLog, NightSpan }
 import ./program { Code, Name, Seconds }
 import ./second { Second }
@@ -11,7 +11,9 @@ import ./sharing { User }
 import ./span { Instant }
 import ./spec/entries
 import ./spec/settlement { all_night, is_judged_as_logged, is_settlement }
+import ./spec/spending
 import ./stall
+import ./tally { Tally }
 import ./timeline
 import ./verdict { Phases, Verdict }
 
@@ -96,28 +98,44 @@ pub fn Ledger.totals(self) -> Totals {
   totals
 }
 
+// ## Settling a log
+
 // `terms` has an item for each of the log's observations. Fails with 400 if the log makes no sense.
 pub fn settle(log: NightLog, terms: [Terms]) -> Ledger {
   require terms.size == log.observations.size
   claim succeeds == settlement.makes_sense(log)
-  claim if succeeds { result.night == log.night }
   claim if succeeds { is_settlement(result, log) }
   claim if succeeds {
     every index, judged in result.observations { judged.terms == terms[index] }
   }
 
-  // Every second of logged bad weather is set aside, so nobody can be charged for it.
-  claim if succeeds {
-    result.weather_seconds == range_list(0, log.night.seconds())
-      .count(at => entries.is_in(log.weather, log.night.start.unix + at))
-  }
-
   seconds = timeline.lay_out(log)
-  counts = tally(seconds, log.observations.size, log.calibrations.size)
-  prove every kind: Second {
-    seconds.count(second => second == kind) == all_night(log, kind)
-  } by {
-    timeline.counts_as_logged(seconds, log, kind, 0, seconds.size)
+  counts = tally.of(seconds, log)
+  var observations = judge_observations(log, terms, seconds, counts)
+  unused_seconds = charge_calibrations(edit observations, log, counts)
+  Ledger {
+    night: log.night,
+    observations,
+    weather_seconds: counts.weather,
+    fault_seconds: counts.fault,
+    idle_seconds: counts.idle + unused_seconds,
+  }
+}
+
+// They have no shares of calibrations yet.
+fn judge_observations(
+  log: NightLog,
+  terms: [Terms],
+  seconds: [Second],
+  counts: Tally,
+) -> List<Judged> {
+  proved require entries.is_consistent(log) and spending.is_layout(seconds, log)
+  proved require counts.is_as_logged(log) and terms.size == log.observations.size
+  claim result.size == log.observations.size
+  claim used(result) == counts.exposures.sum() + counts.moves.sum()
+  claim every judged in result { judged.calibration_seconds == 0 }
+  claim every at, judged in result {
+    is_judged_as_logged(judged, log, at) and judged.terms == terms[at]
   }
 
   outages = stall.outages_of(seconds)
@@ -146,50 +164,49 @@ pub fn settle(log: NightLog, terms: [Terms]) -> Ledger {
     })
   }
 
+  observations
+}
+
+// Gives each observation its shares. Returns the clear seconds of calibrations that nobody used.
+fn charge_calibrations(edit observations: List<Judged>, log: NightLog, counts: Tally) -> Int {
+  proved require counts.is_as_logged(log) and observations.size == log.observations.size
+  proved require every at, judged in observations {
+    judged.name == log.observations[at].name and judged.calibration_seconds == 0
+  }
+
+  claim succeeds == every it in log.calibrations { settlement.knows_its_users(log, it) }
+  claim if succeeds { differ_only_in_shares(observations, old observations) }
+  claim if succeeds {
+    used(observations) + result == used(old observations) + counts.calibrations.sum()
+  }
+
+  claim if succeeds {
+    every at, judged in observations {
+      judged.calibration_seconds == settlement.shares(log, log.calibrations.size, observations, at)
+    }
+  }
+
   spec unshared = observations
-  var idle_seconds = counts.idle
+  var unused_seconds = 0
   for index, calibration in log.calibrations {
-    invariant used(observations) + idle_seconds
-      == counts.exposures.sum()
-        + counts.moves.sum()
-        + counts.idle
-        + counts.calibrations[..index].sum()
-    invariant calibration_shares.differ_only_in_shares(observations, unshared)
+    invariant used(observations) + unused_seconds
+      == used(unshared) + counts.calibrations[..index].sum()
+    invariant differ_only_in_shares(observations, unshared)
     invariant every at, judged in observations {
       judged.calibration_seconds == settlement.shares(log, index, unshared, at)
     }
 
     invariant every it in log.calibrations[..index] { settlement.knows_its_users(log, it) }
 
-    proof calibration_shares.users_ignore_shares(calibration.used_by, observations, unshared)
-    prove every at in 0..unshared.size {
-      settlement.as_user(observations, at) == settlement.as_user(unshared, at)
-    }
-
     prove every at, judged in observations { judged.name == log.observations[at].name }
     prove counts.calibrations[index] == all_night(log, :calibration(index))
-    spec earlier = observations
-    if calibration.used_by.is_empty() { idle_seconds += counts.calibrations[index] }
+    proof calibration_shares.one_more_calibration(log, index, observations, unshared)
+    if calibration.used_by.is_empty() { unused_seconds += counts.calibrations[index] }
     charge_calibration(edit observations, calibration, counts.calibrations[index])
-    prove every at, judged in observations {
-      judged.calibration_seconds
-        == earlier[at].calibration_seconds + settlement.share(log, index, unshared, at)
-    }
-
-    prove every at in 0..unshared.size {
-      settlement.shares(log, index + 1, unshared, at)
-        == settlement.shares(log, index, unshared, at) + settlement.share(log, index, unshared, at)
-    }
   }
 
   proof calibration_shares.shares_ignore_shares(log, log.calibrations.size, observations, unshared)
-  Ledger {
-    night: log.night,
-    observations,
-    weather_seconds: counts.weather,
-    fault_seconds: counts.fault,
-    idle_seconds,
-  }
+  unused_seconds
 }
 
 fn charge_calibration(edit observations: List<Judged>, calibration: Calibration, seconds: Seconds) {
@@ -198,7 +215,7 @@ fn charge_calibration(edit observations: List<Judged>, calibration: Calibration,
       == used(old observations) + if calibration.used_by.is_empty() { 0 } else { seconds }
   }
 
-  claim calibration_shares.differ_only_in_shares(observations, old observations)
+  claim differ_only_in_shares(observations, old observations)
   claim succeeds == every name in calibration.used_by {
     any it in old observations { it.name == name }
   }
@@ -257,59 +274,4 @@ spec fn used_with(observations: [Judged], verdict: Verdict) -> Int {
       0
     }
   })
-}
-
-// How many seconds there are of each kind. The lists go by position in the log.
-data Tally {
-  idle: Int = 0,
-  weather: Int = 0,
-  fault: Int = 0,
-  exposures: List<Int>,
-  moves: List<Int>,
-  calibrations: List<Int>,
-}
-
-fn tally(seconds: [Second], observation_count: Size, calibration_count: Size) -> Tally {
-  claim result.idle
-      + result.weather
-      + result.fault
-      + result.exposures.sum()
-      + result.moves.sum()
-      + result.calibrations.sum()
-    == seconds.size
-  claim result.exposures.size == observation_count
-    and result.moves.size == observation_count
-    and result.calibrations.size == calibration_count
-  claim result.weather == seconds.count(second => second is :weather)
-  claim result.fault == seconds.count(second => second is :fault)
-  claim every index, count in result.exposures {
-    count == seconds.count(second => second == :exposure(index))
-  }
-
-  claim every index, count in result.moves {
-    count == seconds.count(second => second == :move(index))
-  }
-
-  claim every index, count in result.calibrations {
-    count == seconds.count(second => second == :calibration(index))
-  }
-
-  var counts = Tally {
-    exposures: List.filled(observation_count, 0),
-    moves: List.filled(observation_count, 0),
-    calibrations: List.filled(calibration_count, 0),
-  }
-
-  for second in seconds {
-    match second {
-      :idle => counts.idle += 1
-      :weather => counts.weather += 1
-      :fault => counts.fault += 1
-      :exposure(index) => counts.exposures[index] += 1
-      :move(index) => counts.moves[index] += 1
-      :calibration(index) => counts.calibrations[index] += 1
-    }
-  }
-
-  counts
 }

@@ -2,7 +2,8 @@
 import ../ledger { Judged }
 import ../night_log { NightLog }
 import ../program { Name }
-import ../spec/settlement { share, shares, users_named }
+import ../sharing
+import ../spec/settlement { all_night, as_user, share, shares, users_named }
 
 pub spec fn differ_only_in_shares(these: [Judged], those: [Judged]) -> Bool {
   these.size == those.size and every at, judged in these {
@@ -30,5 +31,31 @@ pub proof fn shares_ignore_shares(log: NightLog, count: Int, these: [Judged], th
         users_ignore_shares(calibration.used_by, these, those)
       }
     }
+  }
+}
+
+// What the calibration at `index` adds to each observation, whatever shares they have so far.
+pub proof fn one_more_calibration(
+  log: NightLog,
+  index: Size,
+  so_far: [Judged],
+  unshared: [Judged],
+) {
+  require differ_only_in_shares(so_far, unshared), index < log.calibrations.size
+
+  spec users = users_named(log.calibrations[index].used_by, so_far)
+  spec seconds = all_night(log, :calibration(index))
+  claim every at in 0..so_far.size {
+    if as_user(so_far, at) is some(user) {
+      shares(log, index + 1, unshared, at)
+        == shares(log, index, unshared, at) + sharing.share_of(user, seconds, users)
+    }
+  }
+
+  users_ignore_shares(log.calibrations[index].used_by, so_far, unshared)
+  prove every at in 0..unshared.size { as_user(so_far, at) == as_user(unshared, at) }
+  prove every at in 0..unshared.size {
+    shares(log, index + 1, unshared, at)
+      == shares(log, index, unshared, at) + share(log, index, unshared, at)
   }
 }
