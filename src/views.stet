@@ -24,7 +24,6 @@ pub data ObservationView is Json {
 }
 
 pub fn observation(judged: Judged) -> ObservationView {
-  claim if judged.verdict is :ruined_by_weather | :ruined_by_fault { result.charged_seconds == 0 }
   claim result.shows(judged)
 
   ObservationView {
