@@ -2,7 +2,9 @@
 import error
 import ./access { Visible }
 import ./booking { Booking, Wanted }
-import ./history
+import ./lemmas/tables
+import ./spec/booking_rules
+import ./spec/funding
 import ./state { State }
 import ./statement
 
@@ -39,7 +41,7 @@ pub fn book(edit state: State, visible: Visible, id: Text, wanted: Wanted) -> Bo
 
   // It's never made from hours that are spent or held.
   claim if succeeds {
-    history.free_seconds(state, visible.code, visible.program) >= 0
+    funding.free_seconds(state, visible.code, visible.program) >= 0
   }
 
   planet = visible.program.planets.first_where(it => it.name == wanted.planet)
@@ -63,7 +65,7 @@ pub fn book(edit state: State, visible: Visible, id: Text, wanted: Wanted) -> Bo
   }
 
   state.bookings.insert((visible.code, id), planned)
-  proof history.booking_takes_its_seconds(
+  proof tables.booking_takes_its_seconds(
     old state,
     state,
     (visible.code, id),
@@ -76,7 +78,7 @@ pub fn book(edit state: State, visible: Visible, id: Text, wanted: Wanted) -> Bo
 pub fn cancel(edit state: State, visible: Visible, id: Text) {
   claim succeeds
     == ((old state).bookings.row((visible.code, id)) is some(booked)
-      and history.is_held(old state, booked))
+      and booking_rules.is_held(old state, booked))
   claim if succeeds { state.bookings.row((visible.code, id)) is none }
   claim if fails { identical(state, old state) }
   claim state.bookings.differs_only_at(old state.bookings, (visible.code, id))
@@ -104,12 +106,12 @@ spec fn refusal(state: State, visible: Visible, id: Text, wanted: Wanted) -> Ref
   (code, program) = (visible.code, visible.program)
   planet = program.planets.first_where(it => it.name == wanted.planet) else return :unknown_planet
   planned = booking.plan(program, planet, wanted.crossing_start) else return :outside_calendar
-  if not history.is_held(state, planned) { return :already_logged }
-  if not history.is_free(state, (code, id), planned.window) { return :time_taken }
-  if planned.window.seconds() > history.free_seconds(state, code, program) {
+  if not booking_rules.is_held(state, planned) { return :already_logged }
+  if not booking_rules.is_unbooked(state, (code, id), planned.window) { return :time_taken }
+  if planned.window.seconds() > funding.free_seconds(state, code, program) {
     return :not_enough_hours
   }
 
-  if history.held(state, code).size >= 1000 { return :too_many_bookings }
+  if booking_rules.held(state, code).size >= 1000 { return :too_many_bookings }
   none
 }

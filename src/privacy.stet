@@ -4,10 +4,12 @@ import time { Date }
 import server/http { SignedIn }
 import server/saved_state { Tx }
 import ./access
-import ./history
+import ./lemmas/tables
 import ./paging { Paging }
 import ./program { Program }
 import ./replies
+import ./spec/booking_rules
+import ./spec/history
 import ./state { State }
 
 // The program with this code, if the caller may see it. This doesn't call `access.view`, or a
@@ -34,7 +36,7 @@ spec fn look_alike(caller: SignedIn<Text>, one: State, other: State) -> Bool {
   every code: Text {
     seen_by(caller, one, code) == seen_by(caller, other, code)
       and (seen_by(caller, one, code) is none
-        or (history.held(one, code) == history.held(other, code)
+        or (booking_rules.held(one, code) == booking_rules.held(other, code)
           and every date: Date { history.on(one, date, code) == history.on(other, date, code) }))
   }
 }
@@ -58,7 +60,7 @@ pub fn a_statement_gives_nothing_away(
   first = outcome(() => replies.program(one, caller, code))
   second = outcome(() => replies.program(other, caller, code))
   proof {
-    if seen_by(caller, one, code) is not none { history.goes_by_nights(one, other, code) }
+    if seen_by(caller, one, code) is not none { tables.goes_by_nights(one, other, code) }
   }
 
   proof_only(identical(first, second))

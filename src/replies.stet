@@ -7,9 +7,9 @@ import server/saved_state { Tx }
 import ./access
 import ./booking { Wanted }
 import ./bookings
-import ./history
 import ./paging { Paging }
 import ./privacy { may_book, seen_by }
+import ./spec/funding
 import ./state { State }
 import ./statement { NightCharges, Statement, Summary }
 import ./views { BookingView }
@@ -20,7 +20,7 @@ pub fn program(state: State, caller: SignedIn<Text>, code: Str) -> Statement {
     result.code == code and seen_by(caller, state, code) == result.program
   }
 
-  claim if succeeds { history.gives(state, code, result.program, result.balance) }
+  claim if succeeds { funding.gives(state, code, result.program, result.balance) }
 
   claim if succeeds { result.has_its_outlooks() }
 
@@ -47,7 +47,7 @@ pub fn programs(state: State, caller: SignedIn<Text>, paging: Paging) -> Program
 spec fn is_own_summary(summary: Summary, state: State, caller: SignedIn<Text>) -> Bool {
   seen_by(caller, state, summary.code) is some(own)
     and summary.title == own.title
-    and history.gives(state, summary.code, own, summary.balance)
+    and funding.gives(state, summary.code, own, summary.balance)
 }
 
 pub data ChargePage is Json { nights: List<NightCharges>, next: Text? }

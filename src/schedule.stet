@@ -1,9 +1,9 @@
 // What operators are told is coming: every program's held bookings.
 import ./access { Operator }
 import ./balance { Funds }
-import ./history
 import ./paging { Paging }
 import ./replies { BookingPage }
+import ./spec/funding
 import ./state { BookingKey, State }
 import ./statement
 import ./views { BookingView }
@@ -22,7 +22,7 @@ pub fn page(state: State, operator: Operator, paging: Paging) -> BookingPage {
   // Adding up a program's funds reads its whole history, so that's done once for a page.
   var funds_by_code = Map<Text, Funds>(), shown = List<BookingView>()
   for key in held.items {
-    invariant every code, known in funds_by_code { history.has_funds(state, code, known) }
+    invariant every code, known in funds_by_code { funding.has_funds(state, code, known) }
 
     funds = funds_by_code.get_or_insert_by(key.0, () => {
       statement.funds_of(state, access.find_any_program(state, operator, key.0))

@@ -4,12 +4,14 @@ import server/saved_state { Tx }
 import server/store
 import ./access
 import ./booking { Booking, Status, Window, longest_window }
-import ./history
 import ./ledger { Ledger }
+import ./lemmas/tables
 import ./night_log { NightLog, NightSpan }
 import ./program { Program, seconds_per_day }
-import ./spec/settlement { is_settlement }
 import ./span { Span }
+import ./spec/booking_rules
+import ./spec/funding
+import ./spec/settlement { is_settlement }
 
 // A night's row is the only record of its charges, and no balance is stored. So replacing the row
 // can't leave an old charge behind.
@@ -103,24 +105,24 @@ pub fn State.clashing_night(self, date: Date, span: NightSpan) -> NightSpan? {
 }
 
 pub fn State.is_held(self, booked: Booking) -> Bool {
-  claim result == history.is_held(self, booked)
+  claim result == booking_rules.is_held(self, booked)
 
   @nights_during(booked.crossing).is_empty()
 }
 
 pub fn State.held_windows(self, code: Str) -> List<Window> {
-  claim result == history.held(self, code)
+  claim result == booking_rules.held(self, code)
 
   var held = List<Window>()
   keys = @bookings.all().under(code).keys()
   for done, key in keys {
-    invariant held == keys[..done].flat_map(it => history.held_at(self, it, code))
+    invariant held == keys[..done].flat_map(it => booking_rules.held_at(self, it, code))
 
     booked = @booking(key)
     if @is_held(booked) { held.push(booked.window) }
   }
 
-  proof history.is_held_at_these_keys(self, code, keys)
+  proof tables.is_held_at_these_keys(self, code, keys)
   held
 }
 
@@ -130,7 +132,7 @@ pub fn State.booking(self, key: BookingKey) -> Booking {
 
 // `code` is the booking's program.
 pub fn State.status(self, code: Str, booked: Booking) -> Status {
-  claim result == history.status(self, code, booked)
+  claim result == booking_rules.status(self, code, booked)
 
   dates = @nights_during(booked.crossing)
   prove dates.is_empty() or dates.has(dates[0])
@@ -147,7 +149,7 @@ pub fn State.status(self, code: Str, booked: Booking) -> Status {
 
 // Whether a booking with another key has any of these seconds, whatever its program or status.
 pub fn State.is_taken(self, key: BookingKey, window: Window) -> Bool {
-  claim result != history.is_free(self, key, window)
+  claim result != booking_rules.is_unbooked(self, key, window)
 
   earliest = window.start.unix - longest_window
   keys = @bookings.all_by(it => it.start).after(earliest).before(window.end.unix).keys()
@@ -246,7 +248,7 @@ pub State is saved_state.Stored {
       // No change that makes a booking leaves its program short of hours.
       proved require every key: BookingKey {
         if before.bookings.row(key) is none and bookings.row(key) is not none {
-          programs.row(key.0) is some(program) and history.free_seconds(after, key.0, program) >= 0
+          programs.row(key.0) is some(program) and funding.free_seconds(after, key.0, program) >= 0
         }
       }
     }

@@ -4,10 +4,13 @@ import time { Date }
 import server/store
 import ./access { Visible }
 import ./balance { Balance, Funds, Outlook, Usage }
-import ./history
 import ./ledger { Judged }
+import ./lemmas/tables
 import ./paging { Paging }
 import ./program { Program }
+import ./spec/booking_rules
+import ./spec/funding
+import ./spec/history
 import ./state { BookingKey, Night, State }
 import ./views { BookingView, ObservationView }
 
@@ -27,7 +30,7 @@ pub spec fn Statement.has_its_outlooks(self) -> Bool {
 
 pub fn of(state: State, visible: Visible) -> Statement {
   spec observations = history.of(state, visible.code)
-  spec held = history.held(state, visible.code)
+  spec held = booking_rules.held(state, visible.code)
   claim result.code == visible.code and result.program == visible.program
   claim balance.is_balance(result.balance, visible.program, observations, held)
   claim result.has_its_outlooks()
@@ -51,7 +54,7 @@ pub data Summary is Json { code: Text, title: Text, balance: Balance }
 
 pub fn summary(state: State, visible: Visible) -> Summary {
   claim result.code == visible.code and result.title == visible.program.title
-  claim history.gives(state, visible.code, visible.program, result.balance)
+  claim funding.gives(state, visible.code, visible.program, result.balance)
 
   Summary {
     code: visible.code,
@@ -103,7 +106,7 @@ pub fn bookings(state: State, visible: Visible, paging: Paging) -> store.Page<Bo
 }
 
 pub fn show_booking(state: State, key: BookingKey, funds: Funds) -> BookingView {
-  proved require history.has_funds(state, key.0, funds)
+  proved require funding.has_funds(state, key.0, funds)
   claim (result.program, result.id) == key and result.is_saved_in(state)
 
   booked = state.booking(key)
@@ -120,8 +123,8 @@ pub fn show_booking(state: State, key: BookingKey, funds: Funds) -> BookingView 
 }
 
 pub fn funds_of(state: State, visible: Visible) -> Funds {
-  claim history.gives(state, visible.code, visible.program, result.left)
-  claim result.held == history.held(state, visible.code)
+  claim funding.gives(state, visible.code, visible.program, result.left)
+  claim result.held == booking_rules.held(state, visible.code)
 
   held = state.held_windows(visible.code)
   Funds { left: balance.of(visible.program, usage_of(state, visible), held), held }
@@ -140,7 +143,7 @@ fn usage_of(state: State, visible: Visible) -> Usage {
       else panic("the index has only stored nights")
   }
 
-  proof history.is_on_these_dates(state, visible.code, dates)
+  proof tables.is_on_these_dates(state, visible.code, dates)
   usage
 }
 

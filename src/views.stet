@@ -3,9 +3,10 @@ import json { Json }
 import time { Date }
 import ./balance
 import ./booking { Booking, Status }
-import ./history
 import ./ledger { Judged, Totals }
 import ./span { Instant, Span }
+import ./spec/booking_rules
+import ./spec/funding
 import ./state { BookingKey, Night, State }
 import ./verdict { Phases, Verdict }
 
@@ -116,7 +117,7 @@ pub spec fn BookingView.is_saved_in(self, state: State) -> Bool {
     and state.programs.row(@program) is some(program)
     and (@planet, @crossing_start, @window) == (booked.planet, booked.crossing.start, booked.window)
     and @seconds == booked.window.seconds()
-    and @status == history.status(state, @program, booked)
-    and @funded == history.is_funded(state, @program, program, booked)
-    and @outdated == (history.is_held(state, booked) and not booked.has_room_for(program))
+    and @status == booking_rules.status(state, @program, booked)
+    and @funded == funding.is_funded(state, @program, program, booked)
+    and @outdated == (booking_rules.is_held(state, booked) and not booked.has_room_for(program))
 }
