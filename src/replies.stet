@@ -6,7 +6,7 @@ import server/http { SignedIn }
 import server/saved_state { Tx }
 import ./access
 import ./booking { Wanted }
-import ./bookings
+import ./booking_changes
 import ./paging { Paging }
 import ./privacy { may_book, seen_by }
 import ./spec/funding
@@ -68,14 +68,15 @@ pub fn book(edit state: State, tx: Tx, code: Str, id: Text, wanted: Wanted) -> B
     result.program == code and result.id == id and result.is_saved_in(state)
   }
 
-  booked = bookings.book(edit state, access.find_program_to_book(state, tx, code), id, wanted)
+  booked =
+    booking_changes.book(edit state, access.find_program_to_book(state, tx, code), id, wanted)
   views.booking((code, id), booked, status: :held, funded: true, outdated: false)
 }
 
 pub fn cancel(edit state: State, tx: Tx, code: Str, id: Text) {
   claim if not may_book(tx, old state, code) { fails error.Error { status: 404, .. } }
 
-  bookings.cancel(edit state, access.find_program_to_book(state, tx, code), id)
+  booking_changes.cancel(edit state, access.find_program_to_book(state, tx, code), id)
 }
 
 pub data BookingPage is Json { bookings: List<BookingView>, next: Text? }

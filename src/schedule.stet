@@ -1,6 +1,7 @@
 // What operators are told is coming: every program's held bookings.
 import ./access { Operator }
 import ./balance { Funds }
+import ./booking_queries
 import ./paging { Paging }
 import ./replies { BookingPage }
 import ./spec/funding
@@ -16,7 +17,7 @@ pub fn page(state: State, operator: Operator, paging: Paging) -> BookingPage {
 
   by_start = state.bookings.all_by(it => it.start)
   held = by_start.page<BookingKey>(paging.from, paging.limit, (key, booked) => {
-    if state.is_held(booked) { key } else { none }
+    if booking_queries.is_held(state, booked) { key } else { none }
   })
 
   // Adding up a program's funds reads its whole history, so that's done once for a page.

@@ -3,13 +3,12 @@ import time { Date }
 import server/saved_state { Tx }
 import server/store
 import ./access
-import ./booking { Booking, Status, Window, longest_window }
+import ./booking { Booking }
+import ./booking_queries
 import ./ledger { Ledger }
-import ./lemmas/tables
 import ./night_log { NightLog, NightSpan }
 import ./program { Program, seconds_per_day }
 import ./span { Span }
-import ./spec/booking_rules
 import ./spec/funding
 import ./spec/settlement { is_settlement }
 
@@ -104,71 +103,6 @@ pub fn State.clashing_night(self, date: Date, span: NightSpan) -> NightSpan? {
   @span_of(try dates.first_where(other => other != date))
 }
 
-pub fn State.is_held(self, booked: Booking) -> Bool {
-  claim result == booking_rules.is_held(self, booked)
-
-  @nights_during(booked.crossing).is_empty()
-}
-
-pub fn State.held_windows(self, code: Str) -> List<Window> {
-  claim result == booking_rules.held(self, code)
-
-  var held = List<Window>()
-  keys = @bookings.all().under(code).keys()
-  for done, key in keys {
-    invariant held == keys[..done].flat_map(it => booking_rules.held_at(self, it, code))
-
-    booked = @booking(key)
-    if @is_held(booked) { held.push(booked.window) }
-  }
-
-  proof tables.is_held_at_these_keys(self, code, keys)
-  held
-}
-
-pub fn State.booking(self, key: BookingKey) -> Booking {
-  @bookings.get(key) else panic("a walk has only stored bookings")
-}
-
-// `code` is the booking's program.
-pub fn State.status(self, code: Str, booked: Booking) -> Status {
-  claim result == booking_rules.status(self, code, booked)
-
-  dates = @nights_during(booked.crossing)
-  prove dates.is_empty() or dates.has(dates[0])
-  for date in dates {
-    is_observed = @nights.read(date, night => {
-      night.ledger.observations.any(it => booked.is_observed_by(code, it))
-    })
-
-    if is_observed else panic("the index has only stored nights") { return :observed }
-  }
-
-  if dates.is_empty() { :held } else { :missed }
-}
-
-// Whether a booking with another key has any of these seconds, whatever its program or status.
-pub fn State.is_taken(self, key: BookingKey, window: Window) -> Bool {
-  claim result != booking_rules.is_unbooked(self, key, window)
-
-  earliest = window.start.unix - longest_window
-  keys = @bookings.all_by(it => it.start).after(earliest).before(window.end.unix).keys()
-  prove every other: BookingKey {
-    if @bookings.row(other) is some(booked) and booked.window.overlaps(window) { keys.has(other) }
-  } by {
-    if @bookings.row(other) is some(booked) {
-      prove earliest < booked.window.start.unix < window.end.unix
-      prove @bookings.rows_with(it => it.start, booked.window.start.unix).get(other) is not none
-    }
-  }
-
-  for other in keys {
-    if other != key and @booking(other).window.overlaps(window) { return true }
-  }
-
-  false
-}
-
 // Each saved night is the settlement of the log that's saved with it, and neither is there alone.
 spec fn State.is_settled(self) -> Bool {
   every date: Date {
@@ -219,7 +153,7 @@ pub State is saved_state.Stored {
 
     booked_once = bookings.all_changes(before.bookings, (key, _, new_booking) => {
       booked = new_booking else return true
-      not after.is_taken(key, booked.window)
+      not booking_queries.is_taken(after, key, booked.window)
     })
 
     kept_booked_once = tx.keeps_rule("no second is booked twice", booked_once)
@@ -228,7 +162,7 @@ pub State is saved_state.Stored {
     // So a booking can't be moved, or be erased once it's part of a night's history.
     stay_put = bookings.all_changes(before.bookings, (_, old_booking, new_booking) => {
       booked = old_booking else return true
-      new_booking is none and before.is_held(booked)
+      new_booking is none and booking_queries.is_held(before, booked)
     })
 
     kept_stay_put = tx.keeps_rule("a booking only changes by being cancelled while held", stay_put)

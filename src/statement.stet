@@ -4,6 +4,7 @@ import time { Date }
 import server/store
 import ./access { Visible }
 import ./balance { Balance, Funds, Outlook, Usage }
+import ./booking_queries
 import ./ledger { Judged }
 import ./lemmas/tables
 import ./paging { Paging }
@@ -109,8 +110,8 @@ pub fn show_booking(state: State, key: BookingKey, funds: Funds) -> BookingView 
   proved require funding.has_funds(state, key.0, funds)
   claim (result.program, result.id) == key and result.is_saved_in(state)
 
-  booked = state.booking(key)
-  status = state.status(key.0, booked)
+  booked = booking_queries.saved(state, key)
+  status = booking_queries.status(state, key.0, booked)
   suits_its_program = state.programs.read(key.0, program => booked.suits(program))
     else panic("a program with funds is stored")
   views.booking(
@@ -126,7 +127,7 @@ pub fn funds_of(state: State, visible: Visible) -> Funds {
   claim funding.gives(state, visible.code, visible.program, result.left)
   claim result.held == booking_rules.held(state, visible.code)
 
-  held = state.held_windows(visible.code)
+  held = booking_queries.held_windows(state, visible.code)
   Funds { left: balance.of(visible.program, usage_of(state, visible), held), held }
 }
 

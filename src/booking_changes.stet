@@ -2,6 +2,7 @@
 import error
 import ./access { Visible }
 import ./booking { Booking, Wanted }
+import ./booking_queries
 import ./lemmas/tables
 import ./spec/booking_rules
 import ./spec/funding
@@ -50,8 +51,8 @@ pub fn book(edit state: State, visible: Visible, id: Text, wanted: Wanted) -> Bo
     else fail error.bad_request("the window isn't in the years 0 to 9999", code: "outside_calendar")
 
   // These don't say which night or booking is in the way, since it may be another program's.
-  if not state.is_held(planned) { fail already_logged() }
-  if state.is_taken((visible.code, id), planned.window) {
+  if not booking_queries.is_held(state, planned) { fail already_logged() }
+  if booking_queries.is_taken(state, (visible.code, id), planned.window) {
     fail error.conflict("some of the window is already booked", code: "time_taken")
   }
 
@@ -84,7 +85,7 @@ pub fn cancel(edit state: State, visible: Visible, id: Text) {
   claim state.bookings.differs_only_at(old state.bookings, (visible.code, id))
 
   booked = error.found(state.bookings.get((visible.code, id)))
-  if not state.is_held(booked) { fail already_logged() }
+  if not booking_queries.is_held(state, booked) { fail already_logged() }
   state.bookings.remove((visible.code, id))
 }
 

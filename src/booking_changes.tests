@@ -32,7 +32,8 @@ fn set_hours(edit state: State, hours: Allocation) {
 }
 
 fn status_of(state: State, crossing_start: Int) -> Status? {
-  state.bookings.get(("giants", "{crossing_start}")).map(it => state.status("giants", it))
+  state.bookings.get(("giants", "{crossing_start}"))
+    .map(it => booking_queries.status(state, "giants", it))
 }
 
 test "a night refuses a booking if it has any of the crossing, and not just of the window" {
@@ -122,7 +123,7 @@ test "a booking suits a program that divides its window differently, but not one
   changed.requirements.after_seconds = 1700
   changed.requirements.before_seconds = 2400
   changed.overhead_seconds = 0
-  expect state.booking(("giants", "0")).suits(changed) == (crossing != 3701)
+  expect booking_queries.saved(state, ("giants", "0")).suits(changed) == (crossing != 3701)
 }
 
 test "a booking doesn't suit a program that would take its window out of the calendar" {
@@ -130,5 +131,5 @@ test "a booking doesn't suit a program that would take its window out of the cal
   earliest = -62_167_219_200 + 2400 - at(0).unix
   expect ask(edit state, "giants", earliest) == "ok"
   changed.overhead_seconds += 1
-  expect not state.booking(("giants", "{earliest}")).suits(changed)
+  expect not booking_queries.saved(state, ("giants", "{earliest}")).suits(changed)
 }
