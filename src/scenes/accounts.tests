@@ -91,3 +91,18 @@ test "when two admins demote each other at once, one is left" with scenarios {
     expect admins.count(it => it.get("/members").status() == 200) == 1
   })
 }
+
+test "an admin whose password has leaked is replaced as README.md says" with scenarios {
+  with_server(() => {
+    thief = log_in("chair")
+    crash_and_restart(["ADMIN_NAME=deputy", "ADMIN_PASSWORD=deputy password"])
+    deputy = log_in("deputy")
+    chair = deputy.get("/members").text_at("members.0.id")
+    expect deputy.delete("/members/{chair}/operator").status() == 204
+
+    crash_and_restart()
+    for client in [thief, log_in("chair")] {
+      expect client.get("/members").status() == 403 and client.get("/nights").status() == 403
+    }
+  })
+}

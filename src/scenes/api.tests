@@ -52,6 +52,12 @@ pub fn hours_of(client: TestClient, code: Str) -> (Int, Int, Int) {
   )
 }
 
+// How many crossings of each of its two planets the outlook of "giants" covers.
+pub fn covered(client: TestClient) -> (Int, Int) {
+  told = client.get("/programs/giants")
+  (told.int_at("outlook.0.crossings_covered"), told.int_at("outlook.1.crossings_covered"))
+}
+
 // Each night's date and cost.
 pub fn listed_charges(client: TestClient, code: Str) -> List<(Text, Int)> {
   all_rows(client, "/programs/{code}/charges", "nights", limit: 1, night => {

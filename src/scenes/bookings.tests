@@ -1,23 +1,18 @@
 // Booking a crossing, and what then becomes of the booking.
 import json
 import tasks
-import server/scenarios { Reply, TestClient, anonymous, wait }
+import server/scenarios { Reply, anonymous, wait }
 import ../night_log { NightLog, Observation }
 import ../program { Program }
 import ../samples { march, night_span, on_night }
 import ../span { Span }
 import ./api {
-  book, book_as_written, cancel, giants_bookings, hours_of, listed_bookings, put_program, refusal,
+  book, book_as_written, cancel, covered, giants_bookings, hours_of, listed_bookings, put_program,
+  refusal,
 }
 import ./logs { watch, whole_night }
 import ./observatory {
   Observatory, crash_and_restart, example_program, gj, wasp, with_example_programs,
-}
-
-// How many crossings of each of its two planets the outlook of "giants" covers.
-fn covered(client: TestClient) -> (Int, Int) {
-  told = client.get("/programs/giants")
-  (told.int_at("outlook.0.crossings_covered"), told.int_at("outlook.1.crossings_covered"))
 }
 
 fn window_of(booking: Reply) -> Text {

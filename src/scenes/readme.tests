@@ -4,12 +4,12 @@ import json
 import server/scenarios
 import ../night_log { NightLog }
 import ../program { Program }
-import ./api { charged, hours_of, sixth }
-import ./observatory { log_in, with_example_programs, with_server }
+import ./api { charged, covered, hours_of, sixth }
+import ./observatory { log_in, with_server }
 
 const readme_program = """
   \{
-    "title": "Warm giants", "hours": 5, "overhead_seconds": 600, "investigators": [],
+    "title": "Warm giants", "hours": 10, "overhead_seconds": 600, "investigators": [],
     "requirements": \{"before_seconds": 1800, "after_seconds": 1800,
                      "before_percent": 50, "during_percent": 80, "after_percent": 50},
     "planets": [\{"name": "WASP-12 b", "crossing_seconds": 10800},
@@ -44,7 +44,7 @@ const readme_readout = """
                      \{"start": "2027-01-06T22:31:01Z", "end": "2027-01-06T23:30:00Z"}]}]}
   """
 
-test "the first night goes as README.md says" with scenarios {
+test "README.md's examples go as it says, in order" with scenarios {
   with_server(() => {
     admin = log_in("chair")
     expect admin.put("/programs/giants", readme_program).status() == 201
@@ -55,15 +55,18 @@ test "the first night goes as README.md says" with scenarios {
     told = admin.get("/programs/giants")
     expect told.int_at("balance.charged_seconds") == 15_300
     expect told.int_at("balance.refunded_seconds") == 5400
-    expect told.json_at("balance.remaining_hours") == "0.75"
-    for at in 0..2 {
-      expect told.json_at("outlook.{at}.covers_another_crossing") == "false"
-    }
+    expect told.json_at("balance.remaining_hours") == "5.75" and covered(admin) == (1, 2)
 
-    _ = admin.put("/programs/giants", readme_program.replace(`"hours": 5`, `"hours": 10`))
     wanted = `{"planet": "WASP-12 b", "crossing_start": "2027-03-01T21:30:00Z"}`
     expect admin.post("/programs/giants/bookings", wanted).status() == 201
     expect hours_of(admin, "giants") == (20_700, 15_000, 5700)
+    for at in 0..2 {
+      expect admin.get("/programs/giants").json_at("outlook.{at}.covers_another_crossing")
+        == "false"
+    }
+
+    expect admin.put(sixth, readme_readout).int_at("observations.0.exposure_seconds") == 7139
+    expect charged(admin, "giants") == 15_300 + 7139
   })
 }
 
@@ -71,12 +74,4 @@ test "README.md's program and log read back" {
   (program, log) = (json.decode<Program>(readme_program), json.decode<NightLog>(readme_log))
   expect json.decode<Program>(json.encode(program)) == program
   expect json.decode<NightLog>(json.encode(log)) == log
-}
-
-test "a readout goes as README.md says" with scenarios {
-  with_example_programs(site => {
-    night = site.olga.put(sixth, readme_readout)
-    expect night.int_at("observations.0.exposure_seconds") == 7139
-    expect charged(site.olga, "giants") == 7139
-  })
 }
