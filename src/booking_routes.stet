@@ -4,9 +4,10 @@ import server/http { Request, Response, SignedIn }
 import server/verbs { Verbs }
 import ./access { Operator }
 import ./booking { Wanted }
+import ./booking_views { BookingPage }
 import ./paging { Paging }
 import ./program { Code }
-import ./replies { BookingPage }
+import ./replies
 import ./schedule
 import ./state { database }
 

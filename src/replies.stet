@@ -7,12 +7,12 @@ import server/saved_state { Tx }
 import ./access
 import ./booking { Wanted }
 import ./booking_changes
+import ./booking_views { BookingPage, BookingView }
 import ./paging { Paging }
 import ./privacy { may_book, seen_by }
 import ./spec/funding
 import ./state { State }
 import ./statement { NightCharges, Statement, Summary }
-import ./views { BookingView }
 
 pub fn program(state: State, caller: SignedIn<Text>, code: Str) -> Statement {
   claim succeeds == (seen_by(caller, state, code) is not none)
@@ -70,7 +70,7 @@ pub fn book(edit state: State, tx: Tx, code: Str, id: Text, wanted: Wanted) -> B
 
   booked =
     booking_changes.book(edit state, access.find_program_to_book(state, tx, code), id, wanted)
-  views.booking((code, id), booked, status: :held, funded: true, outdated: false)
+  booking_views.of_new((code, id), booked)
 }
 
 pub fn cancel(edit state: State, tx: Tx, code: Str, id: Text) {
@@ -78,8 +78,6 @@ pub fn cancel(edit state: State, tx: Tx, code: Str, id: Text) {
 
   booking_changes.cancel(edit state, access.find_program_to_book(state, tx, code), id)
 }
-
-pub data BookingPage is Json { bookings: List<BookingView>, next: Text? }
 
 pub fn list_bookings(
   state: State,

@@ -2,12 +2,11 @@
 import ./access { Operator }
 import ./balance { Funds }
 import ./booking_queries
+import ./booking_views { BookingPage, BookingView }
 import ./paging { Paging }
-import ./replies { BookingPage }
 import ./spec/funding
 import ./state { BookingKey, State }
 import ./statement
-import ./views { BookingView }
 
 // Earliest first.
 pub fn page(state: State, operator: Operator, paging: Paging) -> BookingPage {
@@ -29,7 +28,7 @@ pub fn page(state: State, operator: Operator, paging: Paging) -> BookingPage {
       statement.funds_of(state, access.find_any_program(state, operator, key.0))
     })
 
-    shown.push(statement.show_booking(state, key, funds))
+    shown.push(booking_views.of_saved(state, key, funds))
   }
 
   BookingPage { bookings: shown, next: held.next }

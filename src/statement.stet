@@ -5,6 +5,7 @@ import server/store
 import ./access { Visible }
 import ./balance { Balance, Funds, Outlook, Usage }
 import ./booking_queries
+import ./booking_views { BookingView }
 import ./ledger { Judged }
 import ./lemmas/tables
 import ./paging { Paging }
@@ -13,7 +14,7 @@ import ./spec/booking_rules
 import ./spec/funding
 import ./spec/history
 import ./state { BookingKey, Night, State }
-import ./views { BookingView, ObservationView }
+import ./views { ObservationView }
 
 pub data Statement is Json {
   code: Text,
@@ -100,27 +101,10 @@ pub fn bookings(state: State, visible: Visible, paging: Paging) -> store.Page<Bo
   for key in page.items {
     // A proof doesn't know which rows are under a part of an index's key.
     if key.0 != visible.code { panic("the walk has only this program's bookings") }
-    items.push(show_booking(state, key, funds))
+    items.push(booking_views.of_saved(state, key, funds))
   }
 
   store.Page { items, next: page.next }
-}
-
-pub fn show_booking(state: State, key: BookingKey, funds: Funds) -> BookingView {
-  proved require funding.has_funds(state, key.0, funds)
-  claim (result.program, result.id) == key and result.is_saved_in(state)
-
-  booked = booking_queries.saved(state, key)
-  status = booking_queries.status(state, key.0, booked)
-  suits_its_program = state.programs.read(key.0, program => booked.suits(program))
-    else panic("a program with funds is stored")
-  views.booking(
-    key,
-    booked,
-    status,
-    funded: status != :held or funds.cover(booked.window),
-    outdated: status == :held and not suits_its_program,
-  )
 }
 
 pub fn funds_of(state: State, visible: Visible) -> Funds {

@@ -1,13 +1,10 @@
-// How nights, observations and bookings are shown.
+// How nights and observations are shown.
 import json { Json }
 import time { Date }
 import ./balance
-import ./booking { Booking, Status }
 import ./ledger { Judged, Totals }
 import ./span { Instant, Span }
-import ./spec/booking_rules
-import ./spec/funding
-import ./state { BookingKey, Night, State }
+import ./state { Night }
 import ./verdict { Phases, Verdict }
 
 pub data ObservationView is Json {
@@ -76,48 +73,4 @@ pub fn night(date: Date, stored: Night) -> NightView {
     uploaded_by: stored.uploaded_by,
     uploaded_at: stored.uploaded_at,
   }
-}
-
-pub data BookingView is Json {
-  id: Text,
-  program: Text,
-  planet: Text,
-  crossing_start: Instant,
-  window: Span,
-  seconds: Int,
-  status: Status,
-  funded: Bool,
-  outdated: Bool,
-}
-
-pub fn booking(
-  key: BookingKey,
-  booked: Booking,
-  status: Status,
-  funded: Bool,
-  outdated: Bool,
-) -> BookingView {
-  (code, id) = key
-  BookingView {
-    id,
-    program: code,
-    planet: booked.planet,
-    crossing_start: booked.crossing.start,
-    window: booked.window,
-    seconds: booked.window.seconds(),
-    status,
-    funded,
-    outdated,
-  }
-}
-
-// It's the booking that's saved under its program and id, as things stand.
-pub spec fn BookingView.is_saved_in(self, state: State) -> Bool {
-  state.bookings.row((@program, @id)) is some(booked)
-    and state.programs.row(@program) is some(program)
-    and (@planet, @crossing_start, @window) == (booked.planet, booked.crossing.start, booked.window)
-    and @seconds == booked.window.seconds()
-    and @status == booking_rules.status(state, @program, booked)
-    and @funded == funding.is_funded(state, @program, program, booked)
-    and @outdated == (booking_rules.is_held(state, booked) and not booked.has_room_for(program))
 }
