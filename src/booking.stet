@@ -46,7 +46,7 @@ pub spec fn Booking.is_for(self, program: Program, planet: Planet, start: Instan
 pub fn Booking.suits(self, program: Program) -> Bool {
   claim result == @has_room_for(program)
 
-  planet = program.planets.first_where(it => it.name == @planet) else return false
+  planet = program.planet_named(@planet) else return false
   today = plan(program, planet, @crossing.start) else return false
   @window.contains(today.window)
 }

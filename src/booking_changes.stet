@@ -45,7 +45,7 @@ pub fn book(edit state: State, visible: Visible, id: Text, wanted: Wanted) -> Bo
     funding.free_seconds(state, visible.code, visible.program) >= 0
   }
 
-  planet = visible.program.planets.first_where(it => it.name == wanted.planet)
+  planet = visible.program.planet_named(wanted.planet)
     else fail error.bad_request("that isn't one of the program's planets", code: "unknown_planet")
   planned = booking.plan(visible.program, planet, wanted.crossing_start)
     else fail error.bad_request("the window isn't in the years 0 to 9999", code: "outside_calendar")

@@ -100,7 +100,7 @@ fn earlier_terms(state: State, date: Date, observation: Observation) -> Terms? {
 
 fn current_terms(state: State, observation: Observation) -> Terms? {
   program = try state.programs.get(observation.program)
-  planet = try program.planets.first_where(it => it.name == observation.planet)
+  planet = try program.planet_named(observation.planet)
   Terms { crossing_seconds: planet.crossing_seconds, requirements: program.requirements }
 }
 

@@ -46,4 +46,8 @@ pub data Program is Json {
   investigators: MemberIds,
 }
 
+pub fn Program.planet_named(self, name: Str) -> read Planet? {
+  @planets.first_where(it => it.name == name)
+}
+
 pub fn are_distinct(names: [Text]) -> Bool { Set.of(names).size == names.size }
