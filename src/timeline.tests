@@ -1,5 +1,6 @@
-import ./night_log { Calibration, Observation, Readout }
+import ./night_log { Calibration }
 import ./samples { between, observation }
+import ./sketch { drawn }
 
 fn short_night() -> NightLog {
   NightLog {
@@ -51,32 +52,7 @@ test "every entry has to be within the night" {
 
 // ## Readout
 
-// A night with a letter for each second: a and b for two observations' exposures, m and n for their
-// moves, and c for a calibration.
-fn drawn(letters: Str, a: Readout, b: Readout = 0) -> NightLog {
-  var log = NightLog {
-    night: between(0, letters.size),
-    observations: [
-      Observation { ..observation("a", "giants", 0), readout_seconds: a },
-      Observation { ..observation("b", "dwarfs", 0), readout_seconds: b },
-    ],
-  }
-
-  for at, letter in letters.bytes {
-    time = between(at, at + 1)
-    match letter {
-      'a' => log.observations[0].exposures.push(time)
-      'b' => log.observations[1].exposures.push(time)
-      'm' => log.observations[0].moves.push(time)
-      'n' => log.observations[1].moves.push(time)
-      'c' => log.calibrations.push(Calibration { time, used_by: [] })
-      else => {}
-    }
-  }
-
-  log
-}
-
+// The log's layout, in the letters of sketch.tests.
 fn letters_of(log: NightLog) -> Text {
   lay_out(log)
     .map(second => match second {
