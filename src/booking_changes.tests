@@ -1,30 +1,19 @@
-import server/saved_state
 import ./booking { Status }
 import ./night_log { NightLog, Observation }
-import ./nights
 import ./program { Allocation, Planet }
-import ./samples { at, between, january }
-
-// A crossing takes 3,600 seconds, and its window starts 2,400 earlier and ends 1,800 later.
-fn with_programs() -> State {
-  var state = State {}
-  for code in ["giants", "dwarfs"] { state.programs.put(code, samples.program()) }
-  state
-}
+import ./sample_states { upload, with_programs }
+import ./samples { at, between }
 
 fn visible(state: State, code: Str) -> Visible {
   access.as_visible(code, state.programs.get(code) else panic("the test has saved it"))
 }
 
-// Returns the error's code, or "ok". The booking's id is its time.
+// Returns the error's code, or "ok". The booking's id is its time. A crossing takes 3,600
+// seconds, and its window starts 2,400 earlier and ends 1,800 later.
 fn ask(edit state: State, code: Str, crossing_start: Int, planet: Str = "WASP-12 b") -> Text {
   wanted = Wanted { planet, crossing_start: at(crossing_start) }
   _ = book(edit state, visible(state, code), "{crossing_start}", wanted) catch e { return e.code }
   "ok"
-}
-
-fn upload(edit state: State, day: Int, log: NightLog) {
-  _ = nights.record(edit state, saved_state.fake_tx("olga", Moment.epoch()), january(day), log)
 }
 
 fn set_hours(edit state: State, hours: Allocation) {
@@ -38,7 +27,7 @@ fn status_of(state: State, crossing_start: Int) -> Status? {
 
 test "a night refuses a booking if it has any of the crossing, and not just of the window" {
   var state = with_programs()
-  upload(edit state, 6, NightLog { night: between(0, 36_000) })
+  expect upload(edit state, 6, NightLog { night: between(0, 36_000) }) == "ok"
   start = each(-3600, -3599, 35_999, 36_000)
   expect ask(edit state, "giants", start)
     == if start is -3600 | 36_000 { "ok" } else { "already_logged" }
@@ -47,7 +36,7 @@ test "a night refuses a booking if it has any of the crossing, and not just of t
 test "the first refusal that applies is given" {
   var state = with_programs()
   expect ask(edit state, "dwarfs", 1000) == "ok"
-  upload(edit state, 6, NightLog { night: between(0, 2000) })
+  expect upload(edit state, 6, NightLog { night: between(0, 2000) }) == "ok"
   set_hours(edit state, 0)
   expect ask(edit state, "giants", 1000, "Vulcan") == "unknown_planet"
   expect ask(edit state, "giants", 1000) == "already_logged"
@@ -63,7 +52,7 @@ test "a booking may take the last free second, after what's spent and held" {
 
   spent = each(2400, 2401)
   observations = [samples.observation("a", "giants", 0, [between(0, spent)])]
-  upload(edit state, 6, NightLog { night: between(0, 36_000), observations })
+  expect upload(edit state, 6, NightLog { night: between(0, 36_000), observations }) == "ok"
   expect ask(edit state, "giants", 60_000) == if spent == 2400 { "ok" } else { "not_enough_hours" }
 }
 
@@ -77,7 +66,7 @@ test "a program may have 1,000 held, besides those that are logged" {
   expect ask(edit state, "giants", 50_000) == "ok"
   expect ask(edit state, "giants", 60_000) == "too_many_bookings"
   expect ask(edit state, "dwarfs", 70_000) == "ok"
-  upload(edit state, 6, NightLog { night: between(0, 1) })
+  expect upload(edit state, 6, NightLog { night: between(0, 1) }) == "ok"
   expect ask(edit state, "giants", 60_000) == "ok"
 
   set_hours(edit state, 0)
@@ -97,7 +86,7 @@ test "a booking is observed only by its own program and planet, at an overlappin
   (code, planet, start) =
     (each("giants", "dwarfs"), each("WASP-12 b", "Vulcan"), each(9900, 9901, 13_599, 13_600))
   seen = Observation { ..samples.observation("a", code, start), planet }
-  upload(edit state, 6, NightLog { night: between(0, 36_000), observations: [seen] })
+  expect upload(edit state, 6, NightLog { night: between(0, 36_000), observations: [seen] }) == "ok"
   is_its_own = code == "giants" and planet == "WASP-12 b" and start is 9901 | 13_599
   expect status_of(state, 10_000) == if is_its_own { Status.observed } else { Status.missed }
 }
@@ -106,11 +95,12 @@ test "only a night that has some of the booked crossing gives it a status" {
   var state = with_programs()
   expect ask(edit state, "giants", 10_000) == "ok"
   early = [samples.observation("a", "giants", 9000)]
-  upload(edit state, 5, NightLog { night: between(0, 10_000), observations: early })
+  expect upload(edit state, 5, NightLog { night: between(0, 10_000), observations: early }) == "ok"
   expect status_of(state, 10_000) == :held
-  upload(edit state, 6, NightLog { night: between(10_000, 11_000) })
+  expect upload(edit state, 6, NightLog { night: between(10_000, 11_000) }) == "ok"
   expect status_of(state, 10_000) == :missed
-  upload(edit state, 7, NightLog { night: between(11_000, 20_000), observations: early })
+  expect upload(edit state, 7, NightLog { night: between(11_000, 20_000), observations: early })
+    == "ok"
   expect status_of(state, 10_000) == :observed
 }
 

@@ -1,18 +1,6 @@
+import ./sample_states { upload, with_programs }
 import ./samples { at, between, january, two_programs }
 import ./verdict
-
-fn with_programs() -> State {
-  var state = State {}
-  for code in ["giants", "dwarfs"] { state.programs.put(code, samples.program()) }
-  state
-}
-
-// Returns the error's code, or "ok".
-fn upload(edit state: State, day: Int, log: NightLog) -> Text {
-  tx = saved_state.fake_tx("olga", Moment.epoch())
-  _ = record(edit state, tx, january(day), log) catch e { return e.code }
-  "ok"
-}
 
 test "a night starts within a day of its date" {
   var state = with_programs()
