@@ -138,7 +138,7 @@ fn judge_observations(
     is_judged_as_logged(judged, log, at) and judged.terms == terms[at]
   }
 
-  outages = stall.outages_of(seconds)
+  running_counts = stall.running_counts_of(seconds)
   var observations = List<Judged>()
   for index, observation in log.observations {
     invariant used(observations) == counts.exposures[..index].sum() + counts.moves[..index].sum()
@@ -149,7 +149,7 @@ fn judge_observations(
     }
 
     crossing_start = observation.crossing_start.unix - log.night.start.unix
-    stalls = stall.find(seconds, outages, log, index)
+    stalls = stall.find(seconds, running_counts, log, index)
     phases = coverage.measure(seconds, index, stalls, crossing_start, terms[index])
     observations.push(Judged {
       name: observation.name,

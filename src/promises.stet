@@ -9,7 +9,7 @@ import ./night_log { NightLog, Observation }
 import ./program { Name }
 import ./second { Second }
 import ./span { Span }
-import ./spec/blame
+import ./spec/blame { Cause }
 import ./spec/entries { is_clear, is_consistent, is_in }
 import ./spec/readout { breaks_gap, gap_counts, is_in_gap }
 import ./spec/settlement {

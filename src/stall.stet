@@ -5,30 +5,30 @@ part lemmas/stall
 
 import ./night_log { NightLog }
 import ./second { Second }
-import ./spec/blame { cause_of, is_near, seconds_stalled }
+import ./spec/blame { Cause, cause_of, is_near, seconds_stalled }
 import ./spec/entries
 import ./spec/spending
 
 // One observation's stalls, in seconds from the start of the night. None is in both lists.
 pub data Stalls { by_weather: List<Int> = [], by_fault: List<Int> = [] }
 
-// How many seconds of each kind come before each position in the night. With these, finding out
-// whether any is near takes the same time for the longest readout as for the shortest.
-pub data Outages { weather_before: List<Int>, fault_before: List<Int> }
+// How many seconds of bad weather, and of faults, come before each position in the night. With
+// these, finding out whether any is near takes no longer for a long readout than for a short one.
+pub data RunningCounts { weather_before: List<Int>, fault_before: List<Int> }
 
-pub fn outages_of(night: [Second]) -> Outages {
+pub fn running_counts_of(night: [Second]) -> RunningCounts {
   claim result.are_of(night)
 
-  Outages {
+  RunningCounts {
     weather_before: running_count(night, :weather),
     fault_before: running_count(night, :fault),
   }
 }
 
 // `index` is the observation's position in the log.
-pub fn find(night: [Second], outages: Outages, log: NightLog, index: Size) -> Stalls {
+pub fn find(night: [Second], counts: RunningCounts, log: NightLog, index: Size) -> Stalls {
   proved require entries.is_consistent(log) and spending.is_layout(night, log)
-  proved require outages.are_of(night)
+  proved require counts.are_of(night)
   spec dusk = log.night.start.unix
   claim result.are_as_logged(log, index)
 
@@ -46,9 +46,9 @@ pub fn find(night: [Second], outages: Outages, log: NightLog, index: Size) -> St
     prove (night[at] is :idle) == spending.is_spent_on(log, :idle, dusk + at)
     proof nearness_is_as_logged(night, log, at, observation.readout_seconds)
     if night[at] is not :idle { continue }
-    if has_any_near(outages.weather_before, at, observation.readout_seconds) {
+    if has_any_near(counts.weather_before, at, observation.readout_seconds) {
       stalls.by_weather.push(at)
-    } else if has_any_near(outages.fault_before, at, observation.readout_seconds) {
+    } else if has_any_near(counts.fault_before, at, observation.readout_seconds) {
       stalls.by_fault.push(at)
     }
   }

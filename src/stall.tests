@@ -11,7 +11,7 @@ fn stalled(letters: Str, readout: Readout, clouds: List<Span> = []) -> Text {
   log.weather += clouds
   log.observations[0].exposures.reverse()
   night = timeline.lay_out(log)
-  stalls = find(night, outages_of(night), log, 0)
+  stalls = find(night, running_counts_of(night), log, 0)
   var marked = copy letters.bytes
   for at in stalls.by_weather { marked[at] = 'W' }
   for at in stalls.by_fault { marked[at] = 'F' }

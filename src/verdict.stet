@@ -106,7 +106,11 @@ spec fn all_lost(phase: Coverage) -> Int {
   phase.weather_seconds + phase.weather_stalls + phase.fault_seconds + phase.fault_stalls
 }
 
-// The phase fell short, and either by no more than was lost, or with more lost than it could spare.
+// The phase fell short, and one of three things makes the lost seconds to blame:
+// - They would have made up the shortfall.
+// - They're more than the whole phase could spare.
+// - The phase reaches into daylight, and they're more than its part in the night could spare. That
+//   only counts if that part had enough to begin with, or else daylight alone had ruined the phase.
 spec fn is_spoiled(phase: Coverage, lost: Int) -> Bool {
   shortfall = phase.needed_seconds - phase.covered_seconds
   spare = phase.phase_seconds - phase.needed_seconds

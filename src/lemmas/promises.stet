@@ -64,7 +64,7 @@ proof fn a_dither_changes_no_count(log: NightLog, dithered: NightLog, index: Siz
   }
 
   claim every at in 0..log.observations.size {
-    every cause: Second {
+    every cause: Cause {
       every start: Int {
         every end: Int {
           blame.seconds_stalled(dithered, at, cause, start, end)
@@ -115,7 +115,7 @@ proof fn nothing_is_lost(log: NightLog, start: Int, end: Int) {
   claim seconds_spent(log, :weather, start, end) == 0
   claim seconds_spent(log, :fault, start, end) == 0
   claim every index in 0..log.observations.size {
-    every cause: Second { blame.seconds_stalled(log, index, cause, start, end) == 0 }
+    every cause: Cause { blame.seconds_stalled(log, index, cause, start, end) == 0 }
   }
 }
 
@@ -157,7 +157,7 @@ proof fn one_more_second(log: NightLog, index: Size, start: Int, end: Int) {
   claim covered_or_lost(log, index, start, end)
     == covered_or_lost(log, index, start, end - 1) + Int(is_covered_or_lost(log, index, end - 1))
 
-  prove every cause: Second {
+  prove every cause: Cause {
     blame.seconds_stalled(log, index, cause, start, end)
       == blame.seconds_stalled(log, index, cause, start, end - 1)
         + Int(blame.cause_of(log, index, end - 1) == cause)

@@ -11,11 +11,11 @@ pub spec fn Stalls.are_as_logged(self, log: NightLog, index: Int) -> Bool {
 }
 
 // The observation's stalls with this cause, in the first `until` seconds of the night.
-spec fn listed(log: NightLog, index: Int, cause: Second, until: Int) -> [Int] {
+spec fn listed(log: NightLog, index: Int, cause: Cause, until: Int) -> [Int] {
   range_list(0, until).filter(at => cause_of(log, index, log.night.start.unix + at) == cause)
 }
 
-pub spec fn Outages.are_of(self, night: [Second]) -> Bool {
+pub spec fn RunningCounts.are_of(self, night: [Second]) -> Bool {
   opaque
   is_running_count(@weather_before, night, :weather)
     and is_running_count(@fault_before, night, :fault)
@@ -41,7 +41,7 @@ proof fn none_are_later(log: NightLog, index: Size, end: Int, until: Int) {
     it.start.unix <= log.night.start.unix + end
   }
 
-  claim every cause: Second {
+  claim every cause: Cause {
     listed(log, index, cause, until) == listed(log, index, cause, end)
   }
 
@@ -118,7 +118,7 @@ pub proof fn counts_as_logged(stalls: Stalls, log: NightLog, index: Size, start:
   counts_in_a_part(log, index, :fault, start, end)
 }
 
-proof fn counts_in_a_part(log: NightLog, index: Size, cause: Second, start: Int, end: Int) {
+proof fn counts_in_a_part(log: NightLog, index: Size, cause: Cause, start: Int, end: Int) {
   require entries.is_consistent(log), start <= end
 
   spec dusk = log.night.start.unix
