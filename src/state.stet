@@ -103,6 +103,95 @@ pub fn State.clashing_night(self, date: Date, span: NightSpan) -> NightSpan? {
   @span_of(try dates.first_where(other => other != date))
 }
 
+// ## The rules for every change
+
+pub State is saved_state.Stored {
+  keeps_members = true
+
+  fn rules(before: State, after: State, edit tx: Tx) {
+    // A new table won't compile until it's listed here. Give it its rules below.
+    State { programs: _, nights: _, logs: _, bookings: _ } = after
+
+    only_an_admin_changes_a_program(before, after, edit tx)
+    only_an_operator_changes_a_night(before, after, edit tx)
+    no_second_is_in_two_nights(before, after, edit tx)
+    only_its_people_change_a_programs_bookings(before, after, edit tx)
+    no_second_is_booked_twice(before, after, edit tx)
+    a_booking_only_changes_by_being_cancelled(before, after, edit tx)
+    a_change_to_bookings_changes_nothing_else(before, after, edit tx)
+
+    // These two are only proved, since checking them would read every row.
+    if not tx.skips_proof {
+      proved require if before.is_settled() { after.is_settled() }
+      proved require new_bookings_have_their_hours(before, after)
+    }
+  }
+}
+
+fn only_an_admin_changes_a_program(before: State, after: State, edit tx: Tx) {
+  holds = after.programs.all_changes(before.programs, (_, _, _) => tx.role >= access.admin_role)
+  kept = tx.keeps_rule("only an admin changes a program", holds)
+  proved require kept
+}
+
+fn only_an_operator_changes_a_night(before: State, after: State, edit tx: Tx) {
+  holds = after.nights.all_changes(before.nights, (_, _, _) => tx.role >= access.operator_role)
+    and after.logs.all_changes(before.logs, (_, _, _) => tx.role >= access.operator_role)
+  kept = tx.keeps_rule("only an operator changes a night", holds)
+  proved require kept
+}
+
+fn no_second_is_in_two_nights(before: State, after: State, edit tx: Tx) {
+  holds = after.nights.all_changes(before.nights, (date, _, new_night) => {
+    night = new_night else return true
+    after.clashing_night(date, night.ledger.night) is none
+  })
+
+  kept = tx.keeps_rule("no second is in two nights", holds)
+  proved require kept
+}
+
+fn only_its_people_change_a_programs_bookings(before: State, after: State, edit tx: Tx) {
+  holds = after.bookings.all_changes(before.bookings, ((code, _), _, _) => {
+    program = before.programs.get(code) else return false
+    tx.role >= access.operator_role or program.investigators.has(tx.user_id)
+  })
+
+  kept = tx.keeps_rule("only its investigators and operators change a program's bookings", holds)
+  proved require kept
+}
+
+fn no_second_is_booked_twice(before: State, after: State, edit tx: Tx) {
+  holds = after.bookings.all_changes(before.bookings, (key, _, new_booking) => {
+    booked = new_booking else return true
+    not booking_queries.is_taken(after, key, booked.window)
+  })
+
+  kept = tx.keeps_rule("no second is booked twice", holds)
+  proved require kept
+}
+
+// So a booking can't be moved, or be erased once it's part of a night's history.
+fn a_booking_only_changes_by_being_cancelled(before: State, after: State, edit tx: Tx) {
+  holds = after.bookings.all_changes(before.bookings, (_, old_booking, new_booking) => {
+    booked = old_booking else return true
+    new_booking is none and booking_queries.is_held(before, booked)
+  })
+
+  kept = tx.keeps_rule("a booking only changes by being cancelled while held", holds)
+  proved require kept
+}
+
+// A night is settled from its log and programs alone, so a booking can't reach a charge.
+fn a_change_to_bookings_changes_nothing_else(before: State, after: State, edit tx: Tx) {
+  holds = after.bookings.all_changes(before.bookings, (_, _, _) => false)
+    or (after.programs.all_changes(before.programs, (_, _, _) => false)
+      and after.nights.all_changes(before.nights, (_, _, _) => false)
+      and after.logs.all_changes(before.logs, (_, _, _) => false))
+  kept = tx.keeps_rule("a change to bookings changes nothing else", holds)
+  proved require kept
+}
+
 // Each saved night is the settlement of the log that's saved with it, and neither is there alone.
 spec fn State.is_settled(self) -> Bool {
   every date: Date {
@@ -116,75 +205,12 @@ spec fn State.is_settled(self) -> Bool {
 
 pub proof fn a_new_state_is_settled() { claim State {}.is_settled() }
 
-pub State is saved_state.Stored {
-  keeps_members = true
-
-  fn rules(before: State, after: State, edit tx: Tx) {
-    // A new table won't compile until it's listed here.
-    State { programs, nights, logs, bookings } = after
-
-    by_admin = programs.all_changes(before.programs, (_, _, _) => tx.role >= access.admin_role)
-    kept_by_admin = tx.keeps_rule("only an admin changes a program", by_admin)
-    proved require kept_by_admin
-
-    by_operator = nights.all_changes(before.nights, (_, _, _) => tx.role >= access.operator_role)
-      and logs.all_changes(before.logs, (_, _, _) => tx.role >= access.operator_role)
-    kept_by_operator = tx.keeps_rule("only an operator changes a night", by_operator)
-    proved require kept_by_operator
-
-    are_apart = nights.all_changes(before.nights, (date, _, new_night) => {
-      night = new_night else return true
-      after.clashing_night(date, night.ledger.night) is none
-    })
-
-    kept_are_apart = tx.keeps_rule("no second is in two nights", are_apart)
-    proved require kept_are_apart
-
-    by_its_people = bookings.all_changes(before.bookings, ((code, _), _, _) => {
-      program = before.programs.get(code) else return false
-      tx.role >= access.operator_role or program.investigators.has(tx.user_id)
-    })
-
-    kept_by_its_people = tx.keeps_rule(
-      "only its investigators and operators change a program's bookings",
-      by_its_people,
-    )
-    proved require kept_by_its_people
-
-    booked_once = bookings.all_changes(before.bookings, (key, _, new_booking) => {
-      booked = new_booking else return true
-      not booking_queries.is_taken(after, key, booked.window)
-    })
-
-    kept_booked_once = tx.keeps_rule("no second is booked twice", booked_once)
-    proved require kept_booked_once
-
-    // So a booking can't be moved, or be erased once it's part of a night's history.
-    stay_put = bookings.all_changes(before.bookings, (_, old_booking, new_booking) => {
-      booked = old_booking else return true
-      new_booking is none and booking_queries.is_held(before, booked)
-    })
-
-    kept_stay_put = tx.keeps_rule("a booking only changes by being cancelled while held", stay_put)
-    proved require kept_stay_put
-
-    // A night is settled from its log and programs alone, so a booking can't reach a charge.
-    change_alone = bookings.all_changes(before.bookings, (_, _, _) => false)
-      or (programs.all_changes(before.programs, (_, _, _) => false)
-        and nights.all_changes(before.nights, (_, _, _) => false)
-        and logs.all_changes(before.logs, (_, _, _) => false))
-    kept_alone = tx.keeps_rule("a change to bookings changes nothing else", change_alone)
-    proved require kept_alone
-
-    if not tx.skips_proof {
-      proved require if before.is_settled() { after.is_settled() }
-
-      // No change that makes a booking leaves its program short of hours.
-      proved require every key: BookingKey {
-        if before.bookings.row(key) is none and bookings.row(key) is not none {
-          programs.row(key.0) is some(program) and funding.free_seconds(after, key.0, program) >= 0
-        }
-      }
+// No change that makes a booking leaves its program short of hours.
+spec fn new_bookings_have_their_hours(before: State, after: State) -> Bool {
+  every key: BookingKey {
+    if before.bookings.row(key) is none and after.bookings.row(key) is not none {
+      after.programs.row(key.0) is some(program)
+        and funding.free_seconds(after, key.0, program) >= 0
     }
   }
 }
