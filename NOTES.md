@@ -61,7 +61,8 @@ Charges
   rest are divided.
 - A program is charged even when it has no hours left, and its balance is then negative.
 - Another crossing needs all three phases in full, and the program's `overhead_seconds`.
-  `remaining_hours` is rounded down.
+  An outlook is about hours alone, since the service doesn't predict when a crossing comes.
+- `remaining_hours` is rounded down.
 
 Bookings
 - A window includes its start and not its end. Today's date plays no part in a booking.
