@@ -141,12 +141,7 @@ fn judge_observations(
   running_counts = stall.running_counts_of(seconds)
   var observations = List<Judged>()
   for index, observation in log.observations {
-    invariant used(observations) == counts.exposures[..index].sum() + counts.moves[..index].sum()
     invariant observations.size == index
-    invariant every judged in observations { judged.calibration_seconds == 0 }
-    invariant every at, judged in observations {
-      is_judged_as_logged(judged, log, at) and judged.terms == terms[at]
-    }
 
     crossing_start = observation.crossing_start.unix - log.night.start.unix
     stalls = stall.find(seconds, running_counts, log, index)
@@ -191,15 +186,12 @@ fn charge_calibrations(edit observations: List<Judged>, log: NightLog, counts: T
   for index, calibration in log.calibrations {
     invariant used(observations) + unused_seconds
       == used(unshared) + counts.calibrations[..index].sum()
-    invariant differ_only_in_shares(observations, unshared)
     invariant every at, judged in observations {
       judged.calibration_seconds == settlement.shares(log, index, unshared, at)
     }
 
     invariant every it in log.calibrations[..index] { settlement.knows_its_users(log, it) }
 
-    prove every at, judged in observations { judged.name == log.observations[at].name }
-    prove counts.calibrations[index] == all_night(log, :calibration(index))
     proof calibration_shares.one_more_calibration(log, index, observations, unshared)
     if calibration.used_by.is_empty() { unused_seconds += counts.calibrations[index] }
     charge_calibration(edit observations, calibration, counts.calibrations[index])

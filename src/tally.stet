@@ -33,6 +33,7 @@ pub fn of(seconds: [Second], log: NightLog) -> Tally {
   proved require spending.is_layout(seconds, log)
   claim result.is_as_logged(log)
 
+  // Counting a kind in the layout is counting it in the log.
   prove every kind: Second {
     seconds.count(second => second == kind) == all_night(log, kind)
   } by {

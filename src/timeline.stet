@@ -157,8 +157,6 @@ fn with_readouts(work: [Second], log: NightLog) -> List<Second> {
       (reading_out == index) == readout.is_in_gap(log, index, dusk + at)
     }
 
-    invariant seconds.size == at
-
     seconds.push(match reading_out {
       some(index) if second is :idle or second == :move(index) => :exposure(index)
       else => second

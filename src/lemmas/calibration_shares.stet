@@ -53,9 +53,4 @@ pub proof fn one_more_calibration(
   }
 
   users_ignore_shares(log.calibrations[index].used_by, so_far, unshared)
-  prove every at in 0..unshared.size { as_user(so_far, at) == as_user(unshared, at) }
-  prove every at in 0..unshared.size {
-    shares(log, index + 1, unshared, at)
-      == shares(log, index, unshared, at) + share(log, index, unshared, at)
-  }
 }

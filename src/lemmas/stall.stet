@@ -47,10 +47,7 @@ proof fn none_are_later(log: NightLog, index: Size, end: Int, until: Int) {
 
   decreases until - end
 
-  if end < until {
-    none_are_later(log, index, end, until - 1)
-    prove cause_of(log, index, log.night.start.unix + (until - 1)) is none
-  }
+  if end < until { none_are_later(log, index, end, until - 1) }
 }
 
 // The layout hides a fault under bad weather, but then it's the weather that's blamed.
